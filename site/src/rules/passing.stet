@@ -1,0 +1,107 @@
+// One beat, on which every office that can passes its lantern on.
+import ./color { Color }
+import ./routes { Parity, Routes }
+import ./skyline { PerWindow, WindowId, column_count, grid_size }
+import ./turns { Source, Traffic }
+
+// What each window holds.
+pub type Lanterns = PerWindow<Color?>
+
+// The lantern that's ready at each column's street door.
+pub type Load = List<Color> where it.size == column_count
+
+// A lantern that waits is said to move to its own window.
+pub type Move = empty_handed | to(WindowId) | out
+
+// Where each window's lantern goes, and where its next one comes from.
+pub type Passing { pub readonly moves: PerWindow<Move>, pub readonly sources: PerWindow<Source> }
+  // Each lantern that's sent arrives, so no two are sent to the same window.
+  claim every from in 0..grid_size {
+    if @moves[from] is :to(next) { @sources[next] == :window(from) }
+  }
+  // Each lantern that arrives was sent there, so none is copied.
+  claim every next in 0..grid_size {
+    if @sources[next] is :window(from) { @moves[from] == :to(next) }
+  }
+
+pub fn Passing.new(routes: Routes, traffic: Traffic) -> Passing {
+  claim result.keeps_to(routes, traffic.parity)
+  claim every window in 0..grid_size { result.starts_held(window) == traffic.is_held[window] }
+
+  givers = turns.choose_givers(routes, traffic)
+  waits = turns.find_waiting(routes, traffic, givers)
+  Passing {
+    moves: List.filled_by(grid_size, from => move_of(routes, traffic, from, waits[from])),
+    sources: List.filled_by(grid_size, next => if waits[next] {
+      :window(next)
+    } else {
+      givers[next]
+    }),
+  }
+}
+
+fn move_of(routes: Routes, traffic: Traffic, from: WindowId, waits: Bool) -> Move {
+  if not traffic.is_held[from] { return :empty_handed }
+  if waits { return :to(from) }
+  if routes.way(from, traffic.parity) is :to(next) { :to(next) } else { :out }
+}
+
+pub fn Passing.starts_held(self, window: WindowId) -> Bool { @moves[window] != :empty_handed }
+pub fn Passing.ends_held(self, window: WindowId) -> Bool { @sources[window] != :nobody }
+
+// Lanterns go only the way that's drawn for this beat, and enter and leave only by doors.
+pub spec fn Passing.keeps_to(self, routes: Routes, parity: Parity) -> Bool {
+  every window in 0..grid_size {
+    way = routes.way(window, parity)
+    (if @moves[window] is :to(next) { next == window or way == :to(next) })
+      and (if @moves[window] == :out { way == :roof_door })
+      and (if @sources[window] == :street { routes.offices[window].has_street_door })
+  }
+}
+
+pub fn Passing.traffic_after(self, before: Traffic) -> Traffic {
+  claim result.parity != before.parity
+  claim every window in 0..grid_size { result.is_held[window] == @ends_held(window) }
+
+  Traffic {
+    parity: if before.parity == :even { :odd } else { :even },
+    is_held: List.filled_by(grid_size, window => @ends_held(window)),
+    last_givers: List.filled_by(grid_size, window => {
+      source = @sources[window]
+      if source == :nobody or source == :window(window) {
+        before.last_givers[window]
+      } else {
+        source
+      }
+    }),
+  }
+}
+
+// What the windows hold after the beat.
+pub fn Passing.carry(self, lanterns: Lanterns, load: Load) -> Lanterns {
+  claim @accounts_for(lanterns, result)
+
+  List.filled_by(grid_size, window => match @sources[window] {
+    :nobody => none
+    :street => some(load[skyline.column_of(window)])
+    :window(from) => lanterns[from]
+  })
+}
+
+// Each lantern that stays indoors keeps its color, and any other lantern came in from the street.
+pub spec fn Passing.accounts_for(self, before: Lanterns, after: Lanterns) -> Bool {
+  every window in 0..grid_size {
+    (if @moves[window] is :to(next) { after[next] == before[window] })
+      and (if after[window] is not none { @ends_held(window) })
+  }
+}
+
+pub proof fn no_window_gets_two_lanterns(
+  passing: Passing,
+  a: WindowId,
+  b: WindowId,
+  next: WindowId,
+) {
+  claim if passing.moves[a] == :to(next) and passing.moves[b] == :to(next) { a == b }
+  claim if passing.moves[a] == :to(next) { passing.sources[next] != :street }
+}
