@@ -4,13 +4,7 @@ import ./helpers { at, shafts }
 data City { routes: Routes, lanterns: Lanterns, traffic: Traffic }
 
 fn City.new(routes: Routes) -> City {
-  traffic = Traffic {
-    parity: :even,
-    is_held: List.filled(grid_size, false),
-    last_givers: List.filled(grid_size, Source.nobody),
-  }
-
-  City { routes, lanterns: List.filled(grid_size, none), traffic }
+  City { routes, lanterns: List.filled(grid_size, none), traffic: Traffic.empty() }
 }
 
 fn City.play(edit self, beats: Int) {

@@ -9,6 +9,14 @@ pub type Source = nobody | street | window(WindowId)
 // got its latest lantern.
 pub data Traffic { parity: Parity, is_held: PerWindow<Bool>, last_givers: PerWindow<Source> }
 
+pub fn Traffic.empty() -> Traffic {
+  Traffic {
+    parity: :even,
+    is_held: List.filled(grid_size, false),
+    last_givers: List.filled(grid_size, Source.nobody),
+  }
+}
+
 // Whether this giver has a lantern for the window. There's always a line at a street door.
 pub spec fn offers(routes: Routes, traffic: Traffic, giver: Source, window: WindowId) -> Bool {
   match giver {

@@ -1,0 +1,94 @@
+// A run through the coming beats without colors, in which any window can be traced back in time.
+import ./passing { Passing }
+import ./routes { Routes }
+import ./skyline { PerWindow, WindowId, grid_size }
+import ./turns { Traffic }
+
+// A rehearsal ends once this many beats have brought new lanterns to no more windows.
+const patience = 16
+const most_beats = 600
+
+// A lantern's way in: the window behind its street door, and the beat, counted from 0.
+pub data Entry { door: WindowId, beat: Size }
+
+// `traffic` is how things stand before each passing, and after the last.
+pub type Rehearsal {
+  pub readonly routes: Routes,
+  pub readonly passings: List<Passing>,
+  pub readonly traffic: List<Traffic>,
+}
+  claim @traffic.size == @passings.size + 1
+  claim every beat in 0..@passings.size {
+    @passings[beat].keeps_to(@routes, @traffic[beat].parity)
+      and @traffic[beat + 1].parity != @traffic[beat].parity
+  }
+  claim every beat in 0..@passings.size {
+    every window in 0..grid_size {
+      @passings[beat].starts_held(window) == @traffic[beat].is_held[window]
+        and @passings[beat].ends_held(window) == @traffic[beat + 1].is_held[window]
+    }
+  }
+
+pub fn Rehearsal.new(routes: Routes, start: Traffic) -> Rehearsal {
+  claim identical(result.routes, routes) and identical(result.traffic[0], start)
+
+  var rehearsal = Rehearsal { routes, passings: [], traffic: [start] }
+  var is_new: PerWindow<Bool> = List.filled(grid_size, false)
+  var most_reached = 0, length = patience
+  while rehearsal.length() < length {
+    invariant identical(rehearsal.routes, routes) and identical(rehearsal.traffic[0], start)
+
+    rehearsal.add_beat()
+    is_new = spread(is_new, rehearsal.passings[rehearsal.length() - 1])
+    reached = is_new.count(it => it)
+    if reached > most_reached {
+      most_reached = reached
+      length = min(rehearsal.length() + patience, most_beats)
+    }
+  }
+
+  rehearsal
+}
+
+pub fn Rehearsal.length(self) -> Size { @passings.size }
+
+fn Rehearsal.add_beat(edit self) {
+  before = @traffic[@length()]
+  next = Passing(@routes, before)
+  @traffic.push(next.traffic_after(before))
+  @passings.push(next)
+}
+
+// Which windows hold a lantern that came in during the rehearsal, one beat later.
+fn spread(is_new: PerWindow<Bool>, beat: Passing) -> PerWindow<Bool> {
+  beat.sources.map(source => if source is :window(from) { is_new[from] } else { source == :street })
+}
+
+// Where the lantern that's in a window after this many beats came in. It's none if the window is
+// empty by then, or holds a lantern that was indoors from the start.
+pub fn Rehearsal.trace_back(self, window: WindowId, beats: Size) -> Entry? {
+  require beats <= @length()
+  claim if result is some(entry) { entry.beat < beats and skyline.floor_of(entry.door) == 0 }
+
+  if beats == 0 { return none }
+  match @passings[beats - 1].sources[window] {
+    :nobody => none
+    :street => Entry { door: window, beat: beats - 1 }
+    :window(from) => @trace_back(from, beats - 1)
+  }
+}
+
+// Two windows never need the same lantern, so any picture can be loaded.
+pub proof fn traces_never_meet(rehearsal: Rehearsal, a: WindowId, b: WindowId, beats: Size) {
+  require beats <= rehearsal.length()
+  claim if rehearsal.trace_back(a, beats) is some(entry)
+      and rehearsal.trace_back(b, beats) == entry {
+    a == b
+  }
+
+  if beats == 0 { return }
+  sources = rehearsal.passings[beats - 1].sources
+  if sources[a] is :window(before_a) and sources[b] is :window(before_b) {
+    traces_never_meet(rehearsal, before_a, before_b, beats - 1)
+  }
+}
