@@ -1,3 +1,6 @@
+import ./color { Color }
+import ./loading { Picture }
+import ./show { Show }
 import ./routes { Routes }
 import ./skyline { Column, WindowId }
 
@@ -13,4 +16,15 @@ pub fn shafts(columns: [Column]) -> Routes {
   }
 
   laid
+}
+
+pub fn all_in(color: Color) -> Picture { List.filled(skyline.grid_size, color) }
+
+// A picture in which no two neighbors have the same color.
+pub fn motley() -> Picture {
+  List.filled_by(skyline.grid_size, window => Color.all[window % Color.all.size])
+}
+
+pub fn play_out(edit show: Show) {
+  while show.beats_left() > 0 { show.play_beat() }
 }

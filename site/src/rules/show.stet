@@ -1,0 +1,100 @@
+// A show runs from the announcement of a picture to the beat on which it appears. Other modules
+// can't write its fields, so its claims hold whatever they do.
+import random
+import ./color { Color }
+import ./loading { Picture }
+import ./passing { Lanterns, Load }
+import ./rehearsal { Rehearsal }
+import ./routes { Routes }
+import ./skyline { PerWindow, column_count, grid_size }
+import ./turns { Traffic }
+
+// `first_beat` counts the beats of all earlier shows, and `played` those of this one so far.
+pub type Show {
+  pub readonly picture: Picture,
+  pub readonly rehearsal: Rehearsal,
+  pub readonly loads: List<Load>,
+  pub readonly is_reachable: PerWindow<Bool>,
+  pub readonly lanterns: Lanterns,
+  pub readonly first_beat: Int,
+  pub readonly played: Size = 0,
+}
+  claim @played <= @rehearsal.length() and @loads.size == @rehearsal.length()
+  // The windows that hold a lantern are just those that held one in the rehearsal.
+  claim every window in 0..grid_size {
+    (@lanterns[window] is not none) == @rehearsal.traffic[@played].is_held[window]
+  }
+  // Each lantern that has come in still has the color that it had at the door.
+  claim every window in 0..grid_size {
+    if @rehearsal.trace_back(window, @played) is some(entry) {
+      @lanterns[window] == loading.loaded_at(@loads, entry)
+    }
+  }
+  // A window is reachable if it traces back to a door, and its color is loaded there.
+  claim every window in 0..grid_size {
+    @is_reachable[window] == (@rehearsal.trace_back(window, @rehearsal.length()) is not none)
+      and loading.delivers(@loads, @rehearsal, window, @picture[window])
+  }
+
+// The festival's promise.
+pub proof fn picture_is_perfect_on_the_announced_beat(show: Show) {
+  claim if show.beat() == show.announced_beat() {
+    every window in 0..grid_size {
+      if show.is_reachable[window] { show.lanterns[window] == show.picture[window] }
+    }
+  }
+}
+
+// The first show, in a city with no lanterns.
+pub fn Show.new(routes: Routes, picture: Picture) -> Show {
+  claim result.lanterns.all(lantern => lantern is none)
+
+  plan(Rehearsal(routes, Traffic.empty()), picture, List.filled(grid_size, none), 0)
+}
+
+// Starts the next show, at any beat of this one. The lanterns that are indoors stay as they are.
+pub fn Show.announce(edit self, routes: Routes, picture: Picture) {
+  claim @lanterns == old @lanterns and @beat() == old @beat()
+  claim @picture == picture and identical(@rehearsal.routes, routes)
+
+  self = plan(Rehearsal(routes, @rehearsal.traffic[@played]), picture, @lanterns, @beat())
+}
+
+fn plan(
+  take rehearsal: Rehearsal,
+  picture: Picture,
+  take lanterns: Lanterns,
+  first_beat: Int,
+) -> Show {
+  proved require every window in 0..grid_size {
+    (lanterns[window] is not none) == rehearsal.traffic[0].is_held[window]
+  }
+
+  length = rehearsal.length()
+  var loads = List.filled_by(length, beat => confetti(first_beat + beat))
+  loading.load_picture(edit loads, rehearsal, picture)
+  is_reachable =
+    List.filled_by(grid_size, window => rehearsal.trace_back(window, length) is not none)
+  Show { picture, rehearsal, loads, is_reachable, lanterns, first_beat }
+}
+
+// Lanterns that will have left before the picture forms can be of any color.
+pub fn confetti(beat: Int) -> Load {
+  var rng = random.new(beat)
+  List.filled_by(column_count, _ => Color.all[rng.below(Color.all.size)])
+}
+
+pub fn Show.beat(self) -> Int { @first_beat + @played }
+pub fn Show.announced_beat(self) -> Int { @first_beat + @rehearsal.length() }
+pub fn Show.beats_left(self) -> Int { @rehearsal.length() - @played }
+
+pub fn Show.play_beat(edit self) {
+  require @beats_left() > 0
+  spec beat = old @rehearsal.passings[@played]
+  claim beat.keeps_to(@rehearsal.routes, old @rehearsal.traffic[@played].parity)
+  claim beat.accounts_for(old @lanterns, @lanterns)
+  claim identical(self, Show { ..old self, lanterns: @lanterns, played: old @played + 1 })
+
+  @lanterns = @rehearsal.passings[@played].carry(@lanterns, @loads[@played])
+  @played += 1
+}

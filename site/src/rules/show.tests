@@ -1,0 +1,66 @@
+import ./helpers { all_in, at, motley, play_out, shafts }
+
+fn reachable_count(show: Show) -> Int { show.is_reachable.count(it => it) }
+
+test "the picture is there on the announced beat, and not on the one before" {
+  var show = Show(shafts([0]), motley())
+  expect show.announced_beat() == 30 and reachable_count(show) == 14
+  for _ in 0..29 { show.play_beat() }
+  expect skyline.windows.count(window => show.lanterns[window] == show.picture[window]) == 0
+  show.play_beat()
+  expect skyline.windows.count(window => show.lanterns[window] == show.picture[window]) == 14
+}
+
+test "a cut route strands its lanterns, and mending it makes its windows reachable again" {
+  var show = Show(shafts([0, 1]), all_in(:red))
+  play_out(edit show)
+
+  var cut = shafts([0, 1])
+  cut.lead(at(0, 5), :nowhere)
+  show.announce(cut, all_in(:jade))
+  play_out(edit show)
+  expect reachable_count(show) == 14
+  expect show.lanterns[at(0, 5)] == :red and show.lanterns[at(0, 6)] is none
+
+  show.announce(shafts([0, 1]), all_in(:jade))
+  play_out(edit show)
+  expect show.lanterns.count(lantern => lantern == :jade) == 28
+}
+
+// The first tower, with forks, merges, loops and dead ends all over it.
+fn tangle(edit rng: random.Rng) -> Routes {
+  var routes = shafts([0, 1, 2, 3, 4])
+  for _ in 0..rng.below(50) {
+    (column, floor) = (rng.below(5), rng.below(14))
+    next = skyline.window_at(column + rng.below(3) - 1, floor + rng.below(3) - 1)
+    routes.set_way(
+      at(column, floor),
+      if rng.chance(0.5) { :even } else { :odd },
+      if next is some(window) { :to(window) } else { :nowhere },
+    )
+  }
+
+  routes
+}
+
+test "each color's lanterns add up, however the routes are redrawn in mid-show" {
+  var rng = random.new(each(0..12))
+  var show = Show(tangle(edit rng), motley())
+  var indoors = List.filled(Color.all.size, 0)
+  for _ in 0..4 {
+    for _ in 0..rng.below(show.beats_left() + 1) {
+      beat = show.rehearsal.passings[show.played]
+      for window in skyline.windows {
+        if beat.sources[window] == :street { indoors[Int(show.loads[show.played][window])] += 1 }
+        if beat.moves[window] == :out and show.lanterns[window] is some(color) {
+          indoors[Int(color)] -= 1
+        }
+      }
+
+      show.play_beat()
+    }
+
+    expect indoors == Color.all.map(color => show.lanterns.count(lantern => lantern == color))
+    show.announce(tangle(edit rng), motley())
+  }
+}
