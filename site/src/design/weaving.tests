@@ -1,0 +1,23 @@
+import ../rules/helpers { all_in, motley, play_out }
+import ../rules/show { Show }
+
+test "woven routes reach every window, show after show" {
+  woven = weave(each(1..4))
+  expect woven.offices.count(office => office.is_fork()) > 100
+
+  var show = Show(woven, all_in(:red))
+  for _ in 0..2 {
+    expect skyline.windows.all(window => show.is_reachable[window])
+    expect show.beats_left() <= 140
+    play_out(edit show)
+    show.announce(woven, motley())
+  }
+}
+
+test "straight routes reach every window too" {
+  show = Show(straight(), motley())
+  expect skyline.windows.all(window => show.is_reachable[window])
+  expect show.beats_left() == 33 + 16
+}
+
+expect weave(1) != weave(2)
