@@ -3,10 +3,10 @@
 import random
 import ./color { Color }
 import ./loading { Picture }
-import ./passing { Lanterns, Load }
+import ./passing { Lanterns, Load, Move }
 import ./rehearsal { Rehearsal }
 import ./routes { Routes }
-import ./skyline { PerWindow, column_count, grid_size }
+import ./skyline { PerWindow, WindowId, column_count, grid_size }
 import ./turns { Traffic }
 
 // `first_beat` counts the beats of all earlier shows, and `played` those of this one so far.
@@ -87,6 +87,16 @@ pub fn confetti(beat: Int) -> Load {
 pub fn Show.beat(self) -> Int { @first_beat + @played }
 pub fn Show.announced_beat(self) -> Int { @first_beat + @rehearsal.length() }
 pub fn Show.beats_left(self) -> Int { @rehearsal.length() - @played }
+
+// These two look one beat ahead, and so give none once the picture has formed.
+pub fn Show.next_move(self, window: WindowId) -> Move? {
+  (try @rehearsal.passings.get(@played)).moves[window]
+}
+
+pub fn Show.entering(self, window: WindowId) -> Color? {
+  next = try @rehearsal.passings.get(@played)
+  if next.sources[window] == :street { @loads[@played][skyline.column_of(window)] } else { none }
+}
 
 pub fn Show.play_beat(edit self) {
   require @beats_left() > 0

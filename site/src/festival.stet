@@ -1,0 +1,59 @@
+// The festival's clock. It plays each show in real time, lingers on the picture, and announces the
+// next one.
+import ./design/gallery { Subject }
+import ./design/weaving
+import ./rules/show { Show }
+
+const fastest_beats_a_second = 6.5
+const linger_seconds = 4.5
+
+// The page opens part of the way into the first show, when there's already something to watch.
+const opening_beat = 64
+
+// `progress` says how far the lanterns are through the next beat, from 0.0 to 1.0. `flare` rises to
+// 1.0 while a picture is held, and then dies away.
+pub type Festival {
+  pub readonly show: Show,
+  pub readonly subject: Subject,
+  pub readonly progress: F64 = 0.0,
+  pub readonly flare: F64 = 0.0,
+  pub readonly time: F64 = 0.0,
+  lingered: F64 = 0.0,
+}
+
+pub fn Festival.new() -> Festival {
+  subject = Subject.all[0]
+  var show = Show(weaving.weave(1), subject.picture())
+  for _ in 0..opening_beat { show.play_beat() }
+  Festival { show, subject }
+}
+
+pub fn Festival.is_on_the_beat(self) -> Bool { @show.beats_left() == 0 }
+
+pub fn Festival.advance(edit self, seconds: F64) {
+  @time += seconds
+  @flare = (@flare + seconds * (if @is_on_the_beat() { 7.0 } else { -1.2 })).clamp(0.0, 1.0)
+  if @is_on_the_beat() { @linger(seconds) } else { @pass_lanterns(seconds * @tempo()) }
+}
+
+// The beat slows as a picture draws near, and picks up again as it dissolves.
+fn Festival.tempo(self) -> F64 {
+  from_picture = min(@show.beats_left(), @show.played + 1)
+  min(1.0 + F64(from_picture) * 0.6, fastest_beats_a_second)
+}
+
+fn Festival.pass_lanterns(edit self, beats: F64) {
+  @progress += beats
+  while @progress >= 1.0 {
+    @show.play_beat()
+    @progress = if @is_on_the_beat() { 0.0 } else { @progress - 1.0 }
+  }
+}
+
+fn Festival.linger(edit self, seconds: F64) {
+  @lingered += seconds
+  if @lingered < linger_seconds { return }
+  @lingered = 0.0
+  @subject = @subject.next()
+  @show.announce(copy @show.rehearsal.routes, @subject.picture())
+}

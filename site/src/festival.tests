@@ -1,0 +1,18 @@
+fn Festival.run_for(edit self, seconds: Int) {
+  for _ in 0..seconds * 10 { @advance(0.1) }
+}
+
+fn Festival.run_to_the_beat(edit self) {
+  while not @is_on_the_beat() { @advance(0.1) }
+}
+
+test "a picture is held for a while, and then the next is announced" {
+  var festival = Festival()
+  announced = festival.show.announced_beat()
+  festival.run_to_the_beat()
+  festival.run_for(4)
+  expect festival.show.beat() == announced and festival.flare == 1.0
+  festival.run_for(3)
+  expect festival.show.beat() > announced and festival.flare == 0.0
+  expect festival.show.picture == Subject.all[0].next().picture()
+}

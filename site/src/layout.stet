@@ -1,0 +1,23 @@
+// Where things are in the scene. Windows are one unit apart. The origin is on the street in the
+// middle of the city, and y runs down.
+import shading { Vec2, vec2 }
+import ./rules/skyline { Column, WindowId, column_count }
+
+pub const alley: F32 = 0.7
+pub const lobby_height: F32 = 1.6
+pub const waterline: F32 = 0.7
+
+const city_width: F32 = from_left(column_count - 1)
+
+fn from_left(column: Column) -> F32 { F32(column) + F32(skyline.tower_of(column)) * alley }
+
+pub fn x_of(column: Column) -> F32 { from_left(column) - city_width / 2 }
+pub fn y_of(floor: Int) -> F32 { -lobby_height - F32(floor) - 0.5 }
+
+pub fn center_of(window: WindowId) -> Vec2 {
+  vec2(x_of(skyline.column_of(window)), y_of(skyline.floor_of(window)))
+}
+
+// The middles of the doors below and above a window's column.
+pub fn street_door(window: WindowId) -> Vec2 { vec2(center_of(window).x, -0.6) }
+pub fn roof_door(window: WindowId) -> Vec2 { center_of(window) - vec2(0, 1.2) }

@@ -1,0 +1,62 @@
+// Helpers for tests that open the page with a GPU and look at what it draws.
+import shading { Vec2 }
+import test_tabs { BrowserTab, TestColor, css, open_blank_tab, wait }
+import ./layout
+import ./rules/color { Color }
+import ./rules/skyline { WindowId }
+import ./viewpoint { Viewpoint }
+
+const width = 960
+const height = 640
+
+// A software GPU is slow, so frames are few, and are only drawn when a test calls `draw`.
+pub fn open_city() -> BrowserTab {
+  tab = open_blank_tab()
+  tab.add_gpu()
+  tab.resize(width, height)
+  tab.set_frame_rate(4)
+  tab.visit("/")
+  tab.set_gpu_drawing(false)
+  wait(250ms)
+  tab
+}
+
+pub fn draw(tab: BrowserTab) {
+  tab.set_gpu_drawing(true)
+  wait(500ms)
+  tab.set_gpu_drawing(false)
+}
+
+fn pixel_of(point: Vec2) -> (F64, F64) {
+  camera = Viewpoint(width, height).camera()
+  at = (point - camera.top_left) / camera.size
+  (F64(at.x) * width, F64(at.y) * height)
+}
+
+pub fn color_at(tab: BrowserTab, point: Vec2) -> TestColor {
+  (x, y) = pixel_of(point)
+  tab.color_at(css("canvas"), x, y)
+}
+
+pub fn brightness_at(tab: BrowserTab, point: Vec2) -> Int {
+  seen = color_at(tab, point)
+  max(seen.r, max(seen.g, seen.b))
+}
+
+// The paper whose color is nearest to what's drawn there. Darkness looks like midnight.
+pub fn paper_at(tab: BrowserTab, point: Vec2) -> Color {
+  seen = color_at(tab, point)
+  nearest = Color.all.min_by(paper => {
+    (r, g, b) = (Int(paper.hex >> 16), Int((paper.hex >> 8) & 255), Int(paper.hex & 255))
+    (r - seen.r).pow(2) + (g - seen.g).pow(2) + (b - seen.b).pow(2)
+  })
+
+  nearest else panic("there are no colors")
+}
+
+pub fn papers_in(tab: BrowserTab, windows: [WindowId]) -> List<Color> {
+  windows.map(window => paper_at(tab, layout.center_of(window)))
+}
+
+// Some windows from all over the city.
+pub fn sample_windows() -> List<WindowId> { skyline.windows.filter(window => window % 41 == 0) }
