@@ -1,6 +1,10 @@
+import shading { vec2 }
 import test_tabs { open_tab, wait }
 import ./design/gallery { Subject }
-import ./looking { draw, open_city, papers_in, sample_windows }
+import ./design/weaving
+import ./layout
+import ./looking { brightness_at, color_at, draw, open_city, paper_at, papers_in, sample_windows }
+import ./rules/helpers { at }
 
 with test_tabs
 
@@ -21,4 +25,33 @@ test "confetti becomes the picture, and then dissolves" {
 
 test "a browser with no GPU is told that it needs one" {
   expect open_tab("/").is_visible("This page needs WebGPU.")
+}
+
+test "the moon is up, and there's a lit archway at just the doors that the routes have" {
+  set_time_limit(3m)
+  tab = open_city()
+  draw(tab)
+  expect paper_at(tab, vec2(-33, -31)) == :white and paper_at(tab, vec2(33, -31)) == :midnight
+
+  offices = weaving.weave(1).offices
+  for column in 0..12 {
+    is_lit = brightness_at(tab, layout.street_door(column) - vec2(0, 0.25)) > 120
+    expect is_lit == offices[column].has_street_door
+  }
+}
+
+test "on the beat, the rooms fill with light and the river mirrors the picture" {
+  set_time_limit(3m)
+  tab = open_city()
+  room_corner = layout.center_of(at(52, 13)) - vec2(0.3, 0.3)
+  draw(tab)
+  expect brightness_at(tab, room_corner) < 170
+  wait(14s)
+  draw(tab)
+  expect paper_at(tab, room_corner) == :white
+
+  // Ripples change how bright the water is, but not its hue.
+  (below_fish, below_open_water) = (color_at(tab, vec2(2, 8.7)), color_at(tab, vec2(-7, 3.2)))
+  expect below_fish.r > below_fish.b + 15
+  expect below_open_water.b > below_open_water.r + 15
 }

@@ -2,15 +2,12 @@
 // picture is still in pieces a few beats before it forms.
 import random { Rng }
 import ../rules/routes { Parity, Routes }
-import ../rules/skyline { WindowId, column_count }
+import ../rules/skyline { WindowId, Wing, column_count }
 
 const crossing_count = 110
 
 // No lantern spends more beats than this indoors, which keeps the wait for a picture short.
 const longest_journey = 124
-
-// A part of one tower whose columns are all as tall.
-data Wing { left: Int, width: Int, height: Int }
 
 pub fn straight() -> Routes {
   var laid = Routes()
@@ -23,28 +20,13 @@ pub fn straight() -> Routes {
 
 pub fn weave(seed: Int) -> Routes {
   var rng = random.new(seed), laid = Routes()
-  for wing in wings() { lay_wing(edit laid, wing, edit rng) }
+  for wing in skyline.wings { lay_wing(edit laid, wing, edit rng) }
   add_crossings(edit laid, edit rng)
   laid
 }
 
-fn wings() -> List<Wing> {
-  var found = List<Wing>()
-  for column in 0..column_count {
-    height = skyline.height_of(column)
-    is_same_tower = column > 0 and skyline.tower_of(column - 1) == skyline.tower_of(column)
-    if is_same_tower and skyline.height_of(column - 1) == height {
-      found[found.size - 1].width += 1
-    } else {
-      found.push(Wing { left: column, width: 1, height })
-    }
-  }
-
-  found
-}
-
-fn Wing.window(self, across: Int, floor: Int, is_mirrored: Bool) -> WindowId {
-  column = @left + (if is_mirrored { @width - 1 - across } else { across })
+fn window_in(wing: Wing, across: Int, floor: Int, is_mirrored: Bool) -> WindowId {
+  column = wing.left + (if is_mirrored { wing.width - 1 - across } else { across })
   skyline.window_at(column, floor) else panic("a chain strayed from its wing")
 }
 
@@ -68,9 +50,9 @@ fn lay_ribbon(edit laid: Routes, wing: Wing, strands: Int) {
       start = if is_mirrored { strands - 1 - strand } else { strand }
       (bottom, top) = (sweep * strands, (sweep + 1) * strands)
       (end, level) = (wing.width - strands + start, top - 1 - start)
-      for floor in bottom..level { chain.push(wing.window(start, floor, is_mirrored)) }
-      for across in start..end { chain.push(wing.window(across, level, is_mirrored)) }
-      for floor in level..top { chain.push(wing.window(end, floor, is_mirrored)) }
+      for floor in bottom..level { chain.push(window_in(wing, start, floor, is_mirrored)) }
+      for across in start..end { chain.push(window_in(wing, across, level, is_mirrored)) }
+      for floor in level..top { chain.push(window_in(wing, end, floor, is_mirrored)) }
     }
 
     laid.add_chain(chain)
@@ -82,9 +64,9 @@ fn lay_folds(edit laid: Routes, wing: Wing, edit rng: Rng) {
   var chain = List<WindowId>(), bottom = 0, is_mirrored = rng.chance(0.5)
   while bottom < wing.height {
     top = min(bottom + 4 + rng.below(12), wing.height)
-    for floor in bottom..top { chain.push(wing.window(0, floor, is_mirrored)) }
-    for floor in reverse bottom..top { chain.push(wing.window(1, floor, is_mirrored)) }
-    for floor in bottom..top { chain.push(wing.window(2, floor, is_mirrored)) }
+    for floor in bottom..top { chain.push(window_in(wing, 0, floor, is_mirrored)) }
+    for floor in reverse bottom..top { chain.push(window_in(wing, 1, floor, is_mirrored)) }
+    for floor in bottom..top { chain.push(window_in(wing, 2, floor, is_mirrored)) }
     (bottom, is_mirrored) = (top, not is_mirrored)
   }
 

@@ -30,6 +30,11 @@ const tower_numbers: List<Int> = number_towers()
 // Every real window, from the ground floor up.
 pub const windows: List<WindowId> = list_windows()
 
+// A part of one tower whose columns are all as tall.
+pub data Wing { left: Int, width: Int, height: Int }
+
+pub const wings: List<Wing> = list_wings()
+
 fn number_towers() -> List<Int> {
   var numbers = List<Int>()
   for number, tower in towers { numbers.grow_by(tower.size, number) }
@@ -40,6 +45,21 @@ fn list_windows() -> List<WindowId> {
   var found = List<WindowId>()
   for window in 0..grid_size {
     if exists(window) { found.push(window) }
+  }
+
+  found
+}
+
+fn list_wings() -> List<Wing> {
+  var found = List<Wing>()
+  for column in 0..column_count {
+    height = height_of(column)
+    is_same_tower = column > 0 and tower_of(column - 1) == tower_of(column)
+    if is_same_tower and height_of(column - 1) == height {
+      found[found.size - 1].width += 1
+    } else {
+      found.push(Wing { left: column, width: 1, height })
+    }
   }
 
   found
