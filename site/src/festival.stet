@@ -2,13 +2,19 @@
 // next one.
 import ./design/gallery { Subject }
 import ./design/weaving
+import ./rules/color { Color }
 import ./rules/show { Show }
+import ./rules/skyline { WindowId }
 
 const fastest_beats_a_second = 6.5
 const linger_seconds = 4.5
+pub const flight_seconds = 10.0
 
 // The page opens part of the way into the first show, when there's already something to watch.
 const opening_beat = 64
+
+// A lantern that left by the roof door above this window. `seed` decides how it flies.
+pub data Released { color: Color, window: WindowId, time: F64, seed: Int }
 
 // `progress` says how far the lanterns are through the next beat, from 0.0 to 1.0. `flare` rises to
 // 1.0 while a picture is held, and then dies away.
@@ -18,6 +24,8 @@ pub type Festival {
   pub readonly progress: F64 = 0.0,
   pub readonly flare: F64 = 0.0,
   pub readonly time: F64 = 0.0,
+  pub readonly announced_at: F64 = 0.0,
+  pub readonly released: List<Released> = [],
   lingered: F64 = 0.0,
 }
 
@@ -45,15 +53,27 @@ fn Festival.tempo(self) -> F64 {
 fn Festival.pass_lanterns(edit self, beats: F64) {
   @progress += beats
   while @progress >= 1.0 {
+    @release_lanterns()
     @show.play_beat()
     @progress = if @is_on_the_beat() { 0.0 } else { @progress - 1.0 }
+  }
+}
+
+fn Festival.release_lanterns(edit self) {
+  now = @time
+  @released.retain(lantern => now - lantern.time < flight_seconds)
+  for window in skyline.windows {
+    if @show.next_move(window) == :out and @show.lanterns[window] is some(color) {
+      seed = @show.beat() * skyline.grid_size + window
+      @released.push(Released { color, window, time: now, seed })
+    }
   }
 }
 
 fn Festival.linger(edit self, seconds: F64) {
   @lingered += seconds
   if @lingered < linger_seconds { return }
-  @lingered = 0.0
+  (@lingered, @announced_at) = (0.0, @time)
   @subject = @subject.next()
   @show.announce(copy @show.rehearsal.routes, @subject.picture())
 }

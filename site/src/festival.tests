@@ -16,3 +16,13 @@ test "a picture is held for a while, and then the next is announced" {
   expect festival.show.beat() > announced and festival.flare == 0.0
   expect festival.show.picture == Subject.all[0].next().picture()
 }
+
+test "each lantern that leaves by a roof flies off in its own color" {
+  var festival = Festival()
+  before = festival.show
+  leaving = skyline.windows.filter(window => before.next_move(window) == :out)
+  festival.advance(0.2)
+  expect not leaving.is_empty()
+  expect festival.released.map(it => it.window) == leaving
+  expect festival.released.all(it => before.lanterns[it.window] == it.color)
+}

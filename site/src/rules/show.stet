@@ -6,7 +6,7 @@ import ./loading { Picture }
 import ./passing { Lanterns, Load, Move }
 import ./rehearsal { Rehearsal }
 import ./routes { Routes }
-import ./skyline { PerWindow, WindowId, column_count, grid_size }
+import ./skyline { Column, PerWindow, WindowId, column_count, grid_size }
 import ./turns { Traffic }
 
 // `first_beat` counts the beats of all earlier shows, and `played` those of this one so far.
@@ -96,6 +96,17 @@ pub fn Show.next_move(self, window: WindowId) -> Move? {
 pub fn Show.entering(self, window: WindowId) -> Color? {
   next = try @rehearsal.passings.get(@played)
   if next.sources[window] == :street { @loads[@played][skyline.column_of(window)] } else { none }
+}
+
+// The next few lanterns that this show takes in at a street door, in order.
+pub fn Show.line_at(self, door: Column, most: Size) -> List<Color> {
+  var line = List<Color>()
+  for beat in @played..@rehearsal.length() {
+    if line.size == most { break }
+    if @rehearsal.passings[beat].sources[door] == :street { line.push(@loads[beat][door]) }
+  }
+
+  line
 }
 
 pub fn Show.play_beat(edit self) {

@@ -64,3 +64,17 @@ test "each color's lanterns add up, however the routes are redrawn in mid-show" 
     show.announce(tangle(edit rng), motley())
   }
 }
+
+test "the line at a door holds just the lanterns that go in, in their order" {
+  var routes = shafts([0, 1])
+  routes.lead(at(0, 2), :to(at(1, 3)))
+  var show = Show(routes, motley()), entered = List<Color>()
+  line = show.line_at(0, 99)
+  expect show.line_at(0, 3) == line[..3]
+  while show.beats_left() > 0 {
+    if show.entering(0) is some(color) { entered.push(color) }
+    show.play_beat()
+  }
+
+  expect entered == line and line.size < show.played
+}

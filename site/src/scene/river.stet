@@ -45,5 +45,6 @@ pub fn color_at(at: Vec2, above: Texture, camera: Camera2d, stage: Stage) -> Rgb
     reflected += above.sample((nearby - camera.top_left) / camera.size).rgb()
   }
 
-  deep_water + reflected * (0.055 * exp(depth * -0.09) * (1 + ripple * 0.6))
+  // The reflection is fainter between pictures, when lanterns are afloat on it.
+  deep_water + reflected * ((0.028 + stage.flare * 0.027) * exp(depth * -0.09) * (1 + ripple * 0.6))
 }

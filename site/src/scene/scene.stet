@@ -5,6 +5,7 @@ import shading { Camera2d, Rgb, Vec2, black, exp, smoothstep, transparent, vec2 
 import ../festival { Festival }
 import ../layout
 import ./lanterns
+import ./outdoors
 import ./river
 import ./sky
 import ./stage { Stage }
@@ -35,6 +36,9 @@ pub fn draw(canvas: HTMLCanvasElement, camera: Camera2d, festival: Festival) {
       if at.y > layout.waterline { return river.color_at(at, city, camera, stage) }
       with_glow(city.sample(pixel.uv).rgb(), glow.sample(pixel.uv).rgb())
     })
+
+    age = F32(festival.time - festival.announced_at)
+    lanterns.draw(edit pass, outdoors.afloat(festival.show, age, stage), stage)
   })
 }
 
@@ -43,7 +47,8 @@ fn draw_city(edit pass: RenderPass, festival: Festival, stage: Stage) {
   pass.fill(pixel => sky.color_at(pixel.position_2d(), stage))
   towers.draw(edit pass, show, show.rehearsal.routes, stage)
   pass.fill_with_alpha(:alpha, pixel => river.quay_at(pixel.position_2d(), stage))
-  lanterns.draw(edit pass, lanterns.indoors(show, stage), stage)
+  aloft = festival.released.map(lantern => outdoors.aloft(lantern, festival.time))
+  lanterns.draw(edit pass, aloft + lanterns.indoors(show, stage), stage)
 }
 
 // A small copy of the picture, blurred along one direction.
