@@ -2,7 +2,12 @@
 import browser
 import gpu
 import graphics
-import ./festival { Festival }
+import ./page/commands
+import ./page/controls
+import ./page/notices
+import ./page/studio
+import widgets/shortcuts
+import widgets/tooltips
 import ./scene/scene
 import ./viewpoint { Viewpoint }
 
@@ -11,7 +16,6 @@ const longest_frame_seconds = 0.25
 
 var screen: HTMLCanvasElement? = none
 var has_gpu: Bool? = none
-var running = Festival()
 
 // A browser may take its GPU away, as after a long sleep, and then have none for a while.
 task find_gpu {
@@ -32,24 +36,34 @@ task play {
   var last_frame = await Window.next_frame()
   loop {
     now = await Window.next_frame()
-    @running.advance(min((now - last_frame) / 1000.0, longest_frame_seconds))
+    studio.advance(min((now - last_frame) / 1000.0, longest_frame_seconds))
     last_frame = now
     graphics.resize_to_display(canvas)
     scene.draw(
       canvas,
       Viewpoint(F64(canvas.client_width), F64(canvas.client_height)).camera(),
-      @running,
+      studio.running,
     )
   }
 }
 
 view Page() {
-  <main>
+  var listener = shortcuts.Listener()
+
+  <main class="dark" on.keydown={if @listener.press(event, commands.all) is some(command) { commands.run(command) }}>
     <canvas
       role="img"
       aria-label="A skyline at night. Lanterns pass from window to window until they form a picture."
       on.mount={@screen = element}
     ></canvas>
-    if @has_gpu == false { <p class="notice">"This page needs WebGPU."</p> }
+    <h1>"Lanterns Passed Between Windows"</h1>
+    if @has_gpu == false {
+      <p class="no-gpu">"This page needs WebGPU."</p>
+    } else {
+      <notices.Announcement/>
+      <controls.Controls/>
+    }
+    <notices.Help/>
+    <tooltips.Tooltips/>
   </main>
 }

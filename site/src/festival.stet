@@ -7,11 +7,14 @@ import ./rules/show { Show }
 import ./rules/skyline { WindowId }
 
 const fastest_beats_a_second = 6.5
+const hurried_beats_a_second = 50.0
 const linger_seconds = 4.5
 pub const flight_seconds = 10.0
 
 // The page opens part of the way into the first show, when there's already something to watch.
 const opening_beat = 64
+
+pub type Pace = paused | steady | hurried
 
 // A lantern that left by the roof door above this window. `seed` decides how it flies.
 pub data Released { color: Color, window: WindowId, time: F64, seed: Int }
@@ -21,6 +24,7 @@ pub data Released { color: Color, window: WindowId, time: F64, seed: Int }
 pub type Festival {
   pub readonly show: Show,
   pub readonly subject: Subject,
+  pub readonly pace: Pace = :steady,
   pub readonly progress: F64 = 0.0,
   pub readonly flare: F64 = 0.0,
   pub readonly time: F64 = 0.0,
@@ -41,11 +45,32 @@ pub fn Festival.is_on_the_beat(self) -> Bool { @show.beats_left() == 0 }
 pub fn Festival.advance(edit self, seconds: F64) {
   @time += seconds
   @flare = (@flare + seconds * (if @is_on_the_beat() { 7.0 } else { -1.2 })).clamp(0.0, 1.0)
+  if @pace == :paused and @progress == 0.0 { return }
   if @is_on_the_beat() { @linger(seconds) } else { @pass_lanterns(seconds * @tempo()) }
+}
+
+// A pause lets the current beat finish, so that no lantern is left between two windows.
+pub fn Festival.pause_or_play(edit self) {
+  @pace = if @pace == :paused { :steady } else { :paused }
+}
+
+pub fn Festival.step(edit self) {
+  if @is_on_the_beat() { @move_on() }
+  (@pace, @progress) = (:paused, max(@progress, 0.001))
+}
+
+// Rushes ahead until the next picture is about to form.
+pub fn Festival.hurry(edit self) {
+  if @is_on_the_beat() { @move_on() }
+  @pace = :hurried
 }
 
 // The beat slows as a picture draws near, and picks up again as it dissolves.
 fn Festival.tempo(self) -> F64 {
+  if @pace == :hurried {
+    return min(F64(@show.beats_left()) * 2.0, hurried_beats_a_second)
+  }
+
   from_picture = min(@show.beats_left(), @show.played + 1)
   min(1.0 + F64(from_picture) * 0.6, fastest_beats_a_second)
 }
@@ -55,7 +80,8 @@ fn Festival.pass_lanterns(edit self, beats: F64) {
   while @progress >= 1.0 {
     @release_lanterns()
     @show.play_beat()
-    @progress = if @is_on_the_beat() { 0.0 } else { @progress - 1.0 }
+    if @pace == :hurried and @show.beats_left() <= 2 { @pace = :steady }
+    @progress = if @is_on_the_beat() or @pace == :paused { 0.0 } else { @progress - 1.0 }
   }
 }
 
@@ -72,7 +98,10 @@ fn Festival.release_lanterns(edit self) {
 
 fn Festival.linger(edit self, seconds: F64) {
   @lingered += seconds
-  if @lingered < linger_seconds { return }
+  if @lingered >= linger_seconds { @move_on() }
+}
+
+fn Festival.move_on(edit self) {
   (@lingered, @announced_at) = (0.0, @time)
   @subject = @subject.next()
   @show.announce(copy @show.rehearsal.routes, @subject.picture())

@@ -26,3 +26,21 @@ test "each lantern that leaves by a roof flies off in its own color" {
   expect festival.released.map(it => it.window) == leaving
   expect festival.released.all(it => before.lanterns[it.window] == it.color)
 }
+
+test "a pause finishes its beat, and a step plays just one more" {
+  var festival = Festival()
+  festival.advance(0.05)
+  festival.pause_or_play()
+  festival.run_for(2)
+  expect festival.show.beat() == opening_beat + 1 and festival.progress == 0.0
+  festival.step()
+  festival.run_for(2)
+  expect festival.show.beat() == opening_beat + 2 and festival.progress == 0.0
+}
+
+test "hurrying never skips the picture" {
+  var festival = Festival()
+  festival.hurry()
+  festival.run_for(4)
+  expect festival.is_on_the_beat() and festival.pace == :steady
+}

@@ -1,0 +1,23 @@
+// What the buttons and the keys do.
+import widgets/shortcuts { Keys }
+import ./studio
+
+pub table Command | label: Str | keys: Str {
+  pause_or_play | "Pause or play" | "k"
+  step | "Play one beat" | "."
+  hurry | "Hurry to the picture" | "h"
+  help | "How it works" | "?"
+}
+
+pub const all: List<shortcuts.Command<Command>> = Command.all.map(id => shortcuts.Command { id, label: id.label, keys: id.keys })
+
+pub var shows_help = false
+
+pub fn run(command: Command) {
+  match command {
+    :pause_or_play => studio.pause_or_play()
+    :step => studio.step()
+    :hurry => studio.hurry()
+    :help => @shows_help = not @shows_help
+  }
+}

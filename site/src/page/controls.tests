@@ -1,0 +1,27 @@
+import test_tabs { css, role, wait }
+import ../looking { open_city }
+
+with test_tabs
+
+test "the countdown follows a pause, a step and a hurry" {
+  tab = open_city()
+  tab.click("Pause or play")
+  wait(1s)
+  expect tab.texts(role(:timer)) == ["On beat 137, 71 to go"]
+  tab.press(".")
+  wait(1s)
+  expect tab.texts(role(:timer)) == ["On beat 137, 70 to go"]
+  tab.click("Hurry to the picture")
+  wait(4s)
+  expect tab.texts(role(:timer)) == ["Beat 137: now!"] and tab.is_visible("The Koi")
+  wait(5s)
+  expect tab.is_visible("The Butterfly")
+}
+
+test "the help opens and closes" {
+  tab = open_city()
+  tab.click("How it works")
+  expect tab.has_text(role(:dialog), "Hurry to the picture")
+  tab.click("Close")
+  expect tab.count(role(:dialog)) == 0
+}

@@ -1,0 +1,37 @@
+// What the page says in words.
+import widgets/dialog
+import widgets/shortcuts
+import ./commands
+import ./studio
+
+pub view Announcement() {
+  live title = studio.running.subject.title
+  live announced = studio.running.show.announced_beat()
+  live left = studio.running.show.beats_left()
+  live played = studio.running.show.played
+
+  <section class="announcement" class.now={@left == 0}>
+    <h2>{@title}</h2>
+    <progress aria-label="Beats played" value={@played} max={@played + @left}></progress>
+    <p role="timer">
+      if @left == 0 { "Beat {@announced}: now!" } else { "On beat {@announced}, {@left} to go" }
+    </p>
+  </section>
+}
+
+pub view Help() {
+  if commands.shows_help {
+    <dialog.Dialog aria-label="How it works" on.close={commands.run(:help)}>
+      <div class="stack">
+        <h2>"How it works"</h2>
+        <p>
+          "On each beat, every office passes its lantern to the next window. Each window is traced "
+          "back in time to a door and a beat, and its color is put in the line at that door. So what "
+          "looks like confetti becomes the picture, for one beat."
+        </p>
+        <shortcuts.Sheet commands={commands.all}/>
+        <button on.click={commands.run(:help)}>"Close"</button>
+      </div>
+    </dialog.Dialog>
+  }
+}
