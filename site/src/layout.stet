@@ -21,3 +21,28 @@ pub fn center_of(window: WindowId) -> Vec2 {
 // The middles of the doors below and above a window's column.
 pub fn street_door(window: WindowId) -> Vec2 { vec2(center_of(window).x, -0.6) }
 pub fn roof_door(window: WindowId) -> Vec2 { center_of(window) - vec2(0, 1.2) }
+
+// A place in line with the windows, which may be down in the street or up in the sky.
+pub data Spot { column: Column, floor: Int }
+
+// The nearest spot, unless the point is beside the city.
+pub fn spot_at(point: Vec2) -> Spot? {
+  if point.x.abs() > city_width / 2 + 1 { return none }
+
+  var column: Column = 0
+  for other in 1..column_count {
+    if (x_of(other) - point.x).abs() < (x_of(column) - point.x).abs() { column = other }
+  }
+
+  Spot { column, floor: (y_of(0) - point.y).round().to_int_clamped(-99, 99) }
+}
+
+pub fn Spot.window(self) -> WindowId? { skyline.window_at(@column, @floor) }
+pub fn Spot.center(self) -> Vec2 { vec2(x_of(@column), y_of(@floor)) }
+
+pub fn Spot.toward(self, goal: Spot) -> Spot {
+  Spot {
+    column: @column + (goal.column - @column).clamp(-1, 1),
+    floor: @floor + (goal.floor - @floor).clamp(-1, 1),
+  }
+}
