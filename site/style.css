@@ -12,6 +12,7 @@
 
 html, body { height: 100%; margin: 0; overflow: hidden; background: #0c0b1c; }
 canvas { position: fixed; inset: 0; width: 100%; height: 100%; touch-action: none; }
+canvas:not(.watch) { cursor: crosshair; }
 
 /* Words float over the scene, and let the pointer through to it. */
 h1, .announcement, .controls, .no-gpu {
@@ -22,6 +23,7 @@ h1, .announcement, .controls, .no-gpu {
   user-select: none;
 }
 
+h1, h2, p, progress { margin: 0; }
 h1 { top: 1.25rem; left: 1.5rem; max-width: 40vw; font: italic 1.15rem/1.3 var(--font-heading); }
 .no-gpu { inset: 45% 0 auto; text-align: center; }
 
@@ -29,6 +31,7 @@ h1 { top: 1.25rem; left: 1.5rem; max-width: 40vw; font: italic 1.15rem/1.3 var(-
 .announcement h2 { color: #fff2dc; font: 1.8rem/1.2 var(--font-heading); }
 .announcement progress { width: 11rem; height: 3px; }
 .announcement.now h2 { color: var(--gold); text-shadow: 0 0 18px #ff9a30; }
+.unreachable { color: #ff8fbd; }
 
 .controls { inset: auto 0.5rem 0.6rem; display: grid; gap: 0.4rem; justify-items: center; text-align: center; }
 
@@ -46,6 +49,8 @@ h1 { top: 1.25rem; left: 1.5rem; max-width: 40vw; font: italic 1.15rem/1.3 var(-
 }
 
 .toolbar > [role="group"] { display: flex; gap: 2px; }
+.toolbar button.ghost { padding-inline: 0.6rem; }
+.toolbar button.ghost[aria-pressed="true"] { color: var(--gold); background: rgb(255 190 90 / 0.16); }
 
 @media (max-width: 640px), (max-height: 480px) {
   h1 { left: 1rem; font-size: 0.95rem; }

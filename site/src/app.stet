@@ -2,12 +2,14 @@
 import browser
 import gpu
 import graphics
+import widgets/shortcuts
+import widgets/tooltips
 import ./page/commands
 import ./page/controls
 import ./page/notices
+import ./page/overlay
+import ./page/pointer
 import ./page/studio
-import widgets/shortcuts
-import widgets/tooltips
 import ./scene/scene
 import ./viewpoint { Viewpoint }
 
@@ -43,6 +45,7 @@ task play {
       canvas,
       Viewpoint(F64(canvas.client_width), F64(canvas.client_height)).camera(),
       studio.running,
+      stage => overlay.current_marks(stage),
     )
   }
 }
@@ -50,11 +53,19 @@ task play {
 view Page() {
   var listener = shortcuts.Listener()
 
-  <main class="dark" on.keydown={if @listener.press(event, commands.all) is some(command) { commands.run(command) }}>
+  <main
+    class="dark"
+    on.keydown={if @listener.press(event, commands.all) is some(command) { commands.run(command) }}
+  >
     <canvas
       role="img"
       aria-label="A skyline at night. Lanterns pass from window to window until they form a picture."
       on.mount={@screen = element}
+      class={pointer.tool.name}
+      on.pointerdown={pointer.press(event)}
+      on.pointermove={pointer.move(event)}
+      on.pointerup={pointer.lift()}
+      on.pointercancel={pointer.cancel()}
     ></canvas>
     <h1>"Lanterns Passed Between Windows"</h1>
     if @has_gpu == false {

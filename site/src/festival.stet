@@ -1,8 +1,10 @@
 // The festival's clock. It plays each show in real time, lingers on the picture, and announces the
 // next one.
+import ./design/design { Design }
 import ./design/gallery { Subject }
 import ./design/weaving
 import ./rules/color { Color }
+import ./rules/loading { Picture }
 import ./rules/show { Show }
 import ./rules/skyline { WindowId }
 
@@ -20,9 +22,11 @@ pub type Pace = paused | steady | hurried
 pub data Released { color: Color, window: WindowId, time: F64, seed: Int }
 
 // `progress` says how far the lanterns are through the next beat, from 0.0 to 1.0. `flare` rises to
-// 1.0 while a picture is held, and then dies away.
+// 1.0 while a picture is held, and then dies away. A change of plan has to wait for the end of the
+// current beat, and until then the show `is_outdated`.
 pub type Festival {
   pub readonly show: Show,
+  pub readonly design: Design,
   pub readonly subject: Subject,
   pub readonly pace: Pace = :steady,
   pub readonly progress: F64 = 0.0,
@@ -31,16 +35,25 @@ pub type Festival {
   pub readonly announced_at: F64 = 0.0,
   pub readonly released: List<Released> = [],
   lingered: F64 = 0.0,
+  is_outdated: Bool = false,
 }
 
 pub fn Festival.new() -> Festival {
   subject = Subject.all[0]
-  var show = Show(weaving.weave(1), subject.picture())
+  design = Design { routes: weaving.weave(1) }
+  var show = Show(design.routes, subject.picture())
   for _ in 0..opening_beat { show.play_beat() }
-  Festival { show, subject }
+  Festival { show, design, subject }
 }
 
 pub fn Festival.is_on_the_beat(self) -> Bool { @show.beats_left() == 0 }
+
+pub fn Festival.picture(self) -> Picture { @design.painting else @subject.picture() }
+
+pub fn Festival.redesign(edit self, take design: Design) {
+  (@design, @is_outdated) = (design, true)
+  if @progress == 0.0 { @announce() }
+}
 
 pub fn Festival.advance(edit self, seconds: F64) {
   @time += seconds
@@ -80,6 +93,7 @@ fn Festival.pass_lanterns(edit self, beats: F64) {
   while @progress >= 1.0 {
     @release_lanterns()
     @show.play_beat()
+    if @is_outdated { @announce() }
     if @pace == :hurried and @show.beats_left() <= 2 { @pace = :steady }
     @progress = if @is_on_the_beat() or @pace == :paused { 0.0 } else { @progress - 1.0 }
   }
@@ -102,7 +116,11 @@ fn Festival.linger(edit self, seconds: F64) {
 }
 
 fn Festival.move_on(edit self) {
-  (@lingered, @announced_at) = (0.0, @time)
   @subject = @subject.next()
-  @show.announce(copy @show.rehearsal.routes, @subject.picture())
+  @announce()
+}
+
+fn Festival.announce(edit self) {
+  (@lingered, @announced_at, @is_outdated) = (0.0, @time, false)
+  @show.announce(@design.routes, @picture())
 }

@@ -44,3 +44,18 @@ test "hurrying never skips the picture" {
   festival.run_for(4)
   expect festival.is_on_the_beat() and festival.pace == :steady
 }
+
+test "a new design is announced when the current beat ends, and is shown from then on" {
+  var festival = Festival()
+  painting = List.filled(skyline.grid_size, Color.pink)
+  festival.advance(0.1)
+  festival.redesign(Design { routes: weaving.straight(), painting })
+  expect festival.show.picture != painting
+  festival.advance(0.1)
+  expect festival.show.first_beat == opening_beat + 1
+  for _ in 0..2 {
+    festival.run_to_the_beat()
+    expect skyline.windows.all(window => festival.show.lanterns[window] == :pink)
+    festival.run_for(6)
+  }
+}

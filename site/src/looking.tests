@@ -60,3 +60,16 @@ pub fn papers_in(tab: BrowserTab, windows: [WindowId]) -> List<Color> {
 
 // Some windows from all over the city.
 pub fn sample_windows() -> List<WindowId> { skyline.windows.filter(window => window % 41 == 0) }
+
+pub fn point_at(tab: BrowserTab, point: Vec2) {
+  (x, y) = pixel_of(point)
+  tab.point_at(css("canvas"), x, y)
+}
+
+pub fn drag(tab: BrowserTab, from: WindowId, to: WindowId) {
+  point_at(tab, layout.center_of(from))
+  tab.pointer_down()
+  point_at(tab, layout.center_of(to))
+  tab.pointer_up()
+  wait(1s)
+}

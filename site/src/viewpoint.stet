@@ -16,3 +16,9 @@ pub fn Viewpoint.camera(self) -> Camera2d {
   size = @window * (whole_size / @window).max_abs_component()
   Camera2d { top_left: whole_center - size / 2, size }
 }
+
+// x and y are CSS pixels from the window's top left corner.
+pub fn Viewpoint.point_under(self, x: F64, y: F64) -> Vec2 {
+  camera = @camera()
+  camera.top_left + vec2(F32(x), F32(y)) / @window * camera.size
+}

@@ -1,8 +1,8 @@
 // All that a designer decides.
+import random
 import ../rules/loading { Picture }
 import ../rules/routes { Routes }
 import ../rules/skyline
-import random
 
 const storm_breaks = 3
 
@@ -17,5 +17,7 @@ pub fn Design.raise_storm(edit self, seed: Int) {
     office.even is :to(_) and not office.is_fork()
   })
 
-  for window in rng.sample(exposed, min(storm_breaks, exposed.size)) { @routes.lead(window, :nowhere) }
+  for window in rng.sample(exposed, min(storm_breaks, exposed.size)) {
+    @routes.lead(window, :nowhere)
+  }
 }

@@ -1,20 +1,30 @@
 // What the buttons and the keys do.
 import widgets/shortcuts { Keys }
+import ./pointer
 import ./studio
 
-pub table Command | label: Str | keys: Str {
-  pause_or_play | "Pause or play" | "k"
-  step | "Play one beat" | "."
-  hurry | "Hurry to the picture" | "h"
-  help | "How it works" | "?"
+pub table Command | label: Str             | keys: Str {
+  watch           | "Watch"                | "w"
+  route           | "Route"                | "r"
+  fork            | "Fork"                 | "f"
+  cut             | "Cut"                  | "c"
+  pause_or_play   | "Pause or play"        | "k"
+  step            | "Play one beat"        | "."
+  hurry           | "Hurry to the picture" | "h"
+  help            | "How it works"         | "?"
 }
 
-pub const all: List<shortcuts.Command<Command>> = Command.all.map(id => shortcuts.Command { id, label: id.label, keys: id.keys })
+pub const all: List<shortcuts.Command<Command>> =
+  Command.all.map(id => shortcuts.Command { id, label: id.label, keys: id.keys })
 
 pub var shows_help = false
 
 pub fn run(command: Command) {
   match command {
+    :watch => pointer.take_up(:watch)
+    :route => pointer.take_up(:route)
+    :fork => pointer.take_up(:fork)
+    :cut => pointer.take_up(:cut)
     :pause_or_play => studio.pause_or_play()
     :step => studio.step()
     :hurry => studio.hurry()

@@ -1,13 +1,21 @@
 // The toolbar.
 import icons { Icon }
 import ./commands { Command }
+import ./pointer { Tool }
 import ./studio
 
 pub view Controls() {
   live is_paused = studio.running.pace == :paused
 
   <footer class="controls">
+    <p class="hint">{pointer.tool.hint}</p>
     <div class="toolbar">
+      <div role="group" aria-label="Tools">
+        <ToolButton command={:watch} tool={:watch}><Icon name={icons.eye}/></ToolButton>
+        <ToolButton command={:route} tool={:route}><Icon name={icons.route}/></ToolButton>
+        <ToolButton command={:fork} tool={:fork}><Icon name={icons.split}/></ToolButton>
+        <ToolButton command={:cut} tool={:cut}><Icon name={icons.scissors}/></ToolButton>
+      </div>
       <div role="group" aria-label="The beat">
         <Button command={:pause_or_play}>
           <Icon name={if @is_paused { icons.play } else { icons.pause }}/>
@@ -20,9 +28,16 @@ pub view Controls() {
   </footer>
 }
 
+view ToolButton(command: Command, tool: Tool, children: view()) {
+  <Button command={command} aria-pressed={pointer.tool == tool}>
+    children()
+    <span class="wide-only">{command.label}</span>
+  </Button>
+}
+
 view Button(command: Command, children: view(), ...button) {
   <button
-    class="ghost icon"
+    class="ghost"
     aria-label={command.label}
     data-tip={command.label}
     data-tip-keys={command.keys.upper_ascii()}

@@ -1,6 +1,7 @@
 // What the page says in words.
 import widgets/dialog
 import widgets/shortcuts
+import ../rules/skyline
 import ./commands
 import ./studio
 
@@ -9,12 +10,16 @@ pub view Announcement() {
   live announced = studio.running.show.announced_beat()
   live left = studio.running.show.beats_left()
   live played = studio.running.show.played
+  live unreachable = skyline.windows.size - studio.running.show.is_reachable.count(it => it)
 
   <section class="announcement" class.now={@left == 0}>
     <h2>{@title}</h2>
     <progress aria-label="Beats played" value={@played} max={@played + @left}></progress>
     <p role="timer">
       if @left == 0 { "Beat {@announced}: now!" } else { "On beat {@announced}, {@left} to go" }
+    </p>
+    <p role="status" class="unreachable">
+      if @unreachable > 0 { "{@unreachable.with_noun("window", "windows")} out of reach" }
     </p>
   </section>
 }
@@ -28,6 +33,15 @@ pub view Help() {
           "On each beat, every office passes its lantern to the next window. Each window is traced "
           "back in time to a door and a beat, and its color is put in the line at that door. So what "
           "looks like confetti becomes the picture, for one beat."
+        </p>
+        <p>
+          "A window that no new lantern will reach on that beat is outlined in pink. With the Route "
+          "tool, look for a red cross, where a route stops, and join it to a green ring, where one "
+          "starts from nothing."
+        </p>
+        <p>
+          "A fork feeds only every other window on each of its branches. To fill the gaps, fork two "
+          "routes into each other."
         </p>
         <shortcuts.Sheet commands={commands.all}/>
         <button on.click={commands.run(:help)}>"Close"</button>

@@ -32,6 +32,10 @@ pub fn parity_of(beat: Int) -> Parity {
 
 pub fn Office.is_fork(self) -> Bool { @even != @odd }
 
+pub fn Office.ways(self) -> List<Way> {
+  if @is_fork() { [@even, @odd] } else { [@even] }
+}
+
 pub fn Routes.new() -> Routes { Routes { offices: List.filled(grid_size, Office {}) } }
 
 pub fn Routes.way(self, from: WindowId, parity: Parity) -> Way {

@@ -5,6 +5,7 @@ import shading { Camera2d, Rgb, Vec2, black, exp, smoothstep, transparent, vec2 
 import ../festival { Festival }
 import ../layout
 import ./lanterns
+import ./marks { Mark }
 import ./outdoors
 import ./river
 import ./sky
@@ -13,7 +14,12 @@ import ./towers
 
 const glow_pixels = 256
 
-pub fn draw(canvas: HTMLCanvasElement, camera: Camera2d, festival: Festival) {
+pub fn draw(
+  canvas: HTMLCanvasElement,
+  camera: Camera2d,
+  festival: Festival,
+  overlay: fn(Stage) -> List<Mark>,
+) {
   var frame = Frame.new(canvas)
   stage = Stage {
     time: F32(festival.time),
@@ -39,6 +45,7 @@ pub fn draw(canvas: HTMLCanvasElement, camera: Camera2d, festival: Festival) {
 
     age = F32(festival.time - festival.announced_at)
     lanterns.draw(edit pass, outdoors.afloat(festival.show, age, stage), stage)
+    marks.draw(edit pass, overlay(stage), stage)
   })
 }
 

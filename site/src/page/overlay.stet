@@ -1,0 +1,26 @@
+// Chooses what's drawn over the city, to suit the tool.
+import ../scene/marks { Mark }
+import ../scene/plans
+import ../scene/stage { Stage }
+import ./pointer
+import ./studio
+
+pub fn current_marks(stage: Stage) -> List<Mark> {
+  outlines = plans.unreachable(studio.running.show, stage)
+  match pointer.tool {
+    :watch => outlines
+    :route | :fork | :cut => {
+      routes = pointer.draft?.design.routes else studio.running.design.routes
+      yielding(plans.blinds(), stage) + outlines + yielding(plans.route_map(routes, stage), stage)
+    }
+  }
+}
+
+// These marks make way for the picture on its beat, unless a person is in the middle of a stroke.
+fn yielding(take marks: List<Mark>, stage: Stage) -> List<Mark> {
+  if pointer.draft is none and stage.flare > 0 {
+    for edit mark in marks { mark.color.a *= 1 - stage.flare }
+  }
+
+  marks
+}

@@ -1,0 +1,50 @@
+import shading { vec2 }
+import test_tabs { BrowserTab, css }
+import ../design/weaving
+import ../layout { center_of }
+import ../looking { color_at, drag, draw, open_city, paper_at }
+import ../rules/helpers { at }
+import ../rules/skyline { WindowId }
+
+with test_tabs
+
+fn next_after(window: WindowId) -> WindowId {
+  :to(next) = weaving.weave(1).offices[window].even else panic("the route ends here")
+  next
+}
+
+// An outline is thinner than a pixel here, so this looks across it.
+fn is_outlined(tab: BrowserTab, window: WindowId) -> Bool {
+  [0.36, 0.42, 0.48].any(x => {
+    seen = color_at(tab, center_of(window) + vec2(F32(x), 0.25))
+    seen.r > 150 and seen.b > seen.g + 20
+  })
+}
+
+test "a cut leaves windows outlined and a dead end marked, until the route is drawn again" {
+  set_time_limit(3m)
+  tab = open_city()
+  (broken, beyond) = (at(2, 3), next_after(at(2, 3)))
+  tab.click("Cut")
+  drag(tab, broken, broken)
+  draw(tab)
+  expect tab.has_text(css(".unreachable"), "windows out of reach")
+  expect is_outlined(tab, next_after(beyond)) and paper_at(tab, center_of(broken)) == :red
+
+  tab.click("Route")
+  drag(tab, broken, beyond)
+  draw(tab)
+  expect not tab.has_text(css("main"), "out of reach")
+  expect not is_outlined(tab, next_after(beyond)) and paper_at(tab, center_of(broken)) != :red
+}
+
+test "a new fork is drawn in gold, and the merge that it makes in blue" {
+  set_time_limit(3m)
+  tab = open_city()
+  (from, to) = (at(2, 3), at(3, 3))
+  tab.click("Fork")
+  drag(tab, from, to)
+  draw(tab)
+  expect paper_at(tab, center_of(from).mix(center_of(to), 0.5)) == :gold
+  expect paper_at(tab, center_of(to)) == :sky
+}
