@@ -51,6 +51,10 @@ h1 { top: 1.25rem; left: 1.5rem; max-width: 40vw; font: italic 1.15rem/1.3 var(-
 .toolbar > [role="group"] { display: flex; gap: 2px; }
 .toolbar button.ghost { padding-inline: 0.6rem; }
 .toolbar button.ghost[aria-pressed="true"] { color: var(--gold); background: rgb(255 190 90 / 0.16); }
+.toolbar input[type="range"] { width: 5rem; }
+
+.swatch { width: 1.6rem; height: 1.6rem; min-height: 0; margin: auto 1px; border: 1px solid var(--edge); border-radius: 50%; }
+.swatch[aria-pressed="true"] { box-shadow: 0 0 0 2px #0c0b1c, 0 0 0 4px white; }
 
 @media (max-width: 640px), (max-height: 480px) {
   h1 { left: 1rem; font-size: 0.95rem; }

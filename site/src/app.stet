@@ -65,6 +65,7 @@ view Page() {
       on.pointerdown={pointer.press(event)}
       on.pointermove={pointer.move(event)}
       on.pointerup={pointer.lift()}
+      on.pointerleave={pointer.leave(event)}
       on.pointercancel={pointer.cancel()}
     ></canvas>
     <h1>"Lanterns Passed Between Windows"</h1>

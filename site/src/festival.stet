@@ -50,9 +50,17 @@ pub fn Festival.is_on_the_beat(self) -> Bool { @show.beats_left() == 0 }
 
 pub fn Festival.picture(self) -> Picture { @design.painting else @subject.picture() }
 
+pub fn Festival.title(self) -> Text { if @design.painting is none { @subject.title } else { "Your Picture" } }
+
 pub fn Festival.redesign(edit self, take design: Design) {
   (@design, @is_outdated) = (design, true)
   if @progress == 0.0 { @announce() }
+}
+
+// Goes back to the gallery, at this picture.
+pub fn Festival.feature(edit self, subject: Subject) {
+  @subject = subject
+  @redesign(Design { routes: @design.routes })
 }
 
 pub fn Festival.advance(edit self, seconds: F64) {

@@ -47,7 +47,7 @@ pub fn brightness_at(tab: BrowserTab, point: Vec2) -> Int {
 pub fn paper_at(tab: BrowserTab, point: Vec2) -> Color {
   seen = color_at(tab, point)
   nearest = Color.all.min_by(paper => {
-    (r, g, b) = (Int(paper.hex >> 16), Int((paper.hex >> 8) & 255), Int(paper.hex & 255))
+    (r, g, b) = paper.channels()
     (r - seen.r).pow(2) + (g - seen.g).pow(2) + (b - seen.b).pow(2)
   })
 

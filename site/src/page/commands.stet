@@ -5,9 +5,12 @@ import ./studio
 
 pub table Command | label: Str             | keys: Str {
   watch           | "Watch"                | "w"
+  paint | "Paint" | "p"
   route           | "Route"                | "r"
   fork            | "Fork"                 | "f"
   cut             | "Cut"                  | "c"
+  undo | "Undo" | "z"
+  redo | "Redo" | "y"
   pause_or_play   | "Pause or play"        | "k"
   step            | "Play one beat"        | "."
   hurry           | "Hurry to the picture" | "h"
@@ -22,9 +25,12 @@ pub var shows_help = false
 pub fn run(command: Command) {
   match command {
     :watch => pointer.take_up(:watch)
+    :paint => pointer.take_up(:paint)
     :route => pointer.take_up(:route)
     :fork => pointer.take_up(:fork)
     :cut => pointer.take_up(:cut)
+    :undo => studio.undo_change()
+    :redo => studio.redo_change()
     :pause_or_play => studio.pause_or_play()
     :step => studio.step()
     :hurry => studio.hurry()

@@ -1,5 +1,6 @@
 // The toolbar.
 import icons { Icon }
+import ./choices
 import ./commands { Command }
 import ./pointer { Tool }
 import ./studio
@@ -9,12 +10,24 @@ pub view Controls() {
 
   <footer class="controls">
     <p class="hint">{pointer.tool.hint}</p>
+    if pointer.tool == :paint { <choices.Paintbox/> }
     <div class="toolbar">
       <div role="group" aria-label="Tools">
         <ToolButton command={:watch} tool={:watch}><Icon name={icons.eye}/></ToolButton>
+        <ToolButton command={:paint} tool={:paint}><Icon name={icons.brush}/></ToolButton>
         <ToolButton command={:route} tool={:route}><Icon name={icons.route}/></ToolButton>
         <ToolButton command={:fork} tool={:fork}><Icon name={icons.split}/></ToolButton>
         <ToolButton command={:cut} tool={:cut}><Icon name={icons.scissors}/></ToolButton>
+      </div>
+      <div role="group" aria-label="The design">
+        <choices.PictureMenu/>
+        <choices.RoutesMenu/>
+        <Button command={:undo} disabled={not studio.history.can_undo()}>
+          <Icon name={icons.undo_2}/>
+        </Button>
+        <Button command={:redo} disabled={not studio.history.can_redo()}>
+          <Icon name={icons.redo_2}/>
+        </Button>
       </div>
       <div role="group" aria-label="The beat">
         <Button command={:pause_or_play}>

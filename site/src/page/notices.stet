@@ -6,7 +6,7 @@ import ./commands
 import ./studio
 
 pub view Announcement() {
-  live title = studio.running.subject.title
+  live title = studio.running.title()
   live announced = studio.running.show.announced_beat()
   live left = studio.running.show.beats_left()
   live played = studio.running.show.played

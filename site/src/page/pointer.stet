@@ -2,11 +2,13 @@
 import shading { Vec2 }
 import ../design/design { Design }
 import ../design/strokes { Nib, Stroke }
+import ../rules/color { Color }
 import ../viewpoint { Viewpoint }
 import ./studio
 
 pub table Tool | hint: Str {
-  watch        | "Sit back, or take up a tool to redraw the routes."
+  watch        | "Sit back, or take up a tool to paint a picture or redraw the routes."
+  paint        | "Paint the windows. The doors are loaded afresh after each stroke."
   route        | "Drag from window to window. Start in the street or end in the sky to make a door."
   fork         | "Drag away from a route to fork it. Gold forks alternate, and blue merges take turns."
   cut          | "Drag over windows or street doors to take their routes away."
@@ -16,13 +18,23 @@ pub table Tool | hint: Str {
 pub data Draft { stroke: Stroke, design: Design }
 
 pub var tool = Tool.watch
+pub var paper = Color.gold
+pub var brush_size = 2
 pub var draft: Draft? = none
 
+// Where the pointer is in the scene.
+pub var at: Vec2? = none
+
+pub live brush_radius = F32(@brush_size) - 0.5
+
 pub fn take_up(chosen: Tool) { @tool = chosen }
+pub fn choose_paper(chosen: Color) { @paper = chosen }
+pub fn resize_brush(size: Int) { @brush_size = size }
 
 fn nib() -> Nib? {
   match @tool {
     :watch => none
+    :paint => :paint(@paper, @brush_radius)
     :route => :route
     :fork => :fork
     :cut => :cut
@@ -36,12 +48,15 @@ fn point_of(event: PointerEvent) -> Vec2 {
 pub fn press(event: PointerEvent) {
   if event.button != 0 { return }
   stroke = Stroke(nib() else return, point_of(event))
-  @draft = Draft { stroke, design: studio.running.design }
+  var design = studio.running.design
+  if @tool == :paint { design.painting = studio.running.picture() }
+  @draft = Draft { stroke, design }
   move(event)
 }
 
 pub fn move(event: PointerEvent) {
   point = point_of(event)
+  @at = point
   if edit @draft is some(draft) { draft.stroke.extend(edit draft.design, point) }
 }
 
@@ -50,3 +65,8 @@ pub fn lift() {
 }
 
 pub fn cancel() { @draft = none }
+
+// A finger leaves as soon as it's lifted, but still counts as pointing at what it touched.
+pub fn leave(event: PointerEvent) {
+  if not event.touch { @at = none }
+}

@@ -1,8 +1,8 @@
 import shading { vec2 }
-import test_tabs { BrowserTab, css }
+import test_tabs { BrowserTab, becomes_true, css }
 import ../design/weaving
 import ../layout { center_of }
-import ../looking { color_at, drag, draw, open_city, paper_at }
+import ../looking { color_at, drag, draw, open_city, paper_at, papers_in }
 import ../rules/helpers { at }
 import ../rules/skyline { WindowId }
 
@@ -47,4 +47,23 @@ test "a new fork is drawn in gold, and the merge that it makes in blue" {
   draw(tab)
   expect paper_at(tab, center_of(from).mix(center_of(to), 0.5)) == :gold
   expect paper_at(tab, center_of(to)) == :sky
+}
+
+test "paint shows at once as a plan, and later in lanterns" {
+  set_time_limit(3m)
+  tab = open_city()
+  across_stroke = [18, 19, 20, 21, 22].map(floor => at(35, floor))
+  tab.click("Picture")
+  tab.click("Blank canvas")
+  tab.click("lime")
+  drag(tab, at(30, 20), at(40, 20))
+  draw(tab)
+  expect tab.is_visible("Your Picture")
+  expect papers_in(tab, across_stroke) == [:midnight, :lime, :lime, :lime, :midnight]
+
+  tab.click("Watch")
+  tab.click("Hurry to the picture")
+  expect becomes_true(8s, () => tab.has_text(css(".announcement"), "now!"))
+  draw(tab)
+  expect papers_in(tab, across_stroke) == [:midnight, :lime, :lime, :lime, :midnight]
 }

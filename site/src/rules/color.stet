@@ -12,3 +12,8 @@ pub table Color | hex: u32 {
   violet        | 0x8c3ce8
   white         | 0xfff2dc
 }
+
+// Red, green and blue, each from 0 to 255.
+pub fn Color.channels(self) -> (Int, Int, Int) {
+  (Int(@hex >> 16), Int((@hex >> 8) & 255), Int(@hex & 255))
+}

@@ -1,11 +1,12 @@
-// The designer's view of the city: its routes, and what needs repair.
+// The designer's view of the city: its picture, its routes, and what needs repair.
 import shading { Rgba, Vec2, rgba, sin }
 import ../layout { center_of }
+import ../rules/loading { Picture }
 import ../rules/routes { Routes, Way }
 import ../rules/show { Show }
 import ../rules/skyline { WindowId }
 import ./marks { Mark }
-import ./stage { Stage }
+import ./stage { Stage, light_of }
 
 const blind = rgba(0.002, 0.004, 0.014, 0.85)
 const plain_route = rgba(0.3, 0.38, 0.6, 1)
@@ -20,6 +21,12 @@ pub fn unreachable(show: Show, stage: Stage) -> List<Mark> {
     .filter(window => not show.is_reachable[window])
     .map(window => Mark.around(:outline, center_of(window), 0.42, color))
 }
+
+pub fn intended(picture: Picture) -> List<Mark> {
+  skyline.windows.map(window => Mark.around(:tile, center_of(window), 0.46, light_of(picture[window]).with_alpha(0.95)))
+}
+
+pub fn brush(at: Vec2, radius: F32) -> Mark { Mark.around(:ring, at, radius + 0.2, rgba(1, 1, 1, 0.9)) }
 
 // Blinds dim the lanterns, so that the routes can be read over them.
 pub fn blinds() -> List<Mark> {
