@@ -2,6 +2,7 @@
 import icons { Icon }
 import ./choices
 import ./commands { Command }
+import ./notices
 import ./pointer { Tool }
 import ./studio
 
@@ -9,7 +10,7 @@ pub view Controls() {
   live is_paused = studio.running.pace == :paused
 
   <footer class="controls">
-    <p class="hint">{pointer.tool.hint}</p>
+    <notices.Hint/>
     if pointer.tool == :paint { <choices.Paintbox/> }
     <div class="toolbar">
       <div role="group" aria-label="Tools">

@@ -1,8 +1,10 @@
 // What the page says in words.
 import widgets/dialog
 import widgets/shortcuts
+import ../journey
 import ../rules/skyline
 import ./commands
+import ./pointer
 import ./studio
 
 pub view Announcement() {
@@ -22,6 +24,16 @@ pub view Announcement() {
       if @unreachable > 0 { "{@unreachable.with_noun("window", "windows")} out of reach" }
     </p>
   </section>
+}
+
+pub view Hint() {
+  <p class="hint">
+    if pointer.tool == :watch and pointer.window is some(window) {
+      {journey.describe(studio.running.show, window)}
+    } else {
+      {pointer.tool.hint}
+    }
+  </p>
 }
 
 pub view Help() {

@@ -1,14 +1,16 @@
 // Chooses what's drawn over the city, to suit the tool.
+import ../journey
 import ../scene/marks { Mark }
 import ../scene/plans
 import ../scene/stage { Stage }
+import ../scene/thread
 import ./pointer
 import ./studio
 
 pub fn current_marks(stage: Stage) -> List<Mark> {
   outlines = plans.unreachable(studio.running.show, stage)
   match pointer.tool {
-    :watch => outlines
+    :watch => outlines + (traced(stage) else [])
     :paint => {
       picture = pointer.draft?.design.painting else studio.running.picture()
       var marks = yielding(plans.intended(picture), stage) + outlines
@@ -20,6 +22,11 @@ pub fn current_marks(stage: Stage) -> List<Mark> {
       yielding(plans.blinds(), stage) + outlines + yielding(plans.route_map(routes, stage), stage)
     }
   }
+}
+
+fn traced(stage: Stage) -> List<Mark>? {
+  show = studio.running.show
+  thread.marks_of(try journey.ending_at(show, try pointer.window), show.played, stage)
 }
 
 // These marks make way for the picture on its beat, unless a person is in the middle of a stroke.

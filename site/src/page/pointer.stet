@@ -2,12 +2,13 @@
 import shading { Vec2 }
 import ../design/design { Design }
 import ../design/strokes { Nib, Stroke }
+import ../layout
 import ../rules/color { Color }
 import ../viewpoint { Viewpoint }
 import ./studio
 
 pub table Tool | hint: Str {
-  watch        | "Sit back, or take up a tool to paint a picture or redraw the routes."
+  watch        | "Point at a window to trace its lantern back to a door."
   paint        | "Paint the windows. The doors are loaded afresh after each stroke."
   route        | "Drag from window to window. Start in the street or end in the sky to make a door."
   fork         | "Drag away from a route to fork it. Gold forks alternate, and blue merges take turns."
@@ -25,6 +26,7 @@ pub var draft: Draft? = none
 // Where the pointer is in the scene.
 pub var at: Vec2? = none
 
+pub live window = if @at is some(at) { layout.spot_at(at)?.window() } else { none }
 pub live brush_radius = F32(@brush_size) - 0.5
 
 pub fn take_up(chosen: Tool) { @tool = chosen }

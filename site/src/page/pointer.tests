@@ -1,8 +1,8 @@
 import shading { vec2 }
 import test_tabs { BrowserTab, becomes_true, css }
 import ../design/weaving
-import ../layout { center_of }
-import ../looking { color_at, drag, draw, open_city, paper_at, papers_in }
+import ../layout { center_of, street_door }
+import ../looking { color_at, drag, draw, open_city, paper_at, papers_in, point_at }
 import ../rules/helpers { at }
 import ../rules/skyline { WindowId }
 
@@ -66,4 +66,20 @@ test "paint shows at once as a plan, and later in lanterns" {
   expect becomes_true(8s, () => tab.has_text(css(".announcement"), "now!"))
   draw(tab)
   expect papers_in(tab, across_stroke) == [:midnight, :lime, :lime, :lime, :midnight]
+}
+
+test "pointing at a window traces its lantern back to the door where it will go in" {
+  set_time_limit(3m)
+  tab = open_city()
+  offices = weaving.weave(1).offices
+  door = offices.find_where(office => office.has_street_door) else panic("there are no doors")
+  second = next_after(door)
+  tab.click("Paint")
+  tab.click("pink")
+  drag(tab, second, second)
+  tab.click("Watch")
+  point_at(tab, center_of(second))
+  draw(tab)
+  expect tab.has_text(css(".hint"), "This window's pink lantern goes in at door 1 on beat")
+  expect paper_at(tab, center_of(second)) == :pink and paper_at(tab, street_door(door)) == :pink
 }
