@@ -35,6 +35,10 @@ h1 { top: 1.25rem; left: 1.5rem; max-width: 40vw; font: italic 1.15rem/1.3 var(-
 
 .controls { inset: auto 0.5rem 0.6rem; display: grid; gap: 0.4rem; justify-items: center; text-align: center; }
 
+/* Up close there's no dark sky or water behind the words, so they bring their own. */
+.zoomed h1 { opacity: 0; }
+.zoomed :is(.announcement, .hint) { border-radius: 2px; background: var(--glass); box-shadow: 0 0 0 0.35rem var(--glass); }
+
 .toolbar {
   display: flex;
   flex-wrap: wrap;

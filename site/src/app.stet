@@ -11,7 +11,6 @@ import ./page/overlay
 import ./page/pointer
 import ./page/studio
 import ./scene/scene
-import ./viewpoint { Viewpoint }
 
 // A hidden tab gets no frames, so the time between two of them is limited.
 const longest_frame_seconds = 0.25
@@ -41,12 +40,8 @@ task play {
     studio.advance(min((now - last_frame) / 1000.0, longest_frame_seconds))
     last_frame = now
     graphics.resize_to_display(canvas)
-    scene.draw(
-      canvas,
-      Viewpoint(F64(canvas.client_width), F64(canvas.client_height)).camera(),
-      studio.running,
-      stage => overlay.current_marks(stage),
-    )
+    pointer.resize(canvas.client_width, canvas.client_height)
+    scene.draw(canvas, pointer.outlook.camera(), studio.running, stage => overlay.current_marks(stage))
   }
 }
 
@@ -55,6 +50,7 @@ view Page() {
 
   <main
     class="dark"
+    class.zoomed={pointer.outlook.zoom > 1}
     on.keydown={if @listener.press(event, commands.all) is some(command) { commands.run(command) }}
   >
     <canvas
@@ -64,9 +60,11 @@ view Page() {
       class={pointer.tool.name}
       on.pointerdown={pointer.press(event)}
       on.pointermove={pointer.move(event)}
-      on.pointerup={pointer.lift()}
+      on.pointerup={pointer.lift(event)}
       on.pointerleave={pointer.leave(event)}
-      on.pointercancel={pointer.cancel()}
+      on.pointercancel={pointer.cancel(event)}
+      on.wheel.prevent={pointer.turn_wheel(event)}
+      on.contextmenu={event.prevent_default()}
     ></canvas>
     <h1>"Lanterns Passed Between Windows"</h1>
     if @has_gpu == false {

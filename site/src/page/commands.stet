@@ -9,11 +9,13 @@ pub table Command | label: Str             | keys: Str {
   route           | "Route"                | "r"
   fork            | "Fork"                 | "f"
   cut             | "Cut"                  | "c"
-  undo | "Undo" | "z"
-  redo | "Redo" | "y"
+  undo | "Undo" | "mod+z"
+  redo | "Redo" | "mod+shift+z"
   pause_or_play   | "Pause or play"        | "k"
   step            | "Play one beat"        | "."
   hurry           | "Hurry to the picture" | "h"
+  zoom_in | "Look closer" | "i"
+  zoom_out | "Stand back" | "o"
   help            | "How it works"         | "?"
 }
 
@@ -34,6 +36,8 @@ pub fn run(command: Command) {
     :pause_or_play => studio.pause_or_play()
     :step => studio.step()
     :hurry => studio.hurry()
+    :zoom_in => pointer.zoom_by(2)
+    :zoom_out => pointer.zoom_by(0.5)
     :help => @shows_help = not @shows_help
   }
 }

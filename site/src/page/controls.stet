@@ -54,7 +54,7 @@ view Button(command: Command, children: view(), ...button) {
     class="ghost"
     aria-label={command.label}
     data-tip={command.label}
-    data-tip-keys={command.keys.upper_ascii()}
+    data-tip-keys={command.keys.replace("mod", "ctrl/⌘").upper_ascii()}
     on.click={commands.run(command)}
     ...
   >

@@ -1,5 +1,6 @@
 // The tool that a person holds, and what the pointer does with it.
-import shading { Vec2 }
+import shading { Vec2, vec2 }
+import extra/gestures
 import ../design/design { Design }
 import ../design/strokes { Nib, Stroke }
 import ../layout
@@ -8,7 +9,7 @@ import ../viewpoint { Viewpoint }
 import ./studio
 
 pub table Tool | hint: Str {
-  watch        | "Point at a window to trace its lantern back to a door."
+  watch        | "Point at a window to trace its lantern back to a door. Scroll or pinch to look closer."
   paint        | "Paint the windows. The doors are loaded afresh after each stroke."
   route        | "Drag from window to window. Start in the street or end in the sky to make a door."
   fork         | "Drag away from a route to fork it. Gold forks alternate, and blue merges take turns."
@@ -22,6 +23,8 @@ pub var tool = Tool.watch
 pub var paper = Color.gold
 pub var brush_size = 2
 pub var draft: Draft? = none
+pub var outlook = Viewpoint(1, 1)
+var pressed = gestures.Pointers()
 
 // Where the pointer is in the scene.
 pub var at: Vec2? = none
@@ -43,32 +46,59 @@ fn nib() -> Nib? {
   }
 }
 
-fn point_of(event: PointerEvent) -> Vec2 {
-  Viewpoint(event.width, event.height).point_under(event.x, event.y)
-}
+fn place(x: F64, y: F64) -> Vec2 { vec2(F32(x), F32(y)) }
+fn point_of(event: PointerEvent) -> Vec2 { @outlook.point_under(place(event.x, event.y)) }
 
+// A second finger or another button drops the stroke, and moves the view instead.
 pub fn press(event: PointerEvent) {
-  if event.button != 0 { return }
-  stroke = Stroke(nib() else return, point_of(event))
-  var design = studio.running.design
-  if @tool == :paint { design.painting = studio.running.picture() }
-  @draft = Draft { stroke, design }
+  @pressed.press(event)
+  @draft = if event.button == 0 and @pressed.count() == 1 {
+    new_draft(point_of(event))
+  } else {
+    none
+  }
+
   move(event)
 }
 
+fn new_draft(point: Vec2) -> Draft? {
+  stroke = Stroke(try nib(), point)
+  var design = studio.running.design
+  if @tool == :paint { design.painting = studio.running.picture() }
+  Draft { stroke, design }
+}
+
 pub fn move(event: PointerEvent) {
+  if @pressed.move(event) is some(motion) and @draft is none { move_view(motion) }
   point = point_of(event)
   @at = point
   if edit @draft is some(draft) { draft.stroke.extend(edit draft.design, point) }
 }
 
-pub fn lift() {
-  if @draft.take() is some(draft) { studio.adopt(draft.design) }
+pub fn lift(event: PointerEvent) {
+  @pressed.lift(event)
+  finished = @draft.take() else return
+
+  // A brush that changed no window shouldn't stop the gallery.
+  if @tool == :paint and finished.design.painting == studio.running.picture() { return }
+  studio.adopt(finished.design)
 }
 
-pub fn cancel() { @draft = none }
+pub fn cancel(event: PointerEvent) {
+  @pressed.cancel(event)
+  @draft = none
+}
 
 // A finger leaves as soon as it's lifted, but still counts as pointing at what it touched.
 pub fn leave(event: PointerEvent) {
   if not event.touch { @at = none }
+}
+
+pub fn resize(width: Int, height: Int) { @outlook.resize(width, height) }
+pub fn zoom_by(scale: F32) { @outlook.zoom_by(scale) }
+pub fn turn_wheel(event: PointerEvent) { move_view(gestures.wheel(event, always_zooms: true)) }
+
+fn move_view(motion: gestures.Motion) {
+  to = place(motion.x, motion.y)
+  @outlook.follow(to - place(motion.dx, motion.dy), to, F32(motion.scale))
 }

@@ -1,5 +1,5 @@
 import shading { vec2 }
-import test_tabs { BrowserTab, becomes_true, css }
+import test_tabs { BrowserTab, becomes_true, css, wait }
 import ../design/weaving
 import ../layout { center_of, street_door }
 import ../looking { color_at, drag, draw, open_city, paper_at, papers_in, point_at }
@@ -82,4 +82,23 @@ test "pointing at a window traces its lantern back to the door where it will go 
   draw(tab)
   expect tab.has_text(css(".hint"), "This window's pink lantern goes in at door 1 on beat")
   expect paper_at(tab, center_of(second)) == :pink and paper_at(tab, street_door(door)) == :pink
+}
+
+test "a pinch zooms in, and neither it nor a dab at the sky paints anything" {
+  set_time_limit(3m)
+  tab = open_city()
+  tab.click("Paint")
+  point_at(tab, vec2(-33, -31))
+  tab.pointer_down()
+  tab.pointer_up()
+
+  // The first finger starts on a tower, and the moon ends up where there was only sky.
+  tab.finger_down(css("canvas"), 94.0, 247.0)
+  tab.finger_down(css("canvas"), 94.0, 127.0, finger: 2)
+  tab.finger_move(css("canvas"), 94.0, 487.0)
+  tab.finger_up()
+  tab.finger_up(finger: 2)
+  draw(tab)
+  expect paper_at(tab, vec2(-33, -35)) == :white
+  expect tab.is_visible("The Koi") and tab.is_disabled("Undo")
 }
