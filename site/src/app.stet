@@ -41,7 +41,12 @@ task play {
     last_frame = now
     graphics.resize_to_display(canvas)
     pointer.resize(canvas.client_width, canvas.client_height)
-    scene.draw(canvas, pointer.outlook.camera(), studio.running, stage => overlay.current_marks(stage))
+    scene.draw(
+      canvas,
+      pointer.outlook.camera(),
+      studio.running,
+      stage => overlay.current_marks(stage),
+    )
   }
 }
 

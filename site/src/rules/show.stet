@@ -88,7 +88,7 @@ pub fn Show.beat(self) -> Int { @first_beat + @played }
 pub fn Show.announced_beat(self) -> Int { @first_beat + @rehearsal.length() }
 pub fn Show.beats_left(self) -> Int { @rehearsal.length() - @played }
 
-// These two look one beat ahead, and so give none once the picture has formed.
+// These three look one beat ahead, and so give none once the picture has formed.
 pub fn Show.next_move(self, window: WindowId) -> Move? {
   (try @rehearsal.passings.get(@played)).moves[window]
 }
@@ -96,6 +96,11 @@ pub fn Show.next_move(self, window: WindowId) -> Move? {
 pub fn Show.entering(self, window: WindowId) -> Color? {
   next = try @rehearsal.passings.get(@played)
   if next.sources[window] == :street { @loads[@played][skyline.column_of(window)] } else { none }
+}
+
+pub fn Show.next_lantern(self, window: WindowId) -> Color? {
+  next = try @rehearsal.passings.get(@played)
+  if next.sources[window] is :window(from) { @lanterns[from] } else { @entering(window) }
 }
 
 // The next few lanterns that this show takes in at a street door, in order.

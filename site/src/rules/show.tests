@@ -57,7 +57,9 @@ test "each color's lanterns add up, however the routes are redrawn in mid-show" 
         }
       }
 
+      foreseen = skyline.windows.map(window => show.next_lantern(window))
       show.play_beat()
+      expect foreseen == skyline.windows.map(window => show.lanterns[window])
     }
 
     expect indoors == Color.all.map(color => show.lanterns.count(lantern => lantern == color))

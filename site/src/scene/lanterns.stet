@@ -10,9 +10,9 @@ import ../rules/show { Show }
 import ../rules/skyline { WindowId }
 import ./stage { Stage, light_of, to_box }
 
-const radius: F32 = 0.33
+const radius: F32 = 0.3
 const flame = rgb(1, 0.75, 0.4)
-const lacquer = rgb(0.1, 0.045, 0.015)
+const lacquer = rgb(0.04, 0.016, 0.006)
 
 // A lantern's halo reaches this many times as far as its paper.
 const halo: F32 = 2.4

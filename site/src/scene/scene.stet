@@ -33,8 +33,10 @@ pub fn draw(
     draw_city(edit pass, festival, stage)
   })
 
-  widened = blur(edit frame, city, vec2(0.3, 0) / camera.size)
-  glow = blur(edit frame, widened, vec2(0, 0.3) / camera.size)
+  // Up close, samples that were any farther apart would show as stripes.
+  spacing = (vec2(0.3, 0.3) / camera.size).min(vec2(2, 2) / glow_pixels)
+  widened = blur(edit frame, city, vec2(spacing.x, 0))
+  glow = blur(edit frame, widened, vec2(0, spacing.y))
   frame.render_to_screen(black, (edit pass) => {
     pass.camera = camera
     pass.fill(pixel => {

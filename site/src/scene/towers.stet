@@ -29,7 +29,7 @@ pub fn draw(edit pass: RenderPass, show: Show, routes: Routes, stage: Stage) {
     (pixel, wall) => wall.color_at(pixel.position_2d(), stage),
   )
   pass.draw_quads(
-    gpu.Buffer.of(skyline.windows.map(window => room_of(show, window))),
+    gpu.Buffer.of(skyline.windows.map(window => room_of(show, window, stage))),
     :alpha,
     room => Quad.square(room.at, 0.5),
     (pixel, room) => room.color_at(pixel.position_2d() - room.at, stage),
@@ -78,8 +78,9 @@ fn Wall.color_at(self, point: Vec2, stage: Stage) -> Rgba {
   color.with_alpha(stage.cover(min(body, min(cornice, mast))))
 }
 
-fn room_of(show: Show, window: WindowId) -> Room {
-  light = show.lanterns[window].map(light_of) else black
+fn room_of(show: Show, window: WindowId, stage: Stage) -> Room {
+  leaving = show.lanterns[window].map(light_of) else black
+  light = leaving.mix(show.next_lantern(window).map(light_of) else black, stage.stride)
   Room {
     at: layout.center_of(window),
     light,
@@ -92,7 +93,7 @@ fn Room.color_at(self, at: Vec2, stage: Stage) -> Rgba {
   from_head = at - vec2(@worker, 0.08 + stage.flare * 0.27)
   worker =
     min(from_head.length() - 0.085, to_box(from_head - vec2(0, 0.3), 0.15, 0.21, corner: 0.11))
-  lit = unlit_room + @light * mix(0.07, 0.95 - at.length(), stage.flare)
+  lit = unlit_room + @light * mix(0.1, 0.95 - at.length(), stage.flare)
   opening = to_box(at, mix(0.39, 0.44, stage.flare), mix(0.4, 0.44, stage.flare), corner: 0.04)
   (lit * (1 - stage.cover(worker) * 0.85)).with_alpha(stage.cover(opening))
 }
