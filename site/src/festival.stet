@@ -2,7 +2,6 @@
 // next one.
 import ./design/design { Design }
 import ./design/gallery { Subject }
-import ./design/weaving
 import ./rules/color { Color }
 import ./rules/loading { Picture }
 import ./rules/show { Show }
@@ -38,11 +37,10 @@ pub type Festival {
   is_outdated: Bool = false,
 }
 
-pub fn Festival.new() -> Festival {
+pub fn Festival.new(take design: Design) -> Festival {
   subject = Subject.all[0]
-  design = Design { routes: weaving.weave(1) }
   var show = Show(design.routes, subject.picture())
-  for _ in 0..opening_beat { show.play_beat() }
+  for _ in 0..min(opening_beat, show.beats_left() / 2) { show.play_beat() }
   Festival { show, design, subject }
 }
 
@@ -50,7 +48,9 @@ pub fn Festival.is_on_the_beat(self) -> Bool { @show.beats_left() == 0 }
 
 pub fn Festival.picture(self) -> Picture { @design.painting else @subject.picture() }
 
-pub fn Festival.title(self) -> Text { if @design.painting is none { @subject.title } else { "Your Picture" } }
+pub fn Festival.title(self) -> Text {
+  if @design.painting is none { @subject.title } else { "Your Picture" }
+}
 
 pub fn Festival.redesign(edit self, take design: Design) {
   (@design, @is_outdated) = (design, true)

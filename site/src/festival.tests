@@ -1,3 +1,5 @@
+import ./design/weaving
+
 fn Festival.run_for(edit self, seconds: Int) {
   for _ in 0..seconds * 10 { @advance(0.1) }
 }
@@ -7,7 +9,7 @@ fn Festival.run_to_the_beat(edit self) {
 }
 
 test "a picture is held for a while, and then the next is announced" {
-  var festival = Festival()
+  var festival = Festival(Design())
   announced = festival.show.announced_beat()
   festival.run_to_the_beat()
   festival.run_for(4)
@@ -18,7 +20,7 @@ test "a picture is held for a while, and then the next is announced" {
 }
 
 test "each lantern that leaves by a roof flies off in its own color" {
-  var festival = Festival()
+  var festival = Festival(Design())
   before = festival.show
   leaving = skyline.windows.filter(window => before.next_move(window) == :out)
   festival.advance(0.2)
@@ -28,7 +30,7 @@ test "each lantern that leaves by a roof flies off in its own color" {
 }
 
 test "a pause finishes its beat, and a step plays just one more" {
-  var festival = Festival()
+  var festival = Festival(Design())
   festival.advance(0.05)
   festival.pause_or_play()
   festival.run_for(2)
@@ -39,14 +41,14 @@ test "a pause finishes its beat, and a step plays just one more" {
 }
 
 test "hurrying never skips the picture" {
-  var festival = Festival()
+  var festival = Festival(Design())
   festival.hurry()
   festival.run_for(4)
   expect festival.is_on_the_beat() and festival.pace == :steady
 }
 
 test "a new design is announced when the current beat ends, and is shown from then on" {
-  var festival = Festival()
+  var festival = Festival(Design())
   painting = List.filled(skyline.grid_size, Color.pink)
   festival.advance(0.1)
   festival.redesign(Design { routes: weaving.straight(), painting })

@@ -5,17 +5,17 @@ import ./studio
 
 pub table Command | label: Str             | keys: Str {
   watch           | "Watch"                | "w"
-  paint | "Paint" | "p"
+  paint           | "Paint"                | "p"
   route           | "Route"                | "r"
   fork            | "Fork"                 | "f"
   cut             | "Cut"                  | "c"
-  undo | "Undo" | "mod+z"
-  redo | "Redo" | "mod+shift+z"
+  undo            | "Undo"                 | "mod+z"
+  redo            | "Redo"                 | "mod+shift+z"
   pause_or_play   | "Pause or play"        | "k"
   step            | "Play one beat"        | "."
   hurry           | "Hurry to the picture" | "h"
-  zoom_in | "Look closer" | "i"
-  zoom_out | "Stand back" | "o"
+  zoom_in         | "Look closer"          | "i"
+  zoom_out        | "Stand back"           | "o"
   help            | "How it works"         | "?"
 }
 

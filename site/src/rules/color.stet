@@ -1,3 +1,5 @@
+import json { Json }
+
 // The papers that lanterns are made of. `hex` is the color as CSS writes it.
 pub table Color | hex: u32 {
   midnight      | 0x1c2466
@@ -12,6 +14,8 @@ pub table Color | hex: u32 {
   violet        | 0x8c3ce8
   white         | 0xfff2dc
 }
+
+pub Color is Json
 
 // Red, green and blue, each from 0 to 255.
 pub fn Color.channels(self) -> (Int, Int, Int) {

@@ -1,4 +1,5 @@
 // The passing routes: where each office hands its lantern, and where the doors are.
+import json { Json }
 import ./skyline { PerWindow, WindowId, grid_size }
 
 pub type Parity = even | odd
@@ -10,6 +11,10 @@ pub data Office { even: Way = :nowhere, odd: Way = :nowhere, has_street_door: Bo
 
 pub type Routes { pub readonly offices: PerWindow<Office> }
   claim every window in 0..grid_size { fits(window, @offices[window]) }
+
+pub Way is Json
+pub Office is Json
+pub Routes is Json
 
 // Lanterns pass only between neighbors, and doors open only onto the street or a roof.
 fn fits(window: WindowId, office: Office) -> Bool {

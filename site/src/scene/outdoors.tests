@@ -1,5 +1,5 @@
 import test_tabs { BrowserTab, wait }
-import ../festival { Festival }
+import ../design/design { Design }
 import ../looking { brightness_at, draw, open_city }
 
 // How many of the points along a line are lit.
@@ -9,7 +9,7 @@ fn count_lit(tab: BrowserTab, from: Vec2, to: Vec2) -> Int {
 
 test "lanterns wait on the river, and rise from the roofs" with test_tabs {
   set_time_limit(3m)
-  offices = Festival().show.rehearsal.routes.offices
+  offices = Design().routes.offices
   door = layout.street_door(
     skyline.windows.first_where(it => it > 34 and offices[it].has_street_door) else 0
   )

@@ -23,10 +23,19 @@ pub fn unreachable(show: Show, stage: Stage) -> List<Mark> {
 }
 
 pub fn intended(picture: Picture) -> List<Mark> {
-  skyline.windows.map(window => Mark.around(:tile, center_of(window), 0.46, light_of(picture[window]).with_alpha(0.95)))
+  skyline.windows.map(
+    window => Mark.around(
+      :tile,
+      center_of(window),
+      0.46,
+      light_of(picture[window]).with_alpha(0.95),
+    )
+  )
 }
 
-pub fn brush(at: Vec2, radius: F32) -> Mark { Mark.around(:ring, at, radius + 0.2, rgba(1, 1, 1, 0.9)) }
+pub fn brush(at: Vec2, radius: F32) -> Mark {
+  Mark.around(:ring, at, radius + 0.2, rgba(1, 1, 1, 0.9))
+}
 
 // Blinds dim the lanterns, so that the routes can be read over them.
 pub fn blinds() -> List<Mark> {
