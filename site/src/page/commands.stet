@@ -1,5 +1,6 @@
 // What the buttons and the keys do.
 import widgets/shortcuts { Keys }
+import ./chimes
 import ./pointer
 import ./studio
 
@@ -16,6 +17,7 @@ pub table Command | label: Str             | keys: Str {
   hurry           | "Hurry to the picture" | "h"
   zoom_in         | "Look closer"          | "i"
   zoom_out        | "Stand back"           | "o"
+  chimes | "Chimes" | "m"
   help            | "How it works"         | "?"
 }
 
@@ -38,6 +40,7 @@ pub fn run(command: Command) {
     :hurry => studio.hurry()
     :zoom_in => pointer.zoom_by(2)
     :zoom_out => pointer.zoom_by(0.5)
+    :chimes => chimes.toggle()
     :help => @shows_help = not @shows_help
   }
 }

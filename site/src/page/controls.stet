@@ -1,5 +1,6 @@
 // The toolbar.
 import icons { Icon }
+import ./chimes
 import ./choices
 import ./commands { Command }
 import ./notices
@@ -36,6 +37,9 @@ pub view Controls() {
         </Button>
         <Button command={:step}><Icon name={icons.step_forward}/></Button>
         <Button command={:hurry}><Icon name={icons.fast_forward}/></Button>
+        <Button command={:chimes} aria-pressed={chimes.is_on}>
+          <Icon name={if chimes.is_on { icons.bell } else { icons.bell_off }}/>
+        </Button>
         <Button command={:help}><Icon name={icons.info}/></Button>
       </div>
     </div>

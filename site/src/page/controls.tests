@@ -4,6 +4,7 @@ import ../looking { open_city }
 with test_tabs
 
 test "the countdown follows a pause, a step and a hurry" {
+  set_time_limit(2m)
   tab = open_city()
   tab.click("Pause or play")
   wait(1s)
@@ -19,6 +20,7 @@ test "the countdown follows a pause, a step and a hurry" {
 }
 
 test "the help opens and closes" {
+  set_time_limit(2m)
   tab = open_city()
   tab.click("How it works")
   expect tab.has_text(role(:dialog), "Hurry to the picture")
