@@ -27,17 +27,36 @@ h1, h2, p, progress { margin: 0; }
 h1 { top: 1.25rem; left: 1.5rem; max-width: 40vw; font: italic 1.15rem/1.3 var(--font-heading); }
 .no-gpu { inset: 45% 0 auto; text-align: center; }
 
-.announcement { top: 1rem; right: 1.5rem; display: grid; gap: 0.4rem; justify-items: end; font-variant-numeric: tabular-nums; }
+.announcement {
+  top: 1rem;
+  right: 1.5rem;
+  display: grid;
+  gap: 0.4rem;
+  justify-items: end;
+  font-variant-numeric: tabular-nums;
+}
+
 .announcement h2 { color: #fff2dc; font: 1.8rem/1.2 var(--font-heading); }
 .announcement progress { width: 11rem; height: 3px; }
 .announcement.now h2 { color: var(--gold); text-shadow: 0 0 18px #ff9a30; }
 .unreachable { color: #ff8fbd; }
 
-.controls { inset: auto 0.5rem 0.6rem; display: grid; gap: 0.4rem; justify-items: center; text-align: center; }
+.controls {
+  inset: auto 0.5rem 0.6rem;
+  display: grid;
+  gap: 0.4rem;
+  justify-items: center;
+  text-align: center;
+}
 
-/* Up close there's no dark sky or water behind the words, so they bring their own. */
+/* Words that may lie over something bright bring their own darkness. */
 .zoomed h1 { opacity: 0; }
-.zoomed :is(.announcement, .hint) { border-radius: 2px; background: var(--glass); box-shadow: 0 0 0 0.35rem var(--glass); }
+
+.zoomed .announcement, .hint {
+  border-radius: 2px;
+  background: var(--glass);
+  box-shadow: 0 0 0 0.35rem var(--glass);
+}
 
 .toolbar {
   display: flex;
@@ -54,10 +73,23 @@ h1 { top: 1.25rem; left: 1.5rem; max-width: 40vw; font: italic 1.15rem/1.3 var(-
 
 .toolbar > [role="group"] { display: flex; gap: 2px; }
 .toolbar button.ghost { padding-inline: 0.6rem; }
-.toolbar button.ghost[aria-pressed="true"] { color: var(--gold); background: rgb(255 190 90 / 0.16); }
+
+.toolbar button.ghost[aria-pressed="true"] {
+  color: var(--gold);
+  background: rgb(255 190 90 / 0.16);
+}
+
 .toolbar input[type="range"] { width: 5rem; }
 
-.swatch { width: 1.6rem; height: 1.6rem; min-height: 0; margin: auto 1px; border: 1px solid var(--edge); border-radius: 50%; }
+.swatch {
+  width: 1.6rem;
+  height: 1.6rem;
+  min-height: 0;
+  margin: auto 1px;
+  border: 1px solid var(--edge);
+  border-radius: 50%;
+}
+
 .swatch[aria-pressed="true"] { box-shadow: 0 0 0 2px #0c0b1c, 0 0 0 4px white; }
 
 @media (max-width: 640px), (max-height: 480px) {

@@ -60,7 +60,7 @@ view Page() {
   >
     <canvas
       role="img"
-      aria-label="A skyline at night. Lanterns pass from window to window until they form a picture."
+      aria-label="A skyline at night, whose lanterns pass between windows to form a picture."
       on.mount={@screen = element}
       class={pointer.tool.name}
       on.pointerdown={pointer.press(event)}

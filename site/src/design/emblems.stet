@@ -41,7 +41,7 @@ pub fn lotus(point: Vec2) -> Color {
 
 pub fn rainbow(point: Vec2) -> Color {
   at = mirrored(point)
-  for puff in [vec2(13.5, 7), vec2(18.5, 9), vec2(23.5, 8), vec2(28, 6.5)] {
+  for puff in [vec2(13.5, 7), vec2(18.5, 8), vec2(23.5, 8), vec2(28, 6.5)] {
     if at.y > 4.5 and (at - puff).length() < 3.4 { return :white }
   }
 

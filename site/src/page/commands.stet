@@ -17,7 +17,7 @@ pub table Command | label: Str             | keys: Str {
   hurry           | "Hurry to the picture" | "h"
   zoom_in         | "Look closer"          | "i"
   zoom_out        | "Stand back"           | "o"
-  chimes | "Chimes" | "m"
+  chimes          | "Chimes"               | "m"
   help            | "How it works"         | "?"
 }
 

@@ -40,23 +40,25 @@ pub view Help() {
   if commands.shows_help {
     <dialog.Dialog aria-label="How it works" on.close={commands.run(:help)}>
       <div class="stack">
-        <h2>"How it works"</h2>
+        <header class="row">
+          <h2>"How it works"</h2>
+          <button class="end" on.click={commands.run(:help)}>"Close"</button>
+        </header>
         <p>
-          "On each beat, every office passes its lantern to the next window. Each window is traced "
-          "back in time to a door and a beat, and its color is put in the line at that door. So what "
-          "looks like confetti becomes the picture, for one beat."
+          "On each beat, every office passes its lantern to the next window. Each window is "
+          "traced back in time to a door and a beat, and its color is put in the line at that "
+          "door. So what looks like confetti becomes the picture, for one beat."
         </p>
         <p>
-          "A window that no new lantern will reach on that beat is outlined in pink. With the Route "
-          "tool, look for a red cross, where a route stops, and join it to a green ring, where one "
-          "starts from nothing."
+          "A window that no new lantern will reach on that beat is outlined in pink. With the "
+          "Route tool, look for a red cross, where a route stops, and join it to a green ring, "
+          "where one starts from nothing."
         </p>
         <p>
-          "A fork feeds only every other window on each of its branches. To fill the gaps, fork two "
-          "routes into each other."
+          "A fork feeds only every other window on each of its branches. To fill the gaps, fork "
+          "two routes into each other."
         </p>
         <shortcuts.Sheet commands={commands.all}/>
-        <button on.click={commands.run(:help)}>"Close"</button>
       </div>
     </dialog.Dialog>
   }

@@ -9,10 +9,10 @@ import ../viewpoint { Viewpoint }
 import ./studio
 
 pub table Tool | hint: Str {
-  watch        | "Point at a window to trace its lantern back to a door. Scroll or pinch to look closer."
+  watch        | "Point at a window to trace its lantern. Scroll or pinch to look closer."
   paint        | "Paint the windows. The doors are loaded afresh after each stroke."
   route        | "Drag from window to window. Start in the street or end in the sky to make a door."
-  fork         | "Drag away from a route to fork it. Gold forks alternate, and blue merges take turns."
+  fork         | "Drag off a route to fork it. Gold forks alternate, and blue merges take turns."
   cut          | "Drag over windows or street doors to take their routes away."
 }
 
