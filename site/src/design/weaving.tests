@@ -1,5 +1,6 @@
 import ../rules/helpers { all_in, motley, play_out }
 import ../rules/show { Show }
+import ./design { Design }
 
 test "woven routes reach every window, show after show" {
   woven = weave(each(1..4))
@@ -21,3 +22,15 @@ test "straight routes reach every window too" {
 }
 
 expect weave(1) != weave(2)
+
+test "a city that has jammed recovers in one show once it's woven anew" {
+  seed = each(1..4)
+  var damaged = Design { routes: weave(seed) }
+  damaged.raise_storm(seed)
+
+  var show = Show(damaged.routes, motley())
+  play_out(edit show)
+  expect skyline.windows.any(window => not show.is_reachable[window])
+  show.announce(weave(seed + 10), motley())
+  expect skyline.windows.all(window => show.is_reachable[window])
+}

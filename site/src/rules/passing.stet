@@ -27,15 +27,14 @@ pub type Passing { pub readonly moves: PerWindow<Move>, pub readonly sources: Pe
 pub fn Passing.new(routes: Routes, traffic: Traffic) -> Passing {
   claim result.keeps_to(routes, traffic.parity)
   claim every window in 0..grid_size { result.starts_held(window) == traffic.is_held[window] }
+  claim result.is_prompt(routes, traffic.parity)
 
   givers = turns.choose_givers(routes, traffic)
   waits = turns.find_waiting(routes, traffic, givers)
   Passing {
     moves: List.filled_by(grid_size, from => move_of(routes, traffic, from, waits[from])),
-    sources: List.filled_by(grid_size, next => if waits[next] {
-      :window(next)
-    } else {
-      givers[next]
+    sources: List.filled_by(grid_size, next => {
+      if waits[next] { :window(next) } else { givers[next] }
     }),
   }
 }
@@ -56,6 +55,16 @@ pub spec fn Passing.keeps_to(self, routes: Routes, parity: Parity) -> Bool {
     (if @moves[window] is :to(next) { next == window or way == :to(next) })
       and (if @moves[window] == :out { way == :roof_door })
       and (if @sources[window] == :street { routes.offices[window].has_street_door })
+  }
+}
+
+// No lantern waits, indoors or in the street, while the place ahead of it is left empty.
+spec fn Passing.is_prompt(self, routes: Routes, parity: Parity) -> Bool {
+  every window in 0..grid_size {
+    way = routes.way(window, parity)
+    has_no_room = way == :nowhere or (way is :to(next) and @ends_held(next))
+    (if @moves[window] == :to(window) { has_no_room })
+      and (if routes.offices[window].has_street_door { @ends_held(window) })
   }
 }
 

@@ -32,6 +32,16 @@ pub fn choose_givers(routes: Routes, traffic: Traffic) -> PerWindow<Source> {
     result[window] == :nobody or offers(routes, traffic, result[window], window)
   }
 
+  claim every from in 0..grid_size {
+    if traffic.is_held[from] and routes.way(from, traffic.parity) is :to(next) {
+      result[next] != :nobody
+    }
+  }
+
+  claim every window in 0..grid_size {
+    if routes.offices[window].has_street_door { result[window] != :nobody }
+  }
+
   var givers: PerWindow<Source> = List.filled(grid_size, Source.nobody)
   for window in 0..grid_size {
     if routes.offices[window].has_street_door { offer(edit givers, traffic, :street, window) }
