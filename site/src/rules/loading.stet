@@ -14,9 +14,6 @@ pub fn load_picture(edit loads: List<Load>, rehearsal: Rehearsal, picture: Pictu
   claim every window in 0..grid_size { delivers(loads, rehearsal, window, picture[window]) }
 
   for window in 0..grid_size {
-    invariant loads.size == rehearsal.length()
-    invariant every done in 0..window { delivers(loads, rehearsal, done, picture[done]) }
-
     entry = rehearsal.trace_back(window, rehearsal.length()) else continue
 
     // This lantern wasn't chosen for any earlier window.

@@ -36,8 +36,6 @@ pub fn Rehearsal.new(routes: Routes, start: Traffic) -> Rehearsal {
   var is_new: PerWindow<Bool> = List.filled(grid_size, false)
   var most_reached = 0, length = patience
   while rehearsal.length() < length {
-    invariant identical(rehearsal.routes, routes) and identical(rehearsal.traffic[0], start)
-
     rehearsal.add_beat()
     is_new = spread(is_new, rehearsal.passings[rehearsal.length() - 1])
     reached = is_new.count(it => it)

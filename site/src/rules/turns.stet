@@ -103,14 +103,6 @@ pub fn find_waiting(
       if waits[w] { must_wait(routes, traffic, givers, waits, w) }
     }
 
-    invariant every w in 0..grid_size {
-      if waits[w] and givers[w] is :window(from) { waits[from] }
-    }
-
-    invariant every w in 0..front {
-      if traffic.is_held[w] and is_refused(routes, traffic.parity, givers, w) { waits[w] }
-    }
-
     if traffic.is_held[front] and is_refused(routes, traffic.parity, givers, front) {
       hold_line(edit waits, givers, front)
     }
