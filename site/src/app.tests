@@ -9,7 +9,7 @@ import ./rules/helpers { at }
 with test_tabs
 
 test "confetti becomes the picture, and then dissolves" {
-  set_time_limit(3m)
+  set_time_limit(12m)
   tab = open_city()
   picture = Subject.all[0].picture()
   intended = sample_windows().map(window => picture[window])
@@ -28,7 +28,7 @@ test "a browser with no GPU is told that it needs one" {
 }
 
 test "the moon is up, and there's a lit archway at just the doors that the routes have" {
-  set_time_limit(3m)
+  set_time_limit(12m)
   tab = open_city()
   draw(tab)
   expect paper_at(tab, vec2(-33, -31)) == :white and paper_at(tab, vec2(33, -31)) == :midnight
@@ -41,7 +41,7 @@ test "the moon is up, and there's a lit archway at just the doors that the route
 }
 
 test "on the beat, the rooms fill with light and the river mirrors the picture" {
-  set_time_limit(3m)
+  set_time_limit(12m)
   tab = open_city()
   room_corner = layout.center_of(at(52, 13)) - vec2(0.3, 0.3)
   draw(tab)

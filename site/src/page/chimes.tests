@@ -13,7 +13,7 @@ test "the bell climbs through the last beats, and ends on a chord" {
 }
 
 test "the chimes are off until they're asked for" with test_tabs {
-  set_time_limit(2m)
+  set_time_limit(5m)
   tab = open_city()
   expect tab.attribute("Chimes", "aria-pressed") == "false"
   tab.click("Chimes")

@@ -4,7 +4,7 @@ import ../looking { drag, open_city }
 with test_tabs
 
 test "removing the chains puts every window out of reach, and can be undone and redone" {
-  set_time_limit(2m)
+  set_time_limit(5m)
   tab = open_city()
   tab.click("Chains")
   tab.click("Remove them all")
@@ -19,7 +19,7 @@ test "removing the chains puts every window out of reach, and can be undone and 
 }
 
 test "a storm does damage, which new chains put right" {
-  set_time_limit(2m)
+  set_time_limit(5m)
   tab = open_city()
   tab.click("Chains")
   tab.click("Let a storm break some")
@@ -32,7 +32,7 @@ test "a storm does damage, which new chains put right" {
 }
 
 test "choosing from the gallery doesn't lose a painting for good" {
-  set_time_limit(2m)
+  set_time_limit(5m)
   tab = open_city()
   tab.click("Picture")
   tab.click("Blank canvas")

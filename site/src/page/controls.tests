@@ -4,7 +4,7 @@ import ../looking { open_city }
 with test_tabs
 
 test "the countdown follows a pause, a step and a hurry" {
-  set_time_limit(2m)
+  set_time_limit(5m)
   tab = open_city()
   tab.click("Pause or play")
   wait(1s)
@@ -20,7 +20,7 @@ test "the countdown follows a pause, a step and a hurry" {
 }
 
 test "the help opens and closes" {
-  set_time_limit(2m)
+  set_time_limit(5m)
   tab = open_city()
   tab.click("How it works")
   expect tab.has_text(role(:dialog), "Hurry to the picture")

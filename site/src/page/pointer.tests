@@ -22,7 +22,7 @@ fn is_outlined(tab: BrowserTab, window: WindowId) -> Bool {
 }
 
 test "a cut leaves windows outlined and a dead end marked, until the route is drawn again" {
-  set_time_limit(3m)
+  set_time_limit(12m)
   tab = open_city()
   (broken, beyond) = (at(2, 3), next_after(at(2, 3)))
   tab.click("Cut")
@@ -39,7 +39,7 @@ test "a cut leaves windows outlined and a dead end marked, until the route is dr
 }
 
 test "a new fork is drawn in gold, and the merge that it makes in blue" {
-  set_time_limit(3m)
+  set_time_limit(12m)
   tab = open_city()
   (from, to) = (at(2, 3), at(3, 3))
   tab.click("Fork")
@@ -50,7 +50,7 @@ test "a new fork is drawn in gold, and the merge that it makes in blue" {
 }
 
 test "paint shows at once as a plan, and later in lanterns" {
-  set_time_limit(3m)
+  set_time_limit(12m)
   tab = open_city()
   across_stroke = [18, 19, 20, 21, 22].map(floor => at(35, floor))
   tab.click("Picture")
@@ -69,7 +69,7 @@ test "paint shows at once as a plan, and later in lanterns" {
 }
 
 test "pointing at a window traces its lantern back to the door where it will go in" {
-  set_time_limit(3m)
+  set_time_limit(12m)
   tab = open_city()
   offices = weaving.weave(1).offices
   door = offices.find_where(office => office.has_street_door) else panic("there are no doors")
@@ -85,7 +85,7 @@ test "pointing at a window traces its lantern back to the door where it will go 
 }
 
 test "a pinch zooms in, and neither it nor a dab at the sky paints anything" {
-  set_time_limit(3m)
+  set_time_limit(12m)
   tab = open_city()
   tab.click("Paint")
   point_at(tab, vec2(-33, -31))

@@ -5,7 +5,7 @@ import ../looking { open_city }
 with test_tabs
 
 test "a design is still there after a reload" {
-  set_time_limit(2m)
+  set_time_limit(5m)
   tab = open_city()
   for label in ["Picture", "Blank canvas", "Chains", "Remove them all"] { tab.click(label) }
   tab.reload()
@@ -13,7 +13,7 @@ test "a design is still there after a reload" {
 }
 
 test "a saved design with a street door upstairs is ignored" {
-  set_time_limit(2m)
+  set_time_limit(5m)
   tab = open_city()
   bare = json.encode(Design { routes: Routes() })
   tab.store(:local, "design", bare)

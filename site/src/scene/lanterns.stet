@@ -72,8 +72,8 @@ fn Lantern.color_at(self, point: Vec2, stage: Stage) -> Rgba {
   ribs =
     cos(at.x / sqrt(max(1 - at.y * at.y, 0.05)) * 12) * smoothstep(0.2, 0.06, stage.pixel / size)
   brightness = max(@light.r, max(@light.g, @light.b))
-  lit = @light * (1.3 - from_flame * from_flame * 0.7 + ribs * 0.09)
-    + flame * (exp(from_flame * from_flame * -7) * brightness * 0.45 * (1 - stage.flare * 0.8))
+  lit = @light * (1.15 - from_flame * from_flame * 0.6 + ribs * 0.09)
+    + flame * (exp(from_flame * from_flame * -7) * brightness * 0.09)
   glow = @light * (saturate(1 - from_flame / halo).powi(2) * 0.45)
   (glow.mix(lacquer, fittings).mix(lit, paper)).with_alpha(solid) * @opacity
 }

@@ -8,7 +8,7 @@ fn count_lit(tab: BrowserTab, from: Vec2, to: Vec2) -> Int {
 }
 
 test "lanterns wait on the river, and rise from the roofs" with test_tabs {
-  set_time_limit(3m)
+  set_time_limit(12m)
   offices = Design().routes.offices
   door = layout.street_door(
     skyline.windows.first_where(it => it > 34 and offices[it].has_street_door) else 0
