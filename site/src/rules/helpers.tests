@@ -1,5 +1,6 @@
 import ./color { Color }
 import ./loading { Picture }
+import ./passing { Passing }
 import ./show { Show }
 import ./routes { Routes }
 import ./skyline { Column, WindowId }
@@ -27,4 +28,28 @@ pub fn motley() -> Picture {
 
 pub fn play_out(edit show: Show) {
   while show.beats_left() > 0 { show.play_beat() }
+}
+
+// Plays this many beats, through as many shows as that takes, and returns what happened on each.
+pub fn play(edit show: Show, beats: Int) -> List<Passing> {
+  var played = List<Passing>()
+  for _ in 0..beats {
+    if show.beats_left() == 0 { show.announce(copy show.rehearsal.routes, motley()) }
+    played.push(show.rehearsal.passings[show.played])
+    show.play_beat()
+  }
+
+  played
+}
+
+// The beats that follow the first hundred, in a city that starts empty.
+pub fn settled(routes: Routes, beats: Int) -> List<Passing> {
+  var show = Show(routes, motley())
+  _ = play(edit show, 100)
+  play(edit show, beats)
+}
+
+// Where each lantern went that this window handed to another, in order.
+pub fn sent_by(beats: [Passing], from: WindowId) -> List<WindowId> {
+  beats.filter_map(beat => if beat.moves[from] is :to(next) and next != from { next } else { none })
 }
