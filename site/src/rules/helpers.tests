@@ -1,3 +1,4 @@
+import random
 import ./color { Color }
 import ./loading { Picture }
 import ./passing { Passing }
@@ -17,6 +18,22 @@ pub fn shafts(columns: [Column]) -> Routes {
   }
 
   laid
+}
+
+// The first tower, with forks, merges, loops and dead ends all over it.
+pub fn tangle(edit rng: random.Rng) -> Routes {
+  var routes = shafts([0, 1, 2, 3, 4])
+  for _ in 0..rng.below(50) {
+    (column, floor) = (rng.below(5), rng.below(14))
+    next = skyline.window_at(column + rng.below(3) - 1, floor + rng.below(3) - 1)
+    routes.set_way(
+      at(column, floor),
+      if rng.chance(0.5) { :even } else { :odd },
+      if next is some(window) { :to(window) } else { :nowhere },
+    )
+  }
+
+  routes
 }
 
 pub fn all_in(color: Color) -> Picture { List.filled(skyline.grid_size, color) }

@@ -1,4 +1,4 @@
-import ./helpers { all_in, at, motley, play_out, shafts }
+import ./helpers { all_in, at, motley, play_out, shafts, tangle }
 
 fn reachable_count(show: Show) -> Int { show.is_reachable.count(it => it) }
 
@@ -25,22 +25,6 @@ test "a cut route strands its lanterns, and mending it makes its windows reachab
   show.announce(shafts([0, 1]), all_in(:jade))
   play_out(edit show)
   expect show.lanterns.count(lantern => lantern == :jade) == 28
-}
-
-// The first tower, with forks, merges, loops and dead ends all over it.
-fn tangle(edit rng: random.Rng) -> Routes {
-  var routes = shafts([0, 1, 2, 3, 4])
-  for _ in 0..rng.below(50) {
-    (column, floor) = (rng.below(5), rng.below(14))
-    next = skyline.window_at(column + rng.below(3) - 1, floor + rng.below(3) - 1)
-    routes.set_way(
-      at(column, floor),
-      if rng.chance(0.5) { :even } else { :odd },
-      if next is some(window) { :to(window) } else { :nowhere },
-    )
-  }
-
-  routes
 }
 
 test "each color's lanterns add up, however the routes are redrawn in mid-show" {
