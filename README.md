@@ -22,8 +22,10 @@ Your design is kept in the browser, and changes can be undone. Press `?` for the
 
 - A fork sends one way on even beats and the other on odd ones, so each branch gets every other
   lantern. Two routes that fork into each other leave no gaps.
-- A merge serves its givers in turn. A lantern waits if it's someone else's turn or its route stops,
-  and so does the line behind it.
+- When a merge has room, it serves whichever of the givers that offer a lantern it has gone longest
+  without, whether that's a plain route, a fork or a street door. So full routes and doors share
+  equally, and one that offers less often keeps its place in line.
+- A lantern waits if it's someone else's turn or its route stops, and so does the line behind it.
 - A window is reachable if, on the announced beat, it holds a lantern that came in after the
   announcement. That beat is 16 after new lanterns last gained ground, and at most 600 away.
 - A change of design makes a new announcement. Lanterns that are indoors carry on as they are, and

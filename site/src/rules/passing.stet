@@ -2,7 +2,7 @@
 import ./color { Color }
 import ./routes { Parity, Routes }
 import ./skyline { PerWindow, WindowId, column_count, grid_size }
-import ./turns { Source, Traffic }
+import ./turns { Sides, Source, Traffic }
 
 // What each window holds.
 pub type Lanterns = PerWindow<Color?>
@@ -13,8 +13,12 @@ pub type Load = List<Color> where it.size == column_count
 // A lantern that waits is said to move to its own window.
 pub type Move = empty_handed | to(WindowId) | out
 
-// Where each window's lantern goes, and where its next one comes from.
-pub type Passing { pub readonly moves: PerWindow<Move>, pub readonly sources: PerWindow<Source> }
+// Which way each window's lantern is offered, where it goes, and where the next one comes from.
+pub type Passing {
+  pub readonly sides: Sides,
+  pub readonly moves: PerWindow<Move>,
+  pub readonly sources: PerWindow<Source>,
+}
   // Each lantern that's sent arrives, so no two are sent to the same window.
   claim every from in 0..grid_size {
     if @moves[from] is :to(next) { @sources[next] == :window(from) }
@@ -25,28 +29,39 @@ pub type Passing { pub readonly moves: PerWindow<Move>, pub readonly sources: Pe
   }
 
 pub fn Passing.new(routes: Routes, traffic: Traffic) -> Passing {
-  claim result.keeps_to(routes, traffic.parity)
+  claim result.keeps_to(routes, traffic.parity())
   claim every window in 0..grid_size { result.starts_held(window) == traffic.is_held[window] }
-  claim result.is_prompt(routes, traffic.parity)
+  claim result.is_prompt(routes, traffic.parity())
 
-  givers = turns.choose_givers(routes, traffic)
-  waits = turns.find_waiting(routes, traffic, givers)
+  sides: Sides =
+    routes.offices.map(office => if office.is_fork() { traffic.parity() } else { Parity.even })
+  givers = turns.choose_givers(routes, traffic, sides)
+  waits = turns.find_waiting(routes, traffic, sides, givers)
   Passing {
-    moves: List.filled_by(grid_size, from => move_of(routes, traffic, from, waits[from])),
+    moves: List.filled_by(grid_size, from => move_of(routes, traffic, sides, from, waits[from])),
     sources: List.filled_by(grid_size, next => {
       if waits[next] { :window(next) } else { givers[next] }
     }),
+    sides,
   }
 }
 
-fn move_of(routes: Routes, traffic: Traffic, from: WindowId, waits: Bool) -> Move {
+fn move_of(routes: Routes, traffic: Traffic, sides: Sides, from: WindowId, waits: Bool) -> Move {
   if not traffic.is_held[from] { return :empty_handed }
   if waits { return :to(from) }
-  if routes.way(from, traffic.parity) is :to(next) { :to(next) } else { :out }
+  if routes.way(from, sides[from]) is :to(next) { :to(next) } else { :out }
 }
 
 pub fn Passing.starts_held(self, window: WindowId) -> Bool { @moves[window] != :empty_handed }
 pub fn Passing.ends_held(self, window: WindowId) -> Bool { @sources[window] != :nobody }
+
+pub fn Passing.sends(self, window: WindowId) -> Bool {
+  match @moves[window] {
+    :empty_handed => false
+    :to(next) => next != window
+    :out => true
+  }
+}
 
 // Lanterns go only the way that's drawn for this beat, and enter and leave only by doors.
 pub spec fn Passing.keeps_to(self, routes: Routes, parity: Parity) -> Bool {
@@ -69,21 +84,21 @@ spec fn Passing.is_prompt(self, routes: Routes, parity: Parity) -> Bool {
 }
 
 pub fn Passing.traffic_after(self, before: Traffic) -> Traffic {
-  claim result.parity != before.parity
+  claim result.beat == before.beat + 1
   claim every window in 0..grid_size { result.is_held[window] == @ends_held(window) }
 
-  Traffic {
-    parity: if before.parity == :even { :odd } else { :even },
-    is_held: List.filled_by(grid_size, window => @ends_held(window)),
-    last_givers: List.filled_by(grid_size, window => {
-      source = @sources[window]
-      if source == :nobody or source == :window(window) {
-        before.last_givers[window]
-      } else {
-        source
-      }
-    }),
+  beat = before.beat + 1
+  var last_used = copy before.last_used
+  for window in 0..grid_size {
+    if @sources[window] == :street { last_used.door[window] = beat }
+    if not @sends(window) { continue }
+    match @sides[window] {
+      :even => last_used.even[window] = beat
+      :odd => last_used.odd[window] = beat
+    }
   }
+
+  Traffic { beat, is_held: List.filled_by(grid_size, window => @ends_held(window)), last_used }
 }
 
 // What the windows hold after the beat.

@@ -5,35 +5,54 @@ import ./skyline { PerWindow, WindowId, grid_size }
 
 pub type Source = nobody | street | window(WindowId)
 
-// All that decides how lanterns move, apart from the routes. `last_givers` says where each window
-// got its latest lantern.
-pub data Traffic { parity: Parity, is_held: PerWindow<Bool>, last_givers: PerWindow<Source> }
+// Which of its two ways each office offers its lantern to, on one beat.
+pub type Sides = PerWindow<Parity>
+
+// The latest beat on which each office's two ways carried a lantern, and its street door took one
+// in. It's 0 until then.
+pub data LastUsed { even: PerWindow<Size>, odd: PerWindow<Size>, door: PerWindow<Size> }
+
+pub fn LastUsed.way(self, from: WindowId, side: Parity) -> Size {
+  if side == :even { @even[from] } else { @odd[from] }
+}
+
+// All that decides how lanterns move, apart from the routes. `beat` counts those played so far.
+pub data Traffic { beat: Size, is_held: PerWindow<Bool>, last_used: LastUsed }
 
 pub fn Traffic.empty() -> Traffic {
+  unused: PerWindow<Size> = List.filled(grid_size, 0)
   Traffic {
-    parity: :even,
+    beat: 0,
     is_held: List.filled(grid_size, false),
-    last_givers: List.filled(grid_size, Source.nobody),
+    last_used: LastUsed { even: unused, odd: unused, door: unused },
   }
 }
 
+pub fn Traffic.parity(self) -> Parity { routes.parity_of(@beat) }
+
 // Whether this giver has a lantern for the window. There's always a line at a street door.
-pub spec fn offers(routes: Routes, traffic: Traffic, giver: Source, window: WindowId) -> Bool {
+pub spec fn offers(
+  routes: Routes,
+  traffic: Traffic,
+  sides: Sides,
+  giver: Source,
+  window: WindowId,
+) -> Bool {
   match giver {
     :nobody => false
     :street => routes.offices[window].has_street_door
-    :window(from) => traffic.is_held[from] and routes.way(from, traffic.parity) == :to(window)
+    :window(from) => traffic.is_held[from] and routes.way(from, sides[from]) == :to(window)
   }
 }
 
 // For each window, whose turn it is among those who offer it a lantern.
-pub fn choose_givers(routes: Routes, traffic: Traffic) -> PerWindow<Source> {
+pub fn choose_givers(routes: Routes, traffic: Traffic, sides: Sides) -> PerWindow<Source> {
   claim every window in 0..grid_size {
-    result[window] == :nobody or offers(routes, traffic, result[window], window)
+    result[window] == :nobody or offers(routes, traffic, sides, result[window], window)
   }
 
   claim every from in 0..grid_size {
-    if traffic.is_held[from] and routes.way(from, traffic.parity) is :to(next) {
+    if traffic.is_held[from] and routes.way(from, sides[from]) is :to(next) {
       result[next] != :nobody
     }
   }
@@ -44,39 +63,45 @@ pub fn choose_givers(routes: Routes, traffic: Traffic) -> PerWindow<Source> {
 
   var givers: PerWindow<Source> = List.filled(grid_size, Source.nobody)
   for window in 0..grid_size {
-    if routes.offices[window].has_street_door { offer(edit givers, traffic, :street, window) }
-    if traffic.is_held[window] and routes.way(window, traffic.parity) is :to(next) {
-      offer(edit givers, traffic, :window(window), next)
+    if routes.offices[window].has_street_door {
+      offer(edit givers, traffic, sides, :street, window)
+    }
+
+    if traffic.is_held[window] and routes.way(window, sides[window]) is :to(next) {
+      offer(edit givers, traffic, sides, :window(window), next)
     }
   }
 
   givers
 }
 
-fn offer(edit givers: PerWindow<Source>, traffic: Traffic, giver: Source, window: WindowId) {
-  (rival, last) = (givers[window], traffic.last_givers[window])
-  if rival == :nobody or place_in_line(giver, last) < place_in_line(rival, last) {
+// A merge serves the giver that it has gone longest without, so a giver keeps its place in line
+// through the beats on which it offers nothing.
+fn offer(
+  edit givers: PerWindow<Source>,
+  traffic: Traffic,
+  sides: Sides,
+  giver: Source,
+  window: WindowId,
+) {
+  rival = givers[window]
+  if rival == :nobody
+      or traffic.last_served(sides, giver, window) < traffic.last_served(sides, rival, window) {
     givers[window] = giver
   }
 }
 
-// A merge goes round its givers in a fixed order, starting after the one that it served last.
-fn place_in_line(giver: Source, last: Source) -> Int {
-  (number_of(giver) - number_of(last) - 1).floor_mod(grid_size + 1)
-}
-
-fn number_of(giver: Source) -> Int {
-  if giver is :window(from) { from } else { grid_size }
+fn Traffic.last_served(self, sides: Sides, giver: Source, window: WindowId) -> Int {
+  match giver {
+    :nobody => 0
+    :street => @last_used.door[window]
+    :window(from) => @last_used.way(from, sides[from])
+  }
 }
 
 // A lantern is refused if its way leads nowhere, or if it's someone else's turn there.
-pub fn is_refused(
-  routes: Routes,
-  parity: Parity,
-  givers: PerWindow<Source>,
-  from: WindowId,
-) -> Bool {
-  match routes.way(from, parity) {
+pub fn is_refused(routes: Routes, sides: Sides, givers: PerWindow<Source>, from: WindowId) -> Bool {
+  match routes.way(from, sides[from]) {
     :nowhere => true
     :to(next) => givers[next] != :window(from)
     :roof_door => false
@@ -87,23 +112,24 @@ pub fn is_refused(
 pub fn find_waiting(
   routes: Routes,
   traffic: Traffic,
+  sides: Sides,
   givers: PerWindow<Source>,
 ) -> PerWindow<Bool> {
   proved require every window in 0..grid_size {
-    givers[window] == :nobody or offers(routes, traffic, givers[window], window)
+    givers[window] == :nobody or offers(routes, traffic, sides, givers[window], window)
   }
 
   claim every window in 0..grid_size {
-    result[window] == must_wait(routes, traffic, givers, result, window)
+    result[window] == must_wait(routes, traffic, sides, givers, result, window)
   }
 
   var waits: PerWindow<Bool> = List.filled(grid_size, false)
   for front in 0..grid_size {
     invariant every w in 0..grid_size {
-      if waits[w] { must_wait(routes, traffic, givers, waits, w) }
+      if waits[w] { must_wait(routes, traffic, sides, givers, waits, w) }
     }
 
-    if traffic.is_held[front] and is_refused(routes, traffic.parity, givers, front) {
+    if traffic.is_held[front] and is_refused(routes, sides, givers, front) {
       hold_line(edit waits, givers, front)
     }
   }
@@ -114,12 +140,13 @@ pub fn find_waiting(
 pub spec fn must_wait(
   routes: Routes,
   traffic: Traffic,
+  sides: Sides,
   givers: PerWindow<Source>,
   waits: PerWindow<Bool>,
   window: WindowId,
 ) -> Bool {
-  is_blocked = routes.way(window, traffic.parity) is :to(next) and waits[next]
-  traffic.is_held[window] and (is_blocked or is_refused(routes, traffic.parity, givers, window))
+  is_blocked = routes.way(window, sides[window]) is :to(next) and waits[next]
+  traffic.is_held[window] and (is_blocked or is_refused(routes, sides, givers, window))
 }
 
 // Makes a lantern wait, and the one that was to take its place, and so on down the line.

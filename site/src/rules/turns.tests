@@ -13,11 +13,11 @@ test "a merge serves a fork as well as two plain routes" {
 }
 
 // Each giver that offers a lantern on this beat, with the window that it's for.
-fn offers_on(beat: Passing, routes: Routes, parity: Parity) -> List<(Source, WindowId)> {
+fn offers_on(beat: Passing, routes: Routes) -> List<(Source, WindowId)> {
   var found = List<(Source, WindowId)>()
   for window in skyline.windows {
     if routes.offices[window].has_street_door { found.push((:street, window)) }
-    if beat.starts_held(window) and routes.way(window, parity) is :to(next) {
+    if beat.starts_held(window) and routes.way(window, beat.sides[window]) is :to(next) {
       found.push((:window(window), next))
     }
   }
@@ -31,8 +31,8 @@ test "no merge passes over a waiting giver twice for the same rival" (seed: u16)
   tangled = tangle(edit rng)
   var show = Show(tangled, motley())
   var went_ahead = Map<(Source, WindowId), List<Source>>()
-  for number, beat in play(edit show, 100) {
-    for (giver, window) in offers_on(beat, tangled, routes.parity_of(number)) {
+  for beat in play(edit show, 100) {
+    for (giver, window) in offers_on(beat, tangled) {
       served = beat.sources[window]
       has_room = served != :window(window)
       edit rivals = went_ahead.get_or_insert((giver, window), [])
