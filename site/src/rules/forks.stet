@@ -1,0 +1,1 @@
+// Which way each fork offers its lantern.
