@@ -1,7 +1,8 @@
-import ./helpers { all_in, at, motley, play, sent_by, settled, shafts }
+import random
+import ./helpers { at, motley, play, sent_by, settled, shafts, tangle }
 import ./color { Color }
 import ./passing { Passing }
-import ./routes { Routes }
+import ./routes { Routes, Way }
 import ./show { Show }
 import ./skyline { WindowId }
 
@@ -48,4 +49,43 @@ test "a new announcement doesn't make a fork lose its turn" {
   }
 
   expect alternates(beats[100..200], 1, 6, 25)
+}
+
+// The forks that have no partner to trade with by the beat.
+fn lone_forks_of(laid: Routes) -> List<WindowId> {
+  skyline.windows.filter(window => {
+    office = laid.offices[window]
+    office.is_fork()
+      and not laid.offices.any(other => other.even == office.odd and other.odd == office.even)
+  })
+}
+
+fn way_taken(beat: Passing, from: WindowId) -> Way? {
+  match beat.moves[from] {
+    :to(next) if next != from => :to(next)
+    :out => :roof_door
+    else => none
+  }
+}
+
+fn is_jammed(beat: Passing, way: Way) -> Bool {
+  way == :nowhere or (way is :to(next) and beat.moves[next] == :to(next))
+}
+
+test "a fork only sends two in a row one way if the other has no room for the second" (seed: u16) {
+  var rng = random.new(seed)
+  tangled = tangle(edit rng, only_climbs: true)
+  var show = Show(tangled, motley())
+  beats = play(edit show, 100)
+  for fork in lone_forks_of(tangled) {
+    var last: Way? = none
+    for beat in beats {
+      way = way_taken(beat, fork) else continue
+      if way == last {
+        expect tangled.offices[fork].ways().all(other => other == way or is_jammed(beat, other))
+      }
+
+      last = way
+    }
+  }
 }

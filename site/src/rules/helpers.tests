@@ -20,12 +20,14 @@ pub fn shafts(columns: [Column]) -> Routes {
   laid
 }
 
-// The first tower, with forks, merges, loops and dead ends all over it.
-pub fn tangle(edit rng: random.Rng) -> Routes {
+// The first tower, with forks, merges, loops and dead ends all over it. If its routes
+// only climb, it has no loops.
+pub fn tangle(edit rng: random.Rng, only_climbs: Bool = false) -> Routes {
   var routes = shafts([0, 1, 2, 3, 4])
   for _ in 0..rng.below(50) {
     (column, floor) = (rng.below(5), rng.below(14))
-    next = skyline.window_at(column + rng.below(3) - 1, floor + rng.below(3) - 1)
+    (across, up) = (rng.below(3) - 1, if only_climbs { 1 } else { rng.below(3) - 1 })
+    next = skyline.window_at(column + across, floor + up)
     routes.set_way(
       at(column, floor),
       if rng.chance(0.5) { :even } else { :odd },
