@@ -20,8 +20,17 @@ Your design is kept in the browser, and changes can be undone. Press `?` for the
 
 ## How lanterns move
 
-- A fork sends one way on even beats and the other on odd ones, so each branch gets every other
-  lantern. Two routes that fork into each other leave no gaps.
+- While both its branches have room, a fork sends its lanterns down them by turns, however far apart
+  they arrive. It keeps its turn through a new announcement. Either branch of a new fork may go
+  first.
+- A branch has room on a beat if its first window is empty or passes its lantern on. So at a busy
+  merge, a fork waits to be served.
+- On a beat when the branch whose turn it is has no room, the fork feeds the other, and the turn
+  stays where it is. A full loop that would stop if its forks kept their turns counts as no room.
+- **The exception is a pair:** two forks that lead to the same two windows, or to the same window and
+  the sky, as in the ready-made chains. They trade by the beat, each sending one way on even beats
+  and the other on odd ones, and so leave no gaps in two full routes. If other routes put the two on
+  the same beats when they were drawn, they go by turns like any fork, and still leave no gaps.
 - When a merge has room, it serves whichever of the givers that offer a lantern it has gone longest
   without, whether that's a plain route, a fork or a street door. So full routes and doors share
   equally, and one that offers less often keeps its place in line.

@@ -1,1 +1,130 @@
-// Which way each fork offers its lantern.
+// Which way each fork offers its lantern. Whether a branch has room depends on what the forks
+// further along do on the same beat, so a beat is tried until no fork changes its mind.
+import ./routes { Parity, Routes, Way }
+import ./skyline { PerWindow, WindowId, grid_size }
+import ./turns { Sides, Traffic }
+
+// Forks can undo each other's choices without end. After this many retries, those that have gone
+// back to their turns keep to them for this beat.
+const most_retries = 8
+
+// A detour is taken back if the branch turns out to have room, but a way out of gridlock isn't.
+type Choice = in_turn | detour | back_in_turn | out_of_gridlock
+
+// `choices` has the forks that hold a lantern and keep their own turn. Paired forks go by the beat.
+pub type Steering { pub readonly sides: Sides, choices: Map<WindowId, Choice>, retries: Size = 0 }
+
+pub fn Steering.new(routes: Routes, traffic: Traffic) -> Steering {
+  var sides: Sides = List.filled(grid_size, Parity.even), choices = Map<WindowId, Choice>()
+  for window in 0..grid_size {
+    if not routes.offices[window].is_fork() { continue }
+    if routes.is_paired(window) {
+      sides[window] = traffic.parity()
+    } else if traffic.is_held[window] {
+      sides[window] = turn_of(traffic, window)
+      choices[window] = :in_turn
+    }
+  }
+
+  Steering { sides, choices }
+}
+
+// It's the turn of the way that the fork didn't use last. Its first lantern goes by the beat.
+pub fn turn_of(traffic: Traffic, fork: WindowId) -> Parity {
+  (even, odd) = (traffic.last_used.even[fork], traffic.last_used.odd[fork])
+  if even == odd { traffic.parity() } else if even < odd { :even } else { :odd }
+}
+
+// A merge has room even if it's someone else's turn there, so a fork waits for its own.
+fn has_room(way: Way, waits: PerWindow<Bool>) -> Bool {
+  match way {
+    :nowhere => false
+    :to(next) => not waits[next]
+    :roof_door => true
+  }
+}
+
+// Takes the lanterns that would wait with the forks as they are. Returns whether any fork switched.
+pub fn Steering.revise(
+  edit self,
+  routes: Routes,
+  traffic: Traffic,
+  waits: PerWindow<Bool>,
+) -> Bool {
+  @avoid_jams(routes, traffic, waits) or @retry_detours(routes, waits)
+}
+
+fn Steering.switch(edit self, fork: WindowId, choice: Choice) {
+  @sides[fork] = @sides[fork].other()
+  @choices[fork] = choice
+}
+
+// A fork goes back if its branch was only held up by another fork, which has found a way round.
+fn Steering.avoid_jams(
+  edit self,
+  routes: Routes,
+  traffic: Traffic,
+  waits: PerWindow<Bool>,
+) -> Bool {
+  var has_switched = false
+  for fork, choice in copy @choices {
+    is_jammed = not has_room(routes.way(fork, turn_of(traffic, fork)), waits)
+    match choice {
+      :in_turn if is_jammed => @switch(fork, :detour)
+      :detour if not is_jammed => @switch(fork, :back_in_turn)
+      else => continue
+    }
+
+    has_switched = true
+  }
+
+  has_switched
+}
+
+// Tries the other way again for forks that went back, only to be jammed. Of those in one line, it
+// tries just the foremost, since that may free the rest.
+fn Steering.retry_detours(edit self, routes: Routes, waits: PerWindow<Bool>) -> Bool {
+  var has_switched = false
+  for fork in @choices.keys() {
+    if not @waits_needlessly(routes, waits, fork) { continue }
+    (line, is_loop) = line_ahead(routes, @sides, waits, fork)
+
+    // A full loop may move only while this fork stays out of it, so going back would stop it again.
+    if is_loop or @retries < most_retries {
+      foremost = line.last_where(window => @waits_needlessly(routes, waits, window)) else fork
+      @switch(foremost, if is_loop { :out_of_gridlock } else { :detour })
+      has_switched = true
+    }
+  }
+
+  @retries += 1
+  has_switched
+}
+
+fn Steering.waits_needlessly(
+  self,
+  routes: Routes,
+  waits: PerWindow<Bool>,
+  window: WindowId,
+) -> Bool {
+  @choices.get(window) == :back_in_turn
+    and not has_room(routes.way(window, @sides[window]), waits)
+    and has_room(routes.way(window, @sides[window].other()), waits)
+}
+
+// The lanterns that wait, from this one onward, and whether they run into a loop.
+fn line_ahead(
+  routes: Routes,
+  sides: Sides,
+  waits: PerWindow<Bool>,
+  from: WindowId,
+) -> (List<WindowId>, Bool) {
+  var line = List<WindowId>(), window = from
+  while waits[window] and not line.has(window) {
+    line.push(window)
+    :to(next) = routes.way(window, sides[window]) else return (line, false)
+    window = next
+  }
+
+  (line, waits[window])
+}

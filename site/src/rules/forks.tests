@@ -2,9 +2,7 @@ import random
 import ./helpers { at, motley, play, sent_by, settled, shafts, tangle }
 import ./color { Color }
 import ./passing { Passing }
-import ./routes { Routes, Way }
 import ./show { Show }
-import ./skyline { WindowId }
 
 // Forks off this window to the next column, and goes on up that into the sky.
 fn branch(edit laid: Routes, column: Int, floor: Int) {
@@ -51,6 +49,72 @@ test "a new announcement doesn't make a fork lose its turn" {
   expect alternates(beats[100..200], 1, 6, 25)
 }
 
+fn count_sent(beats: [Passing], from: WindowId, to: WindowId) -> Int {
+  sent_by(beats, from).count(next => next == to)
+}
+
+test "two forks that lead to the same two windows leave no gaps, whichever beats they were given" {
+  var laid = shafts([0, 1])
+  laid.fork(at(0, 2), :to(at(1, 3)))
+  is_paired = each(true, false)
+  if is_paired {
+    laid.fork(at(1, 2), :to(at(0, 3)))
+  } else {
+    laid.set_way(at(1, 2), :even, :to(at(0, 3)))
+  }
+
+  expect laid.is_paired(at(0, 2)) == is_paired
+  expect count_sent(settled(laid, 100), at(each(0, 1), 2), at(each(0, 1), 3)) == 50
+  expect Show(laid, motley()).is_reachable.count(it => it) == 28
+}
+
+test "a fork with one jammed branch gives all its lanterns to the other" {
+  var laid = shafts([0])
+  laid.fork(at(0, 2), :to(at(1, 3)))
+  expect count_sent(settled(laid, 100), at(0, 2), at(0, 3)) == 100
+}
+
+test "a jam beyond the next fork doesn't put a fork out of turn" {
+  var laid = tree(6)
+  laid.lead(at(2, 9), :nowhere)
+  beats = settled(laid, 100)
+  expect alternates(beats, 0, 2, 50) and count_sent(beats, at(1, 6), at(1, 7)) == 50
+}
+
+test "a fork feeds a merge that only has room on every other beat" {
+  var laid = shafts([0, 1, 2])
+  laid.fork(at(0, 2), :to(at(1, 3)))
+  laid.lead(at(2, each(4, 5)), :to(at(1, 5)))
+  beats = settled(laid, 100)
+  expect [0, 1].map(column => count_sent(beats, at(column, 2), at(1, 3))) == [25, 25]
+  expect count_sent(beats, at(0, 2), at(0, 3)) == 50
+}
+
+test "a branch that ends in a full loop is jammed" {
+  var laid = shafts([0])
+  laid.fork(at(0, 2), :to(at(1, 3)))
+  laid.lead_along([at(1, 3), at(2, 3), at(2, 4), at(1, 3)])
+  expect count_sent(settled(laid, 100), at(0, 2), at(0, 3)) == 100
+}
+
+test "a fork that leads back into its own route alternates" {
+  var laid = shafts([0])
+  laid.fork(at(0, 5), :to(at(1, 4)))
+  laid.lead_along([at(1, 4), at(1, 3), at(0, 2)])
+  beats = settled(laid, 100)
+  expect [at(0, 6), at(1, 4)].map(next => count_sent(beats, at(0, 5), next)) == [50, 50]
+}
+
+test "a fork that leads back to a busy merge doesn't lock it up" {
+  var laid = shafts([0, 1])
+  laid.lead(at(1, 3), :to(at(0, 4)))
+  laid.fork(at(0, 5), :to(at(0, 4)))
+  beats = settled(laid, 99)
+  givers = [at(0, 3), at(1, 3), at(0, 5)]
+  expect givers.map(from => count_sent(beats, from, at(0, 4))) == [33, 33, 33]
+  expect count_sent(beats, at(0, 5), at(0, 6)) == 66
+}
+
 // The forks that have no partner to trade with by the beat.
 fn lone_forks_of(laid: Routes) -> List<WindowId> {
   skyline.windows.filter(window => {
@@ -68,8 +132,15 @@ fn way_taken(beat: Passing, from: WindowId) -> Way? {
   }
 }
 
+// A window has no room if its lantern stays, or only goes round with a full loop.
 fn is_jammed(beat: Passing, way: Way) -> Bool {
-  way == :nowhere or (way is :to(next) and beat.moves[next] == :to(next))
+  :to(start) = way else return way == :nowhere
+  var window = start
+  loop {
+    :to(next) = beat.moves[window] else return false
+    if next == start { return true }
+    window = next
+  }
 }
 
 test "a fork only sends two in a row one way if the other has no room for the second" (seed: u16) {
@@ -88,4 +159,35 @@ test "a fork only sends two in a row one way if the other has no room for the se
       last = way
     }
   }
+}
+
+// Whether each fork of this seed's tangle goes on sending while just one of its branches is jammed.
+// It may have to wait for its turn at a merge, which has at most nine givers.
+fn goes_on_feeding(seed: Int) -> Bool {
+  var rng = random.new(seed)
+  tangled = tangle(edit rng)
+  var show = Show(tangled, motley())
+  beats = play(edit show, 100)
+  for fork in lone_forks_of(tangled) {
+    var chances_missed = 0
+    for beat in beats {
+      if beat.moves[fork] != :to(fork) {
+        chances_missed = 0
+      } else if tangled.offices[fork].ways().count(way => is_jammed(beat, way)) == 1 {
+        chances_missed += 1
+      }
+
+      if chances_missed > 9 { return false }
+    }
+  }
+
+  true
+}
+
+test "a jammed branch never stops a fork from feeding the other" (seed: u16) {
+  expect goes_on_feeding(seed)
+}
+
+test "nor does it among full loops, or behind a fork that changes its mind" {
+  expect goes_on_feeding(each(7, 769, 8147))
 }

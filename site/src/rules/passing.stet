@@ -1,6 +1,7 @@
 // One beat, on which every office that can passes its lantern on.
 import ./color { Color }
-import ./routes { Parity, Routes }
+import ./forks { Steering }
+import ./routes { Routes }
 import ./skyline { PerWindow, WindowId, column_count, grid_size }
 import ./turns { Sides, Source, Traffic }
 
@@ -29,20 +30,24 @@ pub type Passing {
   }
 
 pub fn Passing.new(routes: Routes, traffic: Traffic) -> Passing {
-  claim result.keeps_to(routes, traffic.parity())
+  claim result.keeps_to(routes)
   claim every window in 0..grid_size { result.starts_held(window) == traffic.is_held[window] }
-  claim result.is_prompt(routes, traffic.parity())
+  claim result.is_prompt(routes)
 
-  sides: Sides =
-    routes.offices.map(office => if office.is_fork() { traffic.parity() } else { Parity.even })
-  givers = turns.choose_givers(routes, traffic, sides)
-  waits = turns.find_waiting(routes, traffic, sides, givers)
-  Passing {
-    moves: List.filled_by(grid_size, from => move_of(routes, traffic, sides, from, waits[from])),
-    sources: List.filled_by(grid_size, next => {
-      if waits[next] { :window(next) } else { givers[next] }
-    }),
-    sides,
+  var steering = Steering(routes, traffic)
+  loop {
+    givers = turns.choose_givers(routes, traffic, steering.sides)
+    waits = turns.find_waiting(routes, traffic, steering.sides, givers)
+    if steering.revise(routes, traffic, waits) { continue }
+
+    sides = steering.sides
+    return Passing {
+      moves: List.filled_by(grid_size, from => move_of(routes, traffic, sides, from, waits[from])),
+      sources: List.filled_by(grid_size, next => {
+        if waits[next] { :window(next) } else { givers[next] }
+      }),
+      sides,
+    }
   }
 }
 
@@ -63,10 +68,10 @@ pub fn Passing.sends(self, window: WindowId) -> Bool {
   }
 }
 
-// Lanterns go only the way that's drawn for this beat, and enter and leave only by doors.
-pub spec fn Passing.keeps_to(self, routes: Routes, parity: Parity) -> Bool {
+// Lanterns go only the drawn way that they're offered, and enter and leave only by doors.
+pub spec fn Passing.keeps_to(self, routes: Routes) -> Bool {
   every window in 0..grid_size {
-    way = routes.way(window, parity)
+    way = routes.way(window, @sides[window])
     (if @moves[window] is :to(next) { next == window or way == :to(next) })
       and (if @moves[window] == :out { way == :roof_door })
       and (if @sources[window] == :street { routes.offices[window].has_street_door })
@@ -74,9 +79,9 @@ pub spec fn Passing.keeps_to(self, routes: Routes, parity: Parity) -> Bool {
 }
 
 // No lantern waits, indoors or in the street, while the place ahead of it is left empty.
-spec fn Passing.is_prompt(self, routes: Routes, parity: Parity) -> Bool {
+spec fn Passing.is_prompt(self, routes: Routes) -> Bool {
   every window in 0..grid_size {
-    way = routes.way(window, parity)
+    way = routes.way(window, @sides[window])
     has_no_room = way == :nowhere or (way is :to(next) and @ends_held(next))
     (if @moves[window] == :to(window) { has_no_room })
       and (if routes.offices[window].has_street_door { @ends_held(window) })

@@ -19,8 +19,7 @@ pub type Rehearsal {
 }
   claim @traffic.size == @passings.size + 1
   claim every beat in 0..@passings.size {
-    @passings[beat].keeps_to(@routes, @traffic[beat].parity())
-      and @traffic[beat + 1].beat == @traffic[beat].beat + 1
+    @passings[beat].keeps_to(@routes) and @traffic[beat + 1].beat == @traffic[beat].beat + 1
   }
   claim every beat in 0..@passings.size {
     every window in 0..grid_size {

@@ -6,7 +6,8 @@ pub type Parity = even | odd
 pub type Way = nowhere | to(WindowId) | roof_door
 
 // An office whose two ways differ is a fork. A merge needs no mark of its own, since it's just a
-// window that several ways lead to.
+// window that several ways lead to. The ways are named for the beats on which a paired fork uses
+// them.
 pub data Office { even: Way = :nowhere, odd: Way = :nowhere, has_street_door: Bool = false }
 
 pub type Routes { pub readonly offices: PerWindow<Office> }
@@ -35,6 +36,10 @@ pub fn parity_of(beat: Int) -> Parity {
   if beat % 2 == 0 { :even } else { :odd }
 }
 
+pub fn Parity.other(self) -> Parity {
+  if self == :even { :odd } else { :even }
+}
+
 pub fn Office.is_fork(self) -> Bool { @even != @odd }
 
 pub fn Office.ways(self) -> List<Way> {
@@ -48,6 +53,21 @@ pub fn Routes.way(self, from: WindowId, parity: Parity) -> Way {
     :even => @offices[from].even
     :odd => @offices[from].odd
   }
+}
+
+// Whether another fork has the same two ways as this one, on the opposite beats.
+pub fn Routes.is_paired(self, fork: WindowId) -> Bool {
+  office = @offices[fork]
+  :to(joint) = (if office.even is :to(_) { office.even } else { office.odd }) else return false
+  for up in -1..=1 {
+    for across in -1..=1 {
+      other = skyline.window_at(skyline.column_of(joint) + across, skyline.floor_of(joint) + up)
+        else continue
+      if @offices[other].even == office.odd and @offices[other].odd == office.even { return true }
+    }
+  }
+
+  false
 }
 
 // Like every change to the routes, this does nothing if it asks for the impossible.

@@ -117,7 +117,7 @@ pub fn Show.line_at(self, door: Column, most: Size) -> List<Color> {
 pub fn Show.play_beat(edit self) {
   require @beats_left() > 0
   spec beat = old @rehearsal.passings[@played]
-  claim beat.keeps_to(@rehearsal.routes, old @rehearsal.traffic[@played].parity())
+  claim beat.keeps_to(@rehearsal.routes)
   claim beat.accounts_for(old @lanterns, @lanterns)
   claim identical(self, Show { ..old self, lanterns: @lanterns, played: old @played + 1 })
 
