@@ -24,6 +24,8 @@ test "the help opens and closes" {
   tab = open_city()
   tab.click("How it works")
   expect tab.has_text(role(:dialog), "Hurry to the picture")
+  expect tab.has_text(role(:dialog), "A fork sends its lanterns down its two branches by turns")
+  expect tab.has_text(role(:dialog), "and passes over none for good")
   tab.click("Close")
   expect tab.count(role(:dialog)) == 0
 }

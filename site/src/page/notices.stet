@@ -55,8 +55,14 @@ pub view Help() {
           "where one starts from nothing."
         </p>
         <p>
-          "A fork feeds only every other window on each of its branches. To fill the gaps, fork "
-          "two routes into each other."
+          "A fork sends its lanterns down its two branches by turns, however far apart they "
+          "arrive. If one branch is jammed, it feeds the other. A merge takes turns among the "
+          "routes, forks and street doors that offer it a lantern, and passes over none for good."
+        </p>
+        <p>
+          "A fork leaves gaps on both its branches. To fill them, fork two routes into each "
+          "other. Two forks that lead to the same two windows trade on every beat, whether or "
+          "not a lantern comes."
         </p>
         <shortcuts.Sheet commands={commands.all}/>
       </div>
