@@ -48,15 +48,25 @@ These hold for any picture and any routes, even if they're redrawn in the middle
   window is marked reachable just when it traces back to a street door.
 - **A window never holds two lanterns.** No two are sent to the same window, and none is copied.
 - **Lanterns enter only by street doors, and leave only by roof doors.** In between, each one waits
-  or goes to the neighboring window that its route gives for that beat.
+  or goes to a neighboring window that its route leads to.
 - **No lantern changes color** between those doors.
-- No lantern waits, indoors or at a door, while the window ahead of it is left empty.
+- No lantern waits, indoors or at a door, while the window that it's offered to is left empty.
+- **A fork never sends two lanterns in a row the same way if its other branch has room** for the
+  second. That leaves out pairs, which trade by the beat, and a fork with a way through full windows
+  into a full loop.
+- **A merge that has room serves the giver that it has gone longest without,** of those that offer a
+  lantern. That giver then goes behind the ones that are still waiting.
+- Forks and merges keep their turns through a new announcement.
 
 The proofs are about calls that return, so they don't rule out a panic.
 
 ## What's only tested
 
-- Merges take turns fairly, and a full loop keeps turning.
+- What the rule for merges comes to over many beats: no rival is served twice while a giver waits,
+  and full routes and doors share equally.
+- A fork with one jammed branch feeds the other, a fork that leads back into its own route
+  alternates, and a full loop keeps turning.
+- Pairs are recognized as pairs, and leave no gaps.
 - The ready-made chains reach every window by the announced beat. That's tried on a few weaves.
 - The tools, the clock, undo and saving, and that the page gives the rules the design that you drew.
 - What's drawn. Tests read pixels from the lanterns indoors, afloat and aloft, and from the rooms,
@@ -71,7 +81,7 @@ It's in site/src.
 
 | Where | What |
 |-|-|
-| rules/ | All that's proved. Read routes, turns, passing, rehearsal, loading and show, in that order |
+| rules/ | All that's proved. Read routes, turns, forks, passing, rehearsal, loading and show, in order |
 | design/ | The gallery, the weaver of chains, and what a stroke does |
 | festival.stet | The clock that plays one show after another |
 | scene/ | The shaders, starting from scene.stet |

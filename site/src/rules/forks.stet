@@ -14,9 +14,65 @@ type Choice = in_turn | detour | back_in_turn | out_of_gridlock
 // `choices` has the forks that hold a lantern and keep their own turn. Paired forks go by the beat.
 pub type Steering { pub readonly sides: Sides, choices: Map<WindowId, Choice>, retries: Size = 0 }
 
+pub spec fn Steering.is_sound(self, routes: Routes, traffic: Traffic) -> Bool {
+  every fork in 0..grid_size {
+    is_set(routes, traffic, fork, @sides[fork], @choices.get(fork))
+  }
+}
+
+// Whether a fork offers its lantern on the side that its choice calls for.
+spec fn is_set(
+  routes: Routes,
+  traffic: Traffic,
+  fork: WindowId,
+  side: Parity,
+  choice: Choice?,
+) -> Bool {
+  match choice {
+    none => if routes.offices[fork].is_fork() and traffic.is_held[fork] {
+      routes.is_paired(fork) and side == traffic.parity()
+    }
+    some(chosen) => not routes.is_paired(fork) and match chosen {
+      :in_turn | :back_in_turn => side == turn_of(traffic, fork)
+      :detour => side != turn_of(traffic, fork)
+      :out_of_gridlock => leads_into_full_loop(routes, traffic, fork)
+    }
+  }
+}
+
+spec fn Steering.detours_only_at_jams(
+  self,
+  routes: Routes,
+  traffic: Traffic,
+  waits: PerWindow<Bool>,
+) -> Bool {
+  every fork, choice in @choices {
+    if choice == :detour {
+      not has_room(routes.way(fork, turn_of(traffic, fork)), waits)
+    }
+  }
+}
+
+// Whether this window is one of some full ones that each have a way to another of them.
+pub spec fn leads_into_full_loop(routes: Routes, traffic: Traffic, from: WindowId) -> Bool {
+  any line: List<WindowId> { line.has(from) and is_endless(routes, traffic.is_held, line) }
+}
+
+spec fn is_endless(routes: Routes, is_held: PerWindow<Bool>, line: [WindowId]) -> Bool {
+  every window in line {
+    is_held[window]
+      and any side: Parity { routes.way(window, side) is :to(next) and line.has(next) }
+  }
+}
+
 pub fn Steering.new(routes: Routes, traffic: Traffic) -> Steering {
+  claim result.is_sound(routes, traffic)
+
   var sides: Sides = List.filled(grid_size, Parity.even), choices = Map<WindowId, Choice>()
   for window in 0..grid_size {
+    invariant every w in 0..window { is_set(routes, traffic, w, sides[w], choices.get(w)) }
+    invariant every w, _ in choices { w < window }
+
     if not routes.offices[window].is_fork() { continue }
     if routes.is_paired(window) {
       sides[window] = traffic.parity()
@@ -51,7 +107,17 @@ pub fn Steering.revise(
   traffic: Traffic,
   waits: PerWindow<Bool>,
 ) -> Bool {
-  @avoid_jams(routes, traffic, waits) or @retry_detours(routes, waits)
+  proved require @is_sound(routes, traffic)
+  proved require every window in 0..grid_size {
+    if waits[window] { traffic.is_held[window] }
+  }
+
+  claim @is_sound(routes, traffic)
+  claim if not result {
+    @sides == old @sides and @detours_only_at_jams(routes, traffic, waits)
+  }
+
+  @avoid_jams(routes, traffic, waits) or @retry_detours(routes, traffic, waits)
 }
 
 fn Steering.switch(edit self, fork: WindowId, choice: Choice) {
@@ -66,12 +132,26 @@ fn Steering.avoid_jams(
   traffic: Traffic,
   waits: PerWindow<Bool>,
 ) -> Bool {
+  proved require @is_sound(routes, traffic)
+  claim @is_sound(routes, traffic)
+  claim if not result {
+    identical(self, old self) and @detours_only_at_jams(routes, traffic, waits)
+  }
+
   var has_switched = false
-  for fork, choice in copy @choices {
+  forks = @choices.keys()
+  for done, fork in forks {
+    invariant @is_sound(routes, traffic)
+    invariant if not has_switched {
+      identical(self, old self) and every w in forks[..done] {
+        if @choices.get(w) == :detour { not has_room(routes.way(w, turn_of(traffic, w)), waits) }
+      }
+    }
+
     is_jammed = not has_room(routes.way(fork, turn_of(traffic, fork)), waits)
-    match choice {
-      :in_turn if is_jammed => @switch(fork, :detour)
-      :detour if not is_jammed => @switch(fork, :back_in_turn)
+    match @choices.get(fork) {
+      some(:in_turn) if is_jammed => @switch(fork, :detour)
+      some(:detour) if not is_jammed => @switch(fork, :back_in_turn)
       else => continue
     }
 
@@ -83,9 +163,24 @@ fn Steering.avoid_jams(
 
 // Tries the other way again for forks that went back, only to be jammed. Of those in one line, it
 // tries just the foremost, since that may free the rest.
-fn Steering.retry_detours(edit self, routes: Routes, waits: PerWindow<Bool>) -> Bool {
+fn Steering.retry_detours(
+  edit self,
+  routes: Routes,
+  traffic: Traffic,
+  waits: PerWindow<Bool>,
+) -> Bool {
+  proved require @is_sound(routes, traffic)
+  proved require every window in 0..grid_size {
+    if waits[window] { traffic.is_held[window] }
+  }
+
+  claim @is_sound(routes, traffic)
+  claim if not result { @sides == old @sides and identical(@choices, old @choices) }
+
   var has_switched = false
   for fork in @choices.keys() {
+    invariant @is_sound(routes, traffic)
+
     if not @waits_needlessly(routes, waits, fork) { continue }
     (line, is_loop) = line_ahead(routes, @sides, waits, fork)
 
@@ -119,8 +214,15 @@ fn line_ahead(
   waits: PerWindow<Bool>,
   from: WindowId,
 ) -> (List<WindowId>, Bool) {
+  claim if result.1 { result.0.has(from) and is_endless(routes, waits, result.0) }
+
   var line = List<WindowId>(), window = from
   while waits[window] and not line.has(window) {
+    invariant window == from or line.has(from)
+    invariant every w in line {
+      waits[w] and routes.way(w, sides[w]) is :to(next) and (next == window or line.has(next))
+    }
+
     line.push(window)
     :to(next) = routes.way(window, sides[window]) else return (line, false)
     window = next

@@ -1,7 +1,7 @@
 // One beat, on which every office that can passes its lantern on.
 import ./color { Color }
 import ./forks { Steering }
-import ./routes { Routes }
+import ./routes { Parity, Routes, Way }
 import ./skyline { PerWindow, WindowId, column_count, grid_size }
 import ./turns { Sides, Source, Traffic }
 
@@ -33,9 +33,13 @@ pub fn Passing.new(routes: Routes, traffic: Traffic) -> Passing {
   claim result.keeps_to(routes)
   claim every window in 0..grid_size { result.starts_held(window) == traffic.is_held[window] }
   claim result.is_prompt(routes)
+  claim result.forks_take_turns(routes, traffic)
+  claim result.merges_take_turns(routes, traffic)
 
   var steering = Steering(routes, traffic)
   loop {
+    invariant steering.is_sound(routes, traffic)
+
     givers = turns.choose_givers(routes, traffic, steering.sides)
     waits = turns.find_waiting(routes, traffic, steering.sides, givers)
     if steering.revise(routes, traffic, waits) { continue }
@@ -88,9 +92,54 @@ spec fn Passing.is_prompt(self, routes: Routes) -> Bool {
   }
 }
 
+spec fn Passing.is_jammed(self, way: Way) -> Bool {
+  way == :nowhere or (way is :to(next) and @moves[next] == :to(next))
+}
+
+// A pair trades by the beat. Any other fork goes out of turn only for a jam or a full loop.
+pub spec fn Passing.forks_take_turns(self, routes: Routes, traffic: Traffic) -> Bool {
+  every fork in 0..grid_size {
+    turn = forks.turn_of(traffic, fork)
+    if routes.offices[fork].is_fork() and @starts_held(fork) {
+      if routes.is_paired(fork) {
+        @sides[fork] == traffic.parity()
+      } else {
+        @sides[fork] == turn
+          or @is_jammed(routes.way(fork, turn))
+          or forks.leads_into_full_loop(routes, traffic, fork)
+      }
+    }
+  }
+}
+
+// A window that has room serves the giver that it has gone longest without.
+pub spec fn Passing.merges_take_turns(self, routes: Routes, traffic: Traffic) -> Bool {
+  every window in 0..grid_size {
+    every giver: Source {
+      if turns.offers(routes, traffic, @sides, giver, window) and not @is_jammed(:to(window)) {
+        traffic.last_served(@sides, @sources[window], window)
+          <= traffic.last_served(@sides, giver, window)
+      }
+    }
+  }
+}
+
+// Just the ways and doors that carried a lantern on this beat are marked as used on it.
+pub spec fn Passing.is_recorded(self, before: Traffic, after: Traffic) -> Bool {
+  (was, now) = (before.last_used, after.last_used)
+  every window in 0..grid_size {
+    now.door[window] == (if @sources[window] == :street { after.beat } else { was.door[window] })
+      and every side: Parity {
+        is_used = @sends(window) and @sides[window] == side
+        now.way(window, side) == (if is_used { after.beat } else { was.way(window, side) })
+      }
+  }
+}
+
 pub fn Passing.traffic_after(self, before: Traffic) -> Traffic {
   claim result.beat == before.beat + 1
   claim every window in 0..grid_size { result.is_held[window] == @ends_held(window) }
+  claim @is_recorded(before, result)
 
   beat = before.beat + 1
   var last_used = copy before.last_used
@@ -103,7 +152,7 @@ pub fn Passing.traffic_after(self, before: Traffic) -> Traffic {
     }
   }
 
-  Traffic { beat, is_held: List.filled_by(grid_size, window => @ends_held(window)), last_used }
+  before.next(List.filled_by(grid_size, window => @ends_held(window)), last_used)
 }
 
 // What the windows hold after the beat.
@@ -133,4 +182,35 @@ pub proof fn no_window_gets_two_lanterns(
 ) {
   claim if passing.moves[a] == :to(next) and passing.moves[b] == :to(next) { a == b }
   claim if passing.moves[a] == :to(next) { passing.sources[next] != :street }
+}
+
+// A fork's turn passes to its other way when it sends a lantern, and stays there until the next.
+pub proof fn turn_follows_last_lantern(passing: Passing, before: Traffic, fork: WindowId) {
+  spec has_sent = before.last_used.even[fork] != before.last_used.odd[fork]
+  claim if passing.traffic_after(before) returns after {
+    turn = forks.turn_of(after, fork)
+    if passing.sends(fork) {
+      turn != passing.sides[fork]
+    } else if has_sent {
+      turn == forks.turn_of(before, fork)
+    }
+  }
+}
+
+// A giver that a merge serves goes behind each one that it passed over.
+pub proof fn served_giver_goes_last(
+  passing: Passing,
+  before: Traffic,
+  window: WindowId,
+  passed: Source,
+) {
+  spec served = passing.sources[window]
+
+  require served != :nobody and served != :window(window) and passed != served
+  require if passed is :window(from) { not passing.sends(from) }
+
+  claim if passing.traffic_after(before) returns after {
+    after.last_served(passing.sides, passed, window)
+      < after.last_served(passing.sides, served, window)
+  }
 }

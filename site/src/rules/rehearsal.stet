@@ -27,6 +27,11 @@ pub type Rehearsal {
         and @passings[beat].ends_held(window) == @traffic[beat + 1].is_held[window]
     }
   }
+  claim every beat in 0..@passings.size {
+    @passings[beat].forks_take_turns(@routes, @traffic[beat])
+      and @passings[beat].merges_take_turns(@routes, @traffic[beat])
+      and @passings[beat].is_recorded(@traffic[beat], @traffic[beat + 1])
+  }
 
 pub fn Rehearsal.new(routes: Routes, start: Traffic) -> Rehearsal {
   claim identical(result.routes, routes) and identical(result.traffic[0], start)

@@ -57,6 +57,12 @@ pub fn Routes.way(self, from: WindowId, parity: Parity) -> Way {
 
 // Whether another fork has the same two ways as this one, on the opposite beats.
 pub fn Routes.is_paired(self, fork: WindowId) -> Bool {
+  claim if result {
+    any other in 0..grid_size {
+      @offices[other].even == @offices[fork].odd and @offices[other].odd == @offices[fork].even
+    }
+  }
+
   office = @offices[fork]
   :to(joint) = (if office.even is :to(_) { office.even } else { office.odd }) else return false
   for up in -1..=1 {

@@ -57,6 +57,9 @@ pub fn Show.announce(edit self, routes: Routes, picture: Picture) {
   claim @lanterns == old @lanterns and @beat() == old @beat()
   claim @picture == picture and identical(@rehearsal.routes, routes)
 
+  // Forks and merges keep their turns.
+  claim identical(@rehearsal.traffic[@played], old @rehearsal.traffic[@played])
+
   self = plan(Rehearsal(routes, @rehearsal.traffic[@played]), picture, @lanterns, @beat())
 }
 

@@ -16,8 +16,17 @@ pub fn LastUsed.way(self, from: WindowId, side: Parity) -> Size {
   if side == :even { @even[from] } else { @odd[from] }
 }
 
+spec fn LastUsed.is_no_later_than(self, beat: Int) -> Bool {
+  every w in 0..grid_size { @even[w] <= beat and @odd[w] <= beat and @door[w] <= beat }
+}
+
 // All that decides how lanterns move, apart from the routes. `beat` counts those played so far.
-pub data Traffic { beat: Size, is_held: PerWindow<Bool>, last_used: LastUsed }
+pub type Traffic {
+  pub readonly beat: Size,
+  pub readonly is_held: PerWindow<Bool>,
+  pub readonly last_used: LastUsed,
+}
+  claim @last_used.is_no_later_than(@beat)
 
 pub fn Traffic.empty() -> Traffic {
   unused: PerWindow<Size> = List.filled(grid_size, 0)
@@ -26,6 +35,12 @@ pub fn Traffic.empty() -> Traffic {
     is_held: List.filled(grid_size, false),
     last_used: LastUsed { even: unused, odd: unused, door: unused },
   }
+}
+
+pub fn Traffic.next(self, take is_held: PerWindow<Bool>, take last_used: LastUsed) -> Traffic {
+  proved require last_used.is_no_later_than(@beat + 1)
+
+  Traffic { beat: @beat + 1, is_held, last_used }
 }
 
 pub fn Traffic.parity(self) -> Parity { routes.parity_of(@beat) }
@@ -61,6 +76,8 @@ pub fn choose_givers(routes: Routes, traffic: Traffic, sides: Sides) -> PerWindo
     if routes.offices[window].has_street_door { result[window] != :nobody }
   }
 
+  claim serves_in_turn(routes, traffic, sides, result)
+
   var givers: PerWindow<Source> = List.filled(grid_size, Source.nobody)
   for window in 0..grid_size {
     if routes.offices[window].has_street_door {
@@ -73,6 +90,24 @@ pub fn choose_givers(routes: Routes, traffic: Traffic, sides: Sides) -> PerWindo
   }
 
   givers
+}
+
+// No giver that offers a lantern has gone unserved for longer than the one that's chosen.
+pub spec fn serves_in_turn(
+  routes: Routes,
+  traffic: Traffic,
+  sides: Sides,
+  givers: PerWindow<Source>,
+) -> Bool {
+  every window in 0..grid_size {
+    (if routes.offices[window].has_street_door {
+      traffic.last_served(sides, givers[window], window) <= traffic.last_used.door[window]
+    })
+      and (if traffic.is_held[window] and routes.way(window, sides[window]) is :to(next) {
+        traffic.last_served(sides, givers[next], next)
+          <= traffic.last_used.way(window, sides[window])
+      })
+  }
 }
 
 // A merge serves the giver that it has gone longest without, so a giver keeps its place in line
@@ -91,7 +126,7 @@ fn offer(
   }
 }
 
-fn Traffic.last_served(self, sides: Sides, giver: Source, window: WindowId) -> Int {
+pub fn Traffic.last_served(self, sides: Sides, giver: Source, window: WindowId) -> Int {
   match giver {
     :nobody => 0
     :street => @last_used.door[window]
