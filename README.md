@@ -21,16 +21,17 @@ Your design is kept in the browser, and changes can be undone. Press `?` for the
 ## How lanterns move
 
 - While both its branches have room, a fork sends its lanterns down them by turns, however far apart
-  they arrive. It keeps its turn through a new announcement. Either branch of a new fork may go
-  first.
+  they arrive. It keeps its turn through a new announcement. Either branch of a new or redrawn fork
+  may go first.
 - A branch has room on a beat if its first window is empty or passes its lantern on. So at a busy
   merge, a fork waits to be served.
-- On a beat when the branch whose turn it is has no room, the fork feeds the other, and the turn
-  stays where it is. A full loop that would stop if its forks kept their turns counts as no room.
-- **The exception is a pair:** two forks that lead to the same two windows, or to the same window and
-  the sky, as in the ready-made chains. They trade by the beat, each sending one way on even beats
-  and the other on odd ones, and so leave no gaps in two full routes. If other routes put the two on
-  the same beats when they were drawn, they go by turns like any fork, and still leave no gaps.
+- If the branch whose turn it is has no room, the fork feeds the other, and the turn stays where it
+  is. It waits instead if going the other way is what would make the room, though at a full loop it
+  waits for only a beat.
+- **The exception is a pair:** two forks that lead to the same two windows, or to the same window
+  and the sky, as in the ready-made chains. They trade by the beat, each offering one way on even
+  beats and the other on odd ones, and so leave no gaps in two full routes. If other routes put the
+  two on the same beats when they were drawn, they go by turns like any fork, and still leave none.
 - When a merge has room, it serves whichever of the givers that offer a lantern it has gone longest
   without, whether that's a plain route, a fork or a street door. So full routes and doors share
   equally, and one that offers less often keeps its place in line.
@@ -51,11 +52,12 @@ These hold for any picture and any routes, even if they're redrawn in the middle
   or goes to a neighboring window that its route leads to.
 - **No lantern changes color** between those doors.
 - No lantern waits, indoors or at a door, while the window that it's offered to is left empty.
-- **A fork never sends two lanterns in a row the same way if its other branch has room** for the
-  second. That leaves out pairs, which trade by the beat, and a fork with a way through full windows
-  into a full loop.
+- **A fork never sends two lanterns in a row the same way while both branches have room.** If it
+  does, its other branch had no room on the beat of the second, or on the beat before while that
+  lantern waited. Pairs trade by the beat instead.
 - **A merge that has room serves the giver that it has gone longest without,** of those that offer a
-  lantern. That giver then goes behind the ones that are still waiting.
+  lantern. That giver then goes behind the ones that are still waiting. A way that's redrawn keeps
+  the old way's place in line.
 - Forks and merges keep their turns through a new announcement.
 
 The proofs are about calls that return, so they don't rule out a panic.
@@ -64,8 +66,9 @@ The proofs are about calls that return, so they don't rule out a panic.
 
 - What the rule for merges comes to over many beats: no rival is served twice while a giver waits,
   and full routes and doors share equally.
-- A fork with one jammed branch feeds the other, a fork that leads back into its own route
-  alternates, and a full loop keeps turning.
+- A fork with one jammed branch feeds the other. Where routes have no loops, it leaves its turn only
+  on the very beat of the jam.
+- A full loop keeps turning.
 - Pairs are recognized as pairs, and leave no gaps.
 - The ready-made chains reach every window by the announced beat. That's tried on a few weaves.
 - The tools, the clock, undo and saving, and that the page gives the rules the design that you drew.

@@ -35,7 +35,7 @@ spec fn is_set(
     some(chosen) => not routes.is_paired(fork) and match chosen {
       :in_turn | :back_in_turn => side == turn_of(traffic, fork)
       :detour => side != turn_of(traffic, fork)
-      :out_of_gridlock => leads_into_full_loop(routes, traffic, fork)
+      :out_of_gridlock => was_held_up(routes, traffic, fork)
     }
   }
 }
@@ -50,18 +50,6 @@ spec fn Steering.detours_only_at_jams(
     if choice == :detour {
       not has_room(routes.way(fork, turn_of(traffic, fork)), waits)
     }
-  }
-}
-
-// Whether this window is one of some full ones that each have a way to another of them.
-pub spec fn leads_into_full_loop(routes: Routes, traffic: Traffic, from: WindowId) -> Bool {
-  any line: List<WindowId> { line.has(from) and is_endless(routes, traffic.is_held, line) }
-}
-
-spec fn is_endless(routes: Routes, is_held: PerWindow<Bool>, line: [WindowId]) -> Bool {
-  every window in line {
-    is_held[window]
-      and any side: Parity { routes.way(window, side) is :to(next) and line.has(next) }
   }
 }
 
@@ -100,6 +88,11 @@ fn has_room(way: Way, waits: PerWindow<Bool>) -> Bool {
   }
 }
 
+// Whether the fork waited on the last beat, when the branch whose turn it is had no room.
+fn was_held_up(routes: Routes, traffic: Traffic, fork: WindowId) -> Bool {
+  traffic.waited[fork] and not has_room(routes.way(fork, turn_of(traffic, fork)), traffic.waited)
+}
+
 // Takes the lanterns that would wait with the forks as they are. Returns whether any fork switched.
 pub fn Steering.revise(
   edit self,
@@ -108,10 +101,6 @@ pub fn Steering.revise(
   waits: PerWindow<Bool>,
 ) -> Bool {
   proved require @is_sound(routes, traffic)
-  proved require every window in 0..grid_size {
-    if waits[window] { traffic.is_held[window] }
-  }
-
   claim @is_sound(routes, traffic)
   claim if not result {
     @sides == old @sides and @detours_only_at_jams(routes, traffic, waits)
@@ -170,26 +159,26 @@ fn Steering.retry_detours(
   waits: PerWindow<Bool>,
 ) -> Bool {
   proved require @is_sound(routes, traffic)
-  proved require every window in 0..grid_size {
-    if waits[window] { traffic.is_held[window] }
-  }
-
   claim @is_sound(routes, traffic)
   claim if not result { @sides == old @sides and identical(@choices, old @choices) }
 
   var has_switched = false
   for fork in @choices.keys() {
-    invariant @is_sound(routes, traffic)
-
     if not @waits_needlessly(routes, waits, fork) { continue }
     (line, is_loop) = line_ahead(routes, @sides, waits, fork)
+    foremost = line.last_where(window => @waits_needlessly(routes, waits, window)) else fork
 
-    // A full loop may move only while this fork stays out of it, so going back would stop it again.
-    if is_loop or @retries < most_retries {
-      foremost = line.last_where(window => @waits_needlessly(routes, waits, window)) else fork
-      @switch(foremost, if is_loop { :out_of_gridlock } else { :detour })
-      has_switched = true
+    // A full loop may move only while this fork stays out of it. So once the fork has stopped the
+    // loop for a beat, it doesn't go back.
+    if is_loop and was_held_up(routes, traffic, foremost) {
+      @switch(foremost, :out_of_gridlock)
+    } else if not is_loop and @retries < most_retries {
+      @switch(foremost, :detour)
+    } else {
+      continue
     }
+
+    has_switched = true
   }
 
   @retries += 1
@@ -214,15 +203,8 @@ fn line_ahead(
   waits: PerWindow<Bool>,
   from: WindowId,
 ) -> (List<WindowId>, Bool) {
-  claim if result.1 { result.0.has(from) and is_endless(routes, waits, result.0) }
-
   var line = List<WindowId>(), window = from
   while waits[window] and not line.has(window) {
-    invariant window == from or line.has(from)
-    invariant every w in line {
-      waits[w] and routes.way(w, sides[w]) is :to(next) and (next == window or line.has(next))
-    }
-
     line.push(window)
     :to(next) = routes.way(window, sides[window]) else return (line, false)
     window = next

@@ -90,11 +90,11 @@ test "a fork feeds a merge that only has room on every other beat" {
   expect count_sent(beats, at(0, 2), at(0, 3)) == 50
 }
 
-test "a branch that ends in a full loop is jammed" {
+test "a fork whose branch ends in a full loop feeds the other on every second beat" {
   var laid = shafts([0])
   laid.fork(at(0, 2), :to(at(1, 3)))
   laid.lead_along([at(1, 3), at(2, 3), at(2, 4), at(1, 3)])
-  expect count_sent(settled(laid, 100), at(0, 2), at(0, 3)) == 100
+  expect count_sent(settled(laid, 100), at(0, 2), at(0, 3)) == 50
 }
 
 test "a fork that leads back into its own route alternates" {
@@ -109,10 +109,10 @@ test "a fork that leads back to a busy merge doesn't lock it up" {
   var laid = shafts([0, 1])
   laid.lead(at(1, 3), :to(at(0, 4)))
   laid.fork(at(0, 5), :to(at(0, 4)))
-  beats = settled(laid, 99)
+  beats = settled(laid, 100)
   givers = [at(0, 3), at(1, 3), at(0, 5)]
-  expect givers.map(from => count_sent(beats, from, at(0, 4))) == [33, 33, 33]
-  expect count_sent(beats, at(0, 5), at(0, 6)) == 66
+  expect givers.map(from => count_sent(beats, from, at(0, 4))) == [25, 25, 25]
+  expect count_sent(beats, at(0, 5), at(0, 6)) == 50
 }
 
 // The forks that have no partner to trade with by the beat.
@@ -157,6 +157,26 @@ test "a fork only sends two in a row one way if the other has no room for the se
       }
 
       last = way
+    }
+  }
+}
+
+test "among loops too, a fork only repeats a way after the other has had no room" (seed: u16) {
+  var rng = random.new(seed)
+  tangled = tangle(edit rng)
+  var show = Show(tangled, motley())
+  beats = play(edit show, 100)
+  for fork in lone_forks_of(tangled) {
+    var barred: Way? = none
+    for beat in beats {
+      for other in tangled.offices[fork].ways() {
+        is_stopped = other == :nowhere or (other is :to(next) and beat.moves[next] == :to(next))
+        if is_stopped and other != barred { barred = none }
+      }
+
+      way = way_taken(beat, fork) else continue
+      expect way != barred
+      barred = way
     }
   }
 }

@@ -96,7 +96,8 @@ spec fn Passing.is_jammed(self, way: Way) -> Bool {
   way == :nowhere or (way is :to(next) and @moves[next] == :to(next))
 }
 
-// A pair trades by the beat. Any other fork goes out of turn only for a jam or a full loop.
+// A pair trades by the beat. Any other fork goes out of turn only if its branch has no room, or had
+// none on the last beat.
 pub spec fn Passing.forks_take_turns(self, routes: Routes, traffic: Traffic) -> Bool {
   every fork in 0..grid_size {
     turn = forks.turn_of(traffic, fork)
@@ -106,7 +107,7 @@ pub spec fn Passing.forks_take_turns(self, routes: Routes, traffic: Traffic) -> 
       } else {
         @sides[fork] == turn
           or @is_jammed(routes.way(fork, turn))
-          or forks.leads_into_full_loop(routes, traffic, fork)
+          or (traffic.waited[fork] and routes.way(fork, turn) is :to(next) and traffic.waited[next])
       }
     }
   }
@@ -124,11 +125,13 @@ pub spec fn Passing.merges_take_turns(self, routes: Routes, traffic: Traffic) ->
   }
 }
 
-// Just the ways and doors that carried a lantern on this beat are marked as used on it.
+// The traffic marks just the lanterns that waited, and the ways and doors that carried one.
 pub spec fn Passing.is_recorded(self, before: Traffic, after: Traffic) -> Bool {
   (was, now) = (before.last_used, after.last_used)
   every window in 0..grid_size {
-    now.door[window] == (if @sources[window] == :street { after.beat } else { was.door[window] })
+    after.waited[window] == (@moves[window] == :to(window))
+      and now.door[window]
+        == (if @sources[window] == :street { after.beat } else { was.door[window] })
       and every side: Parity {
         is_used = @sends(window) and @sides[window] == side
         now.way(window, side) == (if is_used { after.beat } else { was.way(window, side) })
@@ -143,16 +146,21 @@ pub fn Passing.traffic_after(self, before: Traffic) -> Traffic {
 
   beat = before.beat + 1
   var last_used = copy before.last_used
+  var waited: PerWindow<Bool> = List.filled(grid_size, false)
   for window in 0..grid_size {
     if @sources[window] == :street { last_used.door[window] = beat }
-    if not @sends(window) { continue }
+    if not @sends(window) {
+      waited[window] = @starts_held(window)
+      continue
+    }
+
     match @sides[window] {
       :even => last_used.even[window] = beat
       :odd => last_used.odd[window] = beat
     }
   }
 
-  before.next(List.filled_by(grid_size, window => @ends_held(window)), last_used)
+  before.next(List.filled_by(grid_size, window => @ends_held(window)), waited, last_used)
 }
 
 // What the windows hold after the beat.

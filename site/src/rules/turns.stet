@@ -20,10 +20,12 @@ spec fn LastUsed.is_no_later_than(self, beat: Int) -> Bool {
   every w in 0..grid_size { @even[w] <= beat and @odd[w] <= beat and @door[w] <= beat }
 }
 
-// All that decides how lanterns move, apart from the routes. `beat` counts those played so far.
+// All that decides how lanterns move, apart from the routes. `beat` counts those played so far, and
+// `waited` has the lanterns that stayed where they were on the latest.
 pub type Traffic {
   pub readonly beat: Size,
   pub readonly is_held: PerWindow<Bool>,
+  pub readonly waited: PerWindow<Bool>,
   pub readonly last_used: LastUsed,
 }
   claim @last_used.is_no_later_than(@beat)
@@ -33,14 +35,20 @@ pub fn Traffic.empty() -> Traffic {
   Traffic {
     beat: 0,
     is_held: List.filled(grid_size, false),
+    waited: List.filled(grid_size, false),
     last_used: LastUsed { even: unused, odd: unused, door: unused },
   }
 }
 
-pub fn Traffic.next(self, take is_held: PerWindow<Bool>, take last_used: LastUsed) -> Traffic {
+pub fn Traffic.next(
+  self,
+  take is_held: PerWindow<Bool>,
+  take waited: PerWindow<Bool>,
+  take last_used: LastUsed,
+) -> Traffic {
   proved require last_used.is_no_later_than(@beat + 1)
 
-  Traffic { beat: @beat + 1, is_held, last_used }
+  Traffic { beat: @beat + 1, is_held, waited, last_used }
 }
 
 pub fn Traffic.parity(self) -> Parity { routes.parity_of(@beat) }
