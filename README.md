@@ -26,8 +26,8 @@ Your design is kept in the browser, and changes can be undone. Press `?` for the
 - A branch has room on a beat if its first window is empty or passes its lantern on. So at a busy
   merge, a fork waits to be served.
 - If the branch whose turn it is has no room, the fork feeds the other, and the turn stays where it
-  is. It waits instead if going the other way is what would make the room, though at a full loop it
-  waits for only a beat.
+  is. If going the other way is what would make the room, as at a full loop, it may first wait a
+  beat. A fork stays stuck if each branch is a full loop that stops whenever it's offered a lantern.
 - **The exception is a pair:** two forks that lead to the same two windows, or to the same window
   and the sky, as in the ready-made chains. They trade by the beat, each offering one way on even
   beats and the other on odd ones, and so leave no gaps in two full routes. If other routes put the
@@ -53,8 +53,8 @@ These hold for any picture and any routes, even if they're redrawn in the middle
 - **No lantern changes color** between those doors.
 - No lantern waits, indoors or at a door, while the window that it's offered to is left empty.
 - **A fork never sends two lanterns in a row the same way while both branches have room.** If it
-  does, its other branch had no room on the beat of the second, or on the beat before while that
-  lantern waited. Pairs trade by the beat instead.
+  does, its other branch had no room on some beat after the first, up to that of the second. Pairs
+  trade by the beat instead.
 - **A merge that has room serves the giver that it has gone longest without,** of those that offer a
   lantern. That giver then goes behind the ones that are still waiting. A way that's redrawn keeps
   the old way's place in line.

@@ -4,8 +4,7 @@ import ./routes { Parity, Routes, Way }
 import ./skyline { PerWindow, WindowId, grid_size }
 import ./turns { Sides, Traffic }
 
-// Forks can undo each other's choices without end. After this many retries, those that have gone
-// back to their turns keep to them for this beat.
+// Forks can undo each other's choices without end. After this many retries, it counts as gridlock.
 const most_retries = 8
 
 // A detour is taken back if the branch turns out to have room, but a way out of gridlock isn't.
@@ -88,9 +87,11 @@ fn has_room(way: Way, waits: PerWindow<Bool>) -> Bool {
   }
 }
 
-// Whether the fork waited on the last beat, when the branch whose turn it is had no room.
+// Whether the branch whose turn it is has been without room since the fork last sent a lantern.
 fn was_held_up(routes: Routes, traffic: Traffic, fork: WindowId) -> Bool {
-  traffic.waited[fork] and not has_room(routes.way(fork, turn_of(traffic, fork)), traffic.waited)
+  turn = turn_of(traffic, fork)
+  routes.way(fork, turn) is :to(next)
+    and traffic.last_waited[next] > traffic.last_used.way(fork, turn.other())
 }
 
 // Takes the lanterns that would wait with the forks as they are. Returns whether any fork switched.
@@ -166,18 +167,16 @@ fn Steering.retry_detours(
   for fork in @choices.keys() {
     if not @waits_needlessly(routes, waits, fork) { continue }
     (line, is_loop) = line_ahead(routes, @sides, waits, fork)
-    foremost = line.last_where(window => @waits_needlessly(routes, waits, window)) else fork
 
-    // A full loop may move only while this fork stays out of it. So once the fork has stopped the
-    // loop for a beat, it doesn't go back.
-    if is_loop and was_held_up(routes, traffic, foremost) {
-      @switch(foremost, :out_of_gridlock)
-    } else if not is_loop and @retries < most_retries {
-      @switch(foremost, :detour)
-    } else {
-      continue
-    }
+    // The branch may have room only while this fork stays out of it, as in a full loop. Then the
+    // fork keeps its turn for a beat, and goes the other way on the next.
+    is_gridlock = is_loop or @retries >= most_retries
+    foremost = line.last_where(window => {
+      @waits_needlessly(routes, waits, window)
+        and (not is_gridlock or was_held_up(routes, traffic, window))
+    }) else continue
 
+    @switch(foremost, if is_gridlock { :out_of_gridlock } else { :detour })
     has_switched = true
   }
 

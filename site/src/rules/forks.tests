@@ -209,5 +209,5 @@ test "a jammed branch never stops a fork from feeding the other" (seed: u16) {
 }
 
 test "nor does it among full loops, or behind a fork that changes its mind" {
-  expect goes_on_feeding(each(7, 769, 8147))
+  expect goes_on_feeding(each(7, 769, 8147, 12070, 47116))
 }

@@ -96,18 +96,19 @@ spec fn Passing.is_jammed(self, way: Way) -> Bool {
   way == :nowhere or (way is :to(next) and @moves[next] == :to(next))
 }
 
-// A pair trades by the beat. Any other fork goes out of turn only if its branch has no room, or had
-// none on the last beat.
+// A pair trades by the beat. Any other fork goes out of turn only if its branch has no room, or has
+// had none on some beat since the fork's last lantern.
 pub spec fn Passing.forks_take_turns(self, routes: Routes, traffic: Traffic) -> Bool {
   every fork in 0..grid_size {
     turn = forks.turn_of(traffic, fork)
+    last_sent = max(traffic.last_used.even[fork], traffic.last_used.odd[fork])
     if routes.offices[fork].is_fork() and @starts_held(fork) {
       if routes.is_paired(fork) {
         @sides[fork] == traffic.parity()
       } else {
         @sides[fork] == turn
           or @is_jammed(routes.way(fork, turn))
-          or (traffic.waited[fork] and routes.way(fork, turn) is :to(next) and traffic.waited[next])
+          or (routes.way(fork, turn) is :to(next) and traffic.last_waited[next] > last_sent)
       }
     }
   }
@@ -129,7 +130,8 @@ pub spec fn Passing.merges_take_turns(self, routes: Routes, traffic: Traffic) ->
 pub spec fn Passing.is_recorded(self, before: Traffic, after: Traffic) -> Bool {
   (was, now) = (before.last_used, after.last_used)
   every window in 0..grid_size {
-    after.waited[window] == (@moves[window] == :to(window))
+    after.last_waited[window]
+        == (if @moves[window] == :to(window) { after.beat } else { before.last_waited[window] })
       and now.door[window]
         == (if @sources[window] == :street { after.beat } else { was.door[window] })
       and every side: Parity {
@@ -146,11 +148,11 @@ pub fn Passing.traffic_after(self, before: Traffic) -> Traffic {
 
   beat = before.beat + 1
   var last_used = copy before.last_used
-  var waited: PerWindow<Bool> = List.filled(grid_size, false)
+  var last_waited = copy before.last_waited
   for window in 0..grid_size {
     if @sources[window] == :street { last_used.door[window] = beat }
     if not @sends(window) {
-      waited[window] = @starts_held(window)
+      if @starts_held(window) { last_waited[window] = beat }
       continue
     }
 
@@ -160,7 +162,7 @@ pub fn Passing.traffic_after(self, before: Traffic) -> Traffic {
     }
   }
 
-  before.next(List.filled_by(grid_size, window => @ends_held(window)), waited, last_used)
+  before.next(List.filled_by(grid_size, window => @ends_held(window)), last_waited, last_used)
 }
 
 // What the windows hold after the beat.

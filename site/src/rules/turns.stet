@@ -21,11 +21,11 @@ spec fn LastUsed.is_no_later_than(self, beat: Int) -> Bool {
 }
 
 // All that decides how lanterns move, apart from the routes. `beat` counts those played so far, and
-// `waited` has the lanterns that stayed where they were on the latest.
+// `last_waited` has the latest on which a lantern stayed in each window, or 0.
 pub type Traffic {
   pub readonly beat: Size,
   pub readonly is_held: PerWindow<Bool>,
-  pub readonly waited: PerWindow<Bool>,
+  pub readonly last_waited: PerWindow<Size>,
   pub readonly last_used: LastUsed,
 }
   claim @last_used.is_no_later_than(@beat)
@@ -35,7 +35,7 @@ pub fn Traffic.empty() -> Traffic {
   Traffic {
     beat: 0,
     is_held: List.filled(grid_size, false),
-    waited: List.filled(grid_size, false),
+    last_waited: unused,
     last_used: LastUsed { even: unused, odd: unused, door: unused },
   }
 }
@@ -43,12 +43,12 @@ pub fn Traffic.empty() -> Traffic {
 pub fn Traffic.next(
   self,
   take is_held: PerWindow<Bool>,
-  take waited: PerWindow<Bool>,
+  take last_waited: PerWindow<Size>,
   take last_used: LastUsed,
 ) -> Traffic {
   proved require last_used.is_no_later_than(@beat + 1)
 
-  Traffic { beat: @beat + 1, is_held, waited, last_used }
+  Traffic { beat: @beat + 1, is_held, last_waited, last_used }
 }
 
 pub fn Traffic.parity(self) -> Parity { routes.parity_of(@beat) }
