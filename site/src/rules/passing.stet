@@ -83,7 +83,7 @@ pub spec fn Passing.keeps_to(self, routes: Routes) -> Bool {
 }
 
 // No lantern waits, indoors or in the street, while the place ahead of it is left empty.
-spec fn Passing.is_prompt(self, routes: Routes) -> Bool {
+pub spec fn Passing.is_prompt(self, routes: Routes) -> Bool {
   every window in 0..grid_size {
     way = routes.way(window, @sides[window])
     has_no_room = way == :nowhere or (way is :to(next) and @ends_held(next))
@@ -114,13 +114,16 @@ pub spec fn Passing.forks_take_turns(self, routes: Routes, traffic: Traffic) -> 
   }
 }
 
-// A window that has room serves the giver that it has gone longest without.
+// A window that has room serves one of the givers that offer it a lantern, and that's the one that
+// it has gone longest without.
 pub spec fn Passing.merges_take_turns(self, routes: Routes, traffic: Traffic) -> Bool {
   every window in 0..grid_size {
     every giver: Source {
       if turns.offers(routes, traffic, @sides, giver, window) and not @is_jammed(:to(window)) {
-        traffic.last_served(@sides, @sources[window], window)
-          <= traffic.last_served(@sides, giver, window)
+        served = @sources[window]
+        turns.offers(routes, traffic, @sides, served, window)
+          and traffic.last_served(@sides, served, window)
+            <= traffic.last_served(@sides, giver, window)
       }
     }
   }

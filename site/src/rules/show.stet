@@ -120,8 +120,15 @@ pub fn Show.line_at(self, door: Column, most: Size) -> List<Color> {
 pub fn Show.play_beat(edit self) {
   require @beats_left() > 0
   spec beat = old @rehearsal.passings[@played]
-  claim beat.keeps_to(@rehearsal.routes)
+  claim beat.keeps_to(@rehearsal.routes) and beat.is_prompt(@rehearsal.routes)
   claim beat.accounts_for(old @lanterns, @lanterns)
+
+  // What the beat says of held windows is true of the real lanterns.
+  claim every window in 0..grid_size {
+    beat.starts_held(window) == (old @lanterns[window] is not none)
+      and beat.ends_held(window) == (@lanterns[window] is not none)
+  }
+
   claim identical(self, Show { ..old self, lanterns: @lanterns, played: old @played + 1 })
 
   @lanterns = @rehearsal.passings[@played].carry(@lanterns, @loads[@played])
