@@ -119,8 +119,9 @@ test "a fork that leads back to a busy merge doesn't lock it up" {
 fn lone_forks_of(laid: Routes) -> List<WindowId> {
   skyline.windows.filter(window => {
     office = laid.offices[window]
-    office.is_fork()
-      and not laid.offices.any(other => other.even == office.odd and other.odd == office.even)
+    has_partner = not office.ways().has(:nowhere)
+      and laid.offices.any(other => other.even == office.odd and other.odd == office.even)
+    office.is_fork() and not has_partner
   })
 }
 

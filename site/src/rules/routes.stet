@@ -55,15 +55,23 @@ pub fn Routes.way(self, from: WindowId, parity: Parity) -> Way {
   }
 }
 
-// Whether another fork has the same two ways as this one, on the opposite beats.
+// A pair is two forks that lead to the same two windows, or to the same window and the sky, on
+// opposite beats.
+spec fn is_pair(a: Office, b: Office) -> Bool {
+  a.even != a.odd
+    and a.even != :nowhere
+    and a.odd != :nowhere
+    and b.even == a.odd
+    and b.odd == a.even
+}
+
 pub fn Routes.is_paired(self, fork: WindowId) -> Bool {
-  claim if result {
-    any other in 0..grid_size {
-      @offices[other].even == @offices[fork].odd and @offices[other].odd == @offices[fork].even
-    }
-  }
+  claim result == any other in 0..grid_size { is_pair(@offices[fork], @offices[other]) }
 
   office = @offices[fork]
+  if not office.is_fork() or office.even == :nowhere or office.odd == :nowhere { return false }
+
+  // A partner leads to this window too, so it's one of its neighbors.
   :to(joint) = (if office.even is :to(_) { office.even } else { office.odd }) else return false
   for up in -1..=1 {
     for across in -1..=1 {

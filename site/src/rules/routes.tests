@@ -31,3 +31,16 @@ test "a fork takes the beats that another fork has left free" {
   expect routes.way(at(1, 2), parity) == :to(at(0, 3))
   expect routes.offices[at(1, 2)].is_fork()
 }
+
+test "a pair may share a window and the sky, but not a window and a dead end" {
+  var routes = Routes()
+  second_way = each(Way.to(at(1, 12)), Way.roof_door, Way.nowhere)
+  for (column, parity) in [(0, Parity.even), (2, Parity.odd)] {
+    routes.set_way(at(column, 13), parity, :to(at(1, 13)))
+    routes.set_way(at(column, 13), parity.other(), second_way)
+  }
+
+  expect routes.is_paired(at(each(0, 2), 13)) == (second_way != :nowhere)
+}
+
+expect not shafts([0]).is_paired(at(0, 2))
