@@ -11,7 +11,24 @@ const most_retries = 8
 type Choice = in_turn | detour | back_in_turn | out_of_gridlock
 
 // `choices` has the forks that hold a lantern and keep their own turn. Paired forks go by the beat.
-pub type Steering { pub readonly sides: Sides, choices: Map<WindowId, Choice>, retries: Size = 0 }
+pub type Steering {
+  pub readonly sides: Sides,
+  pub readonly retries_left: Size = most_retries,
+  choices: Map<WindowId, Choice>,
+}
+
+// Why the forks always settle: each switch takes a fork further down the list of choices, except
+// in a retry, and those run out.
+pub spec fn Steering.switches_left(self) -> Int { @choices.values().sum(switches_after) }
+
+spec fn switches_after(choice: Choice) -> Int {
+  match choice {
+    :in_turn => 3
+    :detour => 2
+    :back_in_turn => 1
+    :out_of_gridlock => 0
+  }
+}
 
 pub spec fn Steering.is_sound(self, routes: Routes, traffic: Traffic) -> Bool {
   every fork in 0..grid_size {
@@ -107,6 +124,11 @@ pub fn Steering.revise(
     @sides == old @sides and @detours_only_at_jams(routes, traffic, waits)
   }
 
+  claim if result {
+    @retries_left < old @retries_left
+      or (@retries_left == old @retries_left and @switches_left() < old @switches_left())
+  }
+
   @avoid_jams(routes, traffic, waits) or @retry_detours(routes, traffic, waits)
 }
 
@@ -128,10 +150,14 @@ fn Steering.avoid_jams(
     identical(self, old self) and @detours_only_at_jams(routes, traffic, waits)
   }
 
+  claim @retries_left == old @retries_left
+  claim if result { @switches_left() < old @switches_left() }
+
   var has_switched = false
   forks = @choices.keys()
   for done, fork in forks {
     invariant @is_sound(routes, traffic)
+    invariant if has_switched { @switches_left() < old @switches_left() }
     invariant if not has_switched {
       identical(self, old self) and every w in forks[..done] {
         if @choices.get(w) == :detour { not has_room(routes.way(w, turn_of(traffic, w)), waits) }
@@ -162,6 +188,8 @@ fn Steering.retry_detours(
   proved require @is_sound(routes, traffic)
   claim @is_sound(routes, traffic)
   claim if not result { @sides == old @sides and identical(@choices, old @choices) }
+  claim @retries_left == max(old @retries_left - 1, 0)
+  claim if result and old @retries_left == 0 { @switches_left() < old @switches_left() }
 
   var has_switched = false
   for fork in @choices.keys() {
@@ -170,7 +198,7 @@ fn Steering.retry_detours(
 
     // The branch may have room only while this fork stays out of it, as in a full loop. Then the
     // fork keeps its turn for a beat, and goes the other way on the next.
-    is_gridlock = is_loop or @retries >= most_retries
+    is_gridlock = is_loop or @retries_left == 0
     foremost = line.last_where(window => {
       @waits_needlessly(routes, waits, window)
         and (not is_gridlock or was_held_up(routes, traffic, window))
@@ -180,7 +208,7 @@ fn Steering.retry_detours(
     has_switched = true
   }
 
-  @retries += 1
+  @retries_left = max(@retries_left - 1, 0)
   has_switched
 }
 
@@ -203,8 +231,13 @@ fn line_ahead(
   from: WindowId,
 ) -> (List<WindowId>, Bool) {
   var line = List<WindowId>(), window = from
+  spec var is_in_line: PerWindow<Bool> = List.filled(grid_size, false)
   while waits[window] and not line.has(window) {
+    invariant every w in 0..grid_size { is_in_line[w] == line.has(w) }
+    decreases is_in_line.count(it => not it)
+
     line.push(window)
+    spec is_in_line[window] = true
     :to(next) = routes.way(window, sides[window]) else return (line, false)
     window = next
   }

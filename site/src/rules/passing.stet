@@ -30,6 +30,9 @@ pub type Passing {
   }
 
 pub fn Passing.new(routes: Routes, traffic: Traffic) -> Passing {
+  // The forks always settle, so the page can't freeze here.
+  claim terminates
+  claim never panics
   claim result.keeps_to(routes)
   claim every window in 0..grid_size { result.starts_held(window) == traffic.is_held[window] }
   claim result.is_prompt(routes)
@@ -39,6 +42,7 @@ pub fn Passing.new(routes: Routes, traffic: Traffic) -> Passing {
   var steering = Steering(routes, traffic)
   loop {
     invariant steering.is_sound(routes, traffic)
+    decreases (steering.retries_left, steering.switches_left())
 
     givers = turns.choose_givers(routes, traffic, steering.sides)
     waits = turns.find_waiting(routes, traffic, steering.sides, givers)

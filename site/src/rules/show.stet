@@ -47,6 +47,7 @@ pub proof fn picture_is_perfect_on_the_announced_beat(show: Show) {
 
 // The first show, in a city with no lanterns.
 pub fn Show.new(routes: Routes, picture: Picture) -> Show {
+  claim terminates
   claim result.lanterns.all(lantern => lantern is none)
 
   plan(Rehearsal(routes, Traffic.empty()), picture, List.filled(grid_size, none), 0)
@@ -54,6 +55,7 @@ pub fn Show.new(routes: Routes, picture: Picture) -> Show {
 
 // Starts the next show, at any beat of this one. The lanterns that are indoors stay as they are.
 pub fn Show.announce(edit self, routes: Routes, picture: Picture) {
+  claim terminates
   claim @lanterns == old @lanterns and @beat() == old @beat()
   claim @picture == picture and identical(@rehearsal.routes, routes)
 

@@ -207,6 +207,7 @@ fn hold_line(edit waits: PerWindow<Bool>, givers: PerWindow<Source>, front: Wind
   var last = front
   waits[front] = true
   while givers[last] is :window(behind) and not waits[behind] {
+    decreases waits.count(it => not it)
     invariant waits[last] and adds_only_line(old waits, waits, givers, front)
     invariant every w in 0..grid_size {
       if w != last and waits[w] and givers[w] is :window(from) { waits[from] }
