@@ -34,17 +34,62 @@ pub type Rehearsal {
       and @passings[beat].is_recorded(@traffic[beat], @traffic[beat + 1])
   }
 
+// How many windows hold a lantern that came in during the rehearsal, after this many beats.
+pub spec fn Rehearsal.reached(self, beats: Int) -> Int {
+  require 0 <= beats <= @length()
+
+  range_list(0, grid_size).count(window => @trace_back(window, beats) is not none)
+}
+
+// New lanterns gain ground when they're in more windows than ever before. The start counts too.
+spec fn Rehearsal.gains_ground(self, beat: Int) -> Bool {
+  require 0 <= beat <= @length()
+
+  every earlier in 0..beat { @reached(earlier) < @reached(beat) }
+}
+
+// The announced beat is the first that's 16 after new lanterns last gained ground, or else the
+// 600th. The numbers are README.md's, and are written out so that a slip in a constant is caught.
+pub spec fn Rehearsal.ends_on_time(self) -> Bool {
+  claim if result { 16 <= @length() <= 600 } by {
+    prove if @length() > 600 { @is_time(600) }
+  }
+
+  (every beat in 0..@length() { not @is_time(beat) }) and @is_time(@length())
+}
+
+spec fn Rehearsal.is_time(self, beat: Int) -> Bool {
+  require 0 <= beat <= @length()
+
+  beat == 600 or (beat >= 16 and every recent in beat - 15..=beat { not @gains_ground(recent) })
+}
+
 pub fn Rehearsal.new(routes: Routes, start: Traffic) -> Rehearsal {
   claim identical(result.routes, routes) and identical(result.traffic[0], start)
+  claim result.ends_on_time()
 
   var rehearsal = Rehearsal { routes, passings: [], traffic: [start] }
   var is_new: PerWindow<Bool> = List.filled(grid_size, false)
   var most_reached = 0, length = patience
+  spec var last_gain = 0
   while rehearsal.length() < length {
+    invariant identical(rehearsal.routes, routes) and identical(rehearsal.traffic[0], start)
+    invariant every w in 0..grid_size {
+      is_new[w] == (rehearsal.trace_back(w, rehearsal.length()) is not none)
+    }
+
+    invariant 0 <= last_gain <= rehearsal.length() <= length
+    invariant length == min(last_gain + patience, most_beats)
+    invariant rehearsal.gains_ground(last_gain) and rehearsal.reached(last_gain) == most_reached
+    invariant every beat in 0..=rehearsal.length() { rehearsal.reached(beat) <= most_reached }
+    invariant every beat in 0..rehearsal.length() { not rehearsal.is_time(beat) }
+
     rehearsal.add_beat()
     is_new = spread(is_new, rehearsal.passings[rehearsal.length() - 1])
     reached = is_new.count(it => it)
+    prove reached == rehearsal.reached(rehearsal.length())
     if reached > most_reached {
+      spec last_gain = rehearsal.length()
       most_reached = reached
       length = min(rehearsal.length() + patience, most_beats)
     }
@@ -56,6 +101,16 @@ pub fn Rehearsal.new(routes: Routes, start: Traffic) -> Rehearsal {
 pub fn Rehearsal.length(self) -> Size { @passings.size }
 
 fn Rehearsal.add_beat(edit self) {
+  claim @length() == old @length() + 1 and identical(@routes, old @routes)
+  claim identical(@traffic[0], old @traffic[0])
+  claim every beats in 0..@length() {
+    every window in 0..grid_size {
+      @trace_back(window, beats) == (old self).trace_back(window, beats)
+    }
+  }
+
+  claim every beats in 0..@length() { @reached(beats) == (old self).reached(beats) }
+
   before = @traffic[@length()]
   next = Passing(@routes, before)
   @traffic.push(next.traffic_after(before))

@@ -31,3 +31,7 @@ test "a rehearsal stops at its limit, however long the route is" {
   expect rehearsal.trace_back(snake[599], 600) == Entry { door: 0, beat: 0 }
   expect rehearsal.trace_back(snake[600], 600) is none
 }
+
+test "with no way in, a rehearsal still lasts 16 beats" {
+  expect Rehearsal(Routes(), Traffic.empty()).length() == 16
+}

@@ -20,6 +20,7 @@ pub type Show {
   pub readonly played: Size = 0,
 }
   claim @played <= @rehearsal.length() and @loads.size == @rehearsal.length()
+  claim @rehearsal.ends_on_time()
   // The windows that hold a lantern are just those that held one in the rehearsal.
   claim every window in 0..grid_size {
     (@lanterns[window] is not none) == @rehearsal.traffic[@played].is_held[window]
@@ -43,6 +44,11 @@ pub proof fn picture_is_perfect_on_the_announced_beat(show: Show) {
       if show.is_reachable[window] { show.lanterns[window] == show.picture[window] }
     }
   }
+}
+
+// There's always time to see a picture coming, and nobody waits for one forever.
+pub proof fn announced_beat_is_neither_too_soon_nor_too_late(show: Show) {
+  claim 16 <= show.announced_beat() - show.first_beat <= 600
 }
 
 // The first show, in a city with no lanterns.
@@ -71,6 +77,7 @@ fn plan(
   take lanterns: Lanterns,
   first_beat: Int,
 ) -> Show {
+  proved require rehearsal.ends_on_time()
   proved require every window in 0..grid_size {
     (lanterns[window] is not none) == rehearsal.traffic[0].is_held[window]
   }
