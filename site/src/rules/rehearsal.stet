@@ -136,6 +136,48 @@ pub fn Rehearsal.trace_back(self, window: WindowId, beats: Size) -> Entry? {
   }
 }
 
+// Follows one lantern forward from its door, by the moves that the beats make. It's none before the
+// lantern comes in, after it leaves, and if no lantern came in then.
+pub spec fn Rehearsal.place_of(self, entry: Entry, beats: Size) -> WindowId? {
+  require beats <= @length()
+
+  if beats <= entry.beat { return none }
+  last = @passings[beats - 1]
+  if beats == entry.beat + 1 {
+    return if last.sources[entry.door] == :street { entry.door } else { none }
+  }
+
+  if last.moves[try @place_of(entry, beats - 1)] is :to(next) { next } else { none }
+}
+
+// A trace finds the very lantern that gets to a window, and misses none that does.
+pub proof fn trace_back_is_exact(
+  rehearsal: Rehearsal,
+  window: WindowId,
+  entry: Entry,
+  beats: Size,
+) {
+  require beats <= rehearsal.length()
+  claim (rehearsal.trace_back(window, beats) == entry)
+    == (rehearsal.place_of(entry, beats) == window)
+
+  if beats == 0 { return }
+  if rehearsal.passings[beats - 1].sources[window] is :window(from) {
+    trace_back_is_exact(rehearsal, from, entry, beats - 1)
+  }
+}
+
+pub proof fn all_are_new_in_an_empty_city(rehearsal: Rehearsal, window: WindowId, beats: Size) {
+  require beats <= rehearsal.length()
+  require every w in 0..grid_size { not rehearsal.traffic[0].is_held[w] }
+  claim (rehearsal.trace_back(window, beats) is not none)
+    == rehearsal.traffic[beats].is_held[window]
+
+  if beats > 0 and rehearsal.passings[beats - 1].sources[window] is :window(from) {
+    all_are_new_in_an_empty_city(rehearsal, from, beats - 1)
+  }
+}
+
 // Two windows never need the same lantern, so any picture can be loaded.
 pub proof fn traces_never_meet(rehearsal: Rehearsal, a: WindowId, b: WindowId, beats: Size) {
   require beats <= rehearsal.length()

@@ -4,7 +4,7 @@ import random
 import ./color { Color }
 import ./loading { Picture }
 import ./passing { Lanterns, Load, Move }
-import ./rehearsal { Rehearsal }
+import ./rehearsal { Entry, Rehearsal, all_are_new_in_an_empty_city, trace_back_is_exact }
 import ./routes { Routes }
 import ./skyline { Column, PerWindow, WindowId, column_count, grid_size }
 import ./turns { Traffic }
@@ -46,6 +46,21 @@ pub proof fn picture_is_perfect_on_the_announced_beat(show: Show) {
   }
 }
 
+// No window is outlined for repair if a new lantern gets there, and none is promised a color if
+// not.
+pub proof fn reachable_means_that_a_new_lantern_arrives(show: Show, window: WindowId) {
+  spec beats = show.rehearsal.length()
+  claim show.is_reachable[window]
+    == any entry: Entry { show.rehearsal.place_of(entry, beats) == window }
+
+  prove every entry: Entry {
+    (show.rehearsal.trace_back(window, beats) == entry)
+      == (show.rehearsal.place_of(entry, beats) == window)
+  } by {
+    trace_back_is_exact(show.rehearsal, window, entry, beats)
+  }
+}
+
 // There's always time to see a picture coming, and nobody waits for one forever.
 pub proof fn announced_beat_is_neither_too_soon_nor_too_late(show: Show) {
   claim 16 <= show.announced_beat() - show.first_beat <= 600
@@ -54,9 +69,29 @@ pub proof fn announced_beat_is_neither_too_soon_nor_too_late(show: Show) {
 // The first show, in a city with no lanterns.
 pub fn Show.new(routes: Routes, picture: Picture) -> Show {
   claim terminates
-  claim result.lanterns.all(lantern => lantern is none)
+  claim result.lanterns.all(lantern => lantern is none) and result.beat() == 0
+  claim result.picture == picture and identical(result.rehearsal.routes, routes)
 
-  plan(Rehearsal(routes, Traffic.empty()), picture, List.filled(grid_size, none), 0)
+  // Outlining every window would keep the promise too, but here only the empty ones are outlined.
+  claim every window in 0..grid_size {
+    result.is_reachable[window]
+      == result.rehearsal.traffic[result.rehearsal.length()].is_held[window]
+  }
+
+  claim every window in 0..grid_size {
+    if routes.offices[window].has_street_door { result.is_reachable[window] }
+  }
+
+  rehearsal = Rehearsal(routes, Traffic.empty())
+  prove every window in 0..grid_size {
+    (rehearsal.trace_back(window, rehearsal.length()) is not none)
+      == rehearsal.traffic[rehearsal.length()].is_held[window]
+  } by {
+    all_are_new_in_an_empty_city(rehearsal, window, rehearsal.length())
+  }
+
+  prove rehearsal.passings[rehearsal.length() - 1].is_prompt(routes)
+  plan(rehearsal, picture, List.filled(grid_size, none), 0)
 }
 
 // Starts the next show, at any beat of this one. The lanterns that are indoors stay as they are.
