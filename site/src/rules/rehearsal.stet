@@ -19,7 +19,7 @@ pub type Rehearsal {
 }
   claim @traffic.size == @passings.size + 1
   claim every beat in 0..@passings.size {
-    @passings[beat].keeps_to(@routes) and @traffic[beat + 1].beat == @traffic[beat].beat + 1
+    @passings[beat].keeps_to(@routes) and @traffic[beat + 1].beat == @traffic[0].beat + beat + 1
   }
   claim every beat in 0..@passings.size {
     every window in 0..grid_size {
@@ -165,6 +165,13 @@ pub proof fn trace_back_is_exact(
   if rehearsal.passings[beats - 1].sources[window] is :window(from) {
     trace_back_is_exact(rehearsal, from, entry, beats - 1)
   }
+}
+
+pub proof fn stays_indoors_until(rehearsal: Rehearsal, entry: Entry, beats: Size) {
+  require beats <= rehearsal.length(), rehearsal.place_of(entry, beats) is not none
+  claim every earlier in entry.beat + 1..=beats { rehearsal.place_of(entry, earlier) is not none }
+
+  if beats > entry.beat + 1 { stays_indoors_until(rehearsal, entry, beats - 1) }
 }
 
 pub proof fn all_are_new_in_an_empty_city(rehearsal: Rehearsal, window: WindowId, beats: Size) {

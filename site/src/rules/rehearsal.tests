@@ -1,4 +1,4 @@
-import ./helpers { at, shafts }
+import ./helpers { at, shafts, snake }
 
 test "the higher a window is, the earlier its lantern comes in" {
   rehearsal = Rehearsal(shafts([2]), Traffic.empty())
@@ -17,13 +17,6 @@ test "a trace goes back through a merge to each door in turn" {
 }
 
 test "a rehearsal stops at its limit, however long the route is" {
-  var snake = List<WindowId>()
-  for floor in 0..10 {
-    for k in 0..72 {
-      snake.push(at(if floor % 2 == 0 { k } else { 71 - k }, floor))
-    }
-  }
-
   var routes = Routes()
   routes.add_chain(snake)
   rehearsal = Rehearsal(routes, Traffic.empty())

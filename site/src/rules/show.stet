@@ -21,6 +21,7 @@ pub type Show {
 }
   claim @played <= @rehearsal.length() and @loads.size == @rehearsal.length()
   claim @rehearsal.ends_on_time()
+  claim @first_beat == @rehearsal.traffic[0].beat
   // The windows that hold a lantern are just those that held one in the rehearsal.
   claim every window in 0..grid_size {
     (@lanterns[window] is not none) == @rehearsal.traffic[@played].is_held[window]
@@ -112,7 +113,7 @@ fn plan(
   take lanterns: Lanterns,
   first_beat: Int,
 ) -> Show {
-  proved require rehearsal.ends_on_time()
+  proved require rehearsal.ends_on_time() and first_beat == rehearsal.traffic[0].beat
   proved require every window in 0..grid_size {
     (lanterns[window] is not none) == rehearsal.traffic[0].is_held[window]
   }

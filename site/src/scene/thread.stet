@@ -7,7 +7,10 @@ import ./stage { Stage, light_of }
 
 const shadow = rgba(0, 0, 0.004, 0.96)
 
-pub fn marks_of(journey: Journey, played: Int, stage: Stage) -> List<Mark> {
+pub fn marks_of(journey: Journey, played: Size, stage: Stage) -> List<Mark> {
+  proved require played <= journey.entry.beat + journey.windows.size
+  claim never panics
+
   points = [layout.street_door(journey.entry.door)] + journey.windows.map(layout.center_of)
   (goal, light) = (points[points.size - 1], light_of(journey.color))
   var found =
