@@ -36,34 +36,81 @@ pub type Festival {
   lingered: F64 = 0.0,
   is_outdated: Bool = false,
 }
+  // The show has the routes that were drawn, and the painting if there is one.
+  claim if not @is_outdated {
+    identical(@show.rehearsal.routes, @design.routes)
+      and @show.picture == (@design.painting else @subject.picture())
+  }
+  // No picture is held while a change is waiting, or while lanterns are between windows.
+  claim if @show.beats_left() == 0 { not @is_outdated and @progress == 0.0 }
+
+// The festival's promise, in terms of what the designer painted.
+pub proof fn painting_appears_on_the_beat(festival: Festival, window: WindowId) {
+  claim if festival.is_on_the_beat() and festival.design.painting is some(painting) {
+    if festival.show.is_reachable[window] { festival.show.lanterns[window] == painting[window] }
+  }
+}
+
+// No beat was played, and so no lantern came, went or changed.
+spec fn stands_still(before: Show, after: Show) -> Bool {
+  after.beat() == before.beat() and after.lanterns == before.lanterns
+}
 
 pub fn Festival.new(take design: Design) -> Festival {
+  claim identical(result.design, design) and not result.is_outdated
+
   subject = Subject.all[0]
-  var show = Show(design.routes, subject.picture())
+  var show = Show(design.routes, picture_for(design, subject))
   for _ in 0..min(opening_beat, show.beats_left() / 2) { show.play_beat() }
   Festival { show, design, subject }
 }
 
 pub fn Festival.is_on_the_beat(self) -> Bool { @show.beats_left() == 0 }
 
-pub fn Festival.picture(self) -> Picture { @design.painting else @subject.picture() }
+pub fn Festival.picture(self) -> Picture { picture_for(@design, @subject) }
+
+fn picture_for(design: Design, subject: Subject) -> Picture {
+  design.painting else subject.picture()
+}
 
 pub fn Festival.title(self) -> Text {
   if @design.painting is none { @subject.title } else { "Your Picture" }
 }
 
 pub fn Festival.redesign(edit self, take design: Design) {
-  (@design, @is_outdated) = (design, true)
-  if @progress == 0.0 { @announce() }
+  claim identical(@design, design) and @subject == old @subject
+  claim @is_outdated == (@progress != 0.0)
+  claim stands_still(old @show, @show)
+
+  @change_plan(design, @subject)
 }
 
 // Goes back to the gallery, at this picture.
 pub fn Festival.feature(edit self, subject: Subject) {
-  @subject = subject
-  @redesign(Design { routes: @design.routes })
+  claim identical(@design, Design { routes: old @design.routes }) and @subject == subject
+  claim @is_outdated == (@progress != 0.0)
+  claim stands_still(old @show, @show)
+
+  @change_plan(Design { routes: @design.routes }, subject)
+}
+
+fn Festival.change_plan(edit self, take design: Design, subject: Subject) {
+  if @progress == 0.0 { return @announce(design, subject) }
+  (@design, @subject, @is_outdated) = (design, subject, true)
 }
 
 pub fn Festival.advance(edit self, seconds: F64) {
+  claim terminates
+  claim identical(@design, old @design)
+
+  // A change waits for no more than the current beat.
+  claim stands_still(old @show, @show) or (@show.beat() > old @show.beat() and not @is_outdated)
+
+  // However long a frame takes, the announced beat isn't skipped or moved.
+  claim if not old @is_outdated and not old @is_on_the_beat() {
+    @show.announced_beat() == old @show.announced_beat() and not @is_outdated
+  }
+
   @time += seconds
   @flare = (@flare + seconds * (if @is_on_the_beat() { 7.0 } else { -1.2 })).clamp(0.0, 1.0)
   if @pace == :paused and @progress == 0.0 { return }
@@ -72,16 +119,22 @@ pub fn Festival.advance(edit self, seconds: F64) {
 
 // A pause lets the current beat finish, so that no lantern is left between two windows.
 pub fn Festival.pause_or_play(edit self) {
+  claim identical(@design, old @design) and stands_still(old @show, @show)
+
   @pace = if @pace == :paused { :steady } else { :paused }
 }
 
 pub fn Festival.step(edit self) {
+  claim identical(@design, old @design) and stands_still(old @show, @show)
+
   if @is_on_the_beat() { @move_on() }
   (@pace, @progress) = (:paused, max(@progress, 0.001))
 }
 
 // Rushes ahead until the next picture is about to form.
 pub fn Festival.hurry(edit self) {
+  claim identical(@design, old @design) and stands_still(old @show, @show)
+
   if @is_on_the_beat() { @move_on() }
   @pace = :hurried
 }
@@ -97,13 +150,22 @@ fn Festival.tempo(self) -> F64 {
 }
 
 fn Festival.pass_lanterns(edit self, beats: F64) {
+  proved require @show.beats_left() > 0
+
   @progress += beats
   while @progress >= 1.0 {
+    invariant if @show.beats_left() == 0 { not @is_outdated and @progress == 0.0 }
+    decreases (Int(@is_outdated), @show.beats_left())
+
     @release_lanterns()
     @show.play_beat()
-    if @is_outdated { @announce() }
+    if @is_outdated {
+      @show.announce(@design.routes, picture_for(@design, @subject))
+      (@announced_at, @is_outdated) = (@time, false)
+    }
+
     if @pace == :hurried and @show.beats_left() <= 2 { @pace = :steady }
-    @progress = if @is_on_the_beat() or @pace == :paused { 0.0 } else { @progress - 1.0 }
+    @progress = if @show.beats_left() == 0 or @pace == :paused { 0.0 } else { @progress - 1.0 }
   }
 }
 
@@ -123,12 +185,10 @@ fn Festival.linger(edit self, seconds: F64) {
   if @lingered >= linger_seconds { @move_on() }
 }
 
-fn Festival.move_on(edit self) {
-  @subject = @subject.next()
-  @announce()
-}
+fn Festival.move_on(edit self) { @announce(copy @design, @subject.next()) }
 
-fn Festival.announce(edit self) {
+fn Festival.announce(edit self, take design: Design, subject: Subject) {
+  @show.announce(design.routes, picture_for(design, subject))
+  (@design, @subject) = (design, subject)
   (@lingered, @announced_at, @is_outdated) = (0.0, @time, false)
-  @show.announce(@design.routes, @picture())
 }

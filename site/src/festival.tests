@@ -61,3 +61,10 @@ test "a new design is announced when the current beat ends, and is shown from th
     festival.run_for(6)
   }
 }
+
+test "a saved painting is the first picture of the evening" {
+  painting = List.filled(skyline.grid_size, Color.pink)
+  var festival = Festival(Design { routes: weaving.straight(), painting })
+  festival.run_to_the_beat()
+  expect skyline.windows.all(window => festival.show.lanterns[window] == :pink)
+}
