@@ -1,6 +1,8 @@
 import json
-import test_tabs { css, wait }
-import ../looking { open_city }
+import test_tabs { becomes_true, css, wait }
+import ../design/weaving
+import ../looking { draw, open_city, papers_in, sample_windows }
+import ../rules/helpers { motley }
 
 with test_tabs
 
@@ -10,6 +12,19 @@ test "a design is still there after a reload" {
   for label in ["Picture", "Blank canvas", "Chains", "Remove them all"] { tab.click(label) }
   tab.reload()
   expect tab.is_visible("Your Picture") and tab.is_visible("1,794 windows out of reach")
+}
+
+test "a saved painting is the first picture that the lanterns form" {
+  set_time_limit(12m)
+  tab = open_city()
+  painting = motley()
+  tab.store(:local, "design", json.encode(Design { routes: weaving.straight(), painting }))
+  tab.reload()
+  tab.set_gpu_drawing(false)
+  tab.click("Hurry to the picture")
+  expect becomes_true(8s, () => tab.is_visible("Beat 49: now!"))
+  draw(tab)
+  expect papers_in(tab, sample_windows()) == sample_windows().map(window => painting[window])
 }
 
 test "a saved design with a street door upstairs is ignored" {
