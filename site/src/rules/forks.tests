@@ -182,33 +182,81 @@ test "among loops too, a fork only repeats a way after the other has had no room
   }
 }
 
-// Whether each fork of this seed's tangle goes on sending while just one of its branches is jammed.
-// It may have to wait for its turn at a merge, which has at most nine givers.
-fn goes_on_feeding(seed: Int) -> Bool {
-  var rng = random.new(seed)
+// A branch has room if its first window is empty or passes its lantern on.
+fn has_room_on(beat: Passing, way: Way) -> Bool {
+  :to(first) = way else return way == :roof_door
+  beat.moves[first] != :to(first)
+}
+
+// Whether this branch begins a full loop, which may lead back through the fork, and whether the
+// offer stops it. It does if one of the loop's windows is then due to take a lantern from outside.
+fn stops_a_full_loop(
+  laid: Routes,
+  traffic: Traffic,
+  take sides: Sides,
+  fork: WindowId,
+  side: Parity,
+) -> Bool {
+  sides[fork] = side
+  var ring = List<WindowId>(), way = laid.way(fork, side)
+  while way is :to(next) and traffic.is_held[next] and not ring.has(next) {
+    ring.push(next)
+    way = laid.way(next, sides[next])
+  }
+
+  if way != laid.way(fork, side) { return false }
+  givers = turns.choose_givers(laid, traffic, sides)
+  ring.any(window => not (givers[window] is :window(from) and ring.has(from)))
+}
+
+// README.md's exception: each branch is a full loop that stops when it's offered a lantern. The
+// other forks on a loop may go the way that they went on this beat, or the way whose turn it was.
+fn is_between_loops(laid: Routes, traffic: Traffic, beat: Passing, fork: WindowId) -> Bool {
+  in_turn = Steering(laid, traffic).sides
+  Parity.all.all(side => {
+    stops_a_full_loop(laid, traffic, beat.sides, fork, side)
+      or stops_a_full_loop(laid, traffic, in_turn, fork, side)
+  })
+}
+
+// Whether no fork of this seed's tangle keeps a lantern through ten beats on which a branch has
+// room. It may have to wait for its turn at a merge, which has at most nine givers.
+fn goes_on_feeding(seed: Int, excuses_loops: Bool = true) -> Bool {
+  var rng = random.new(seed), traffic = Traffic.empty()
   tangled = tangle(edit rng)
-  var show = Show(tangled, motley())
-  beats = play(edit show, 100)
-  for fork in lone_forks_of(tangled) {
-    var chances_missed = 0
-    for beat in beats {
+  lone_forks = lone_forks_of(tangled)
+  var chances_missed = List.filled(lone_forks.size, 0)
+  for _ in 0..100 {
+    beat = Passing(tangled, traffic)
+    for k, fork in lone_forks {
       if beat.moves[fork] != :to(fork) {
-        chances_missed = 0
-      } else if tangled.offices[fork].ways().count(way => is_jammed(beat, way)) == 1 {
-        chances_missed += 1
+        chances_missed[k] = 0
+      } else if tangled.offices[fork].ways().any(way => has_room_on(beat, way))
+          and not (excuses_loops and is_between_loops(tangled, traffic, beat, fork)) {
+        chances_missed[k] += 1
       }
 
-      if chances_missed > 9 { return false }
+      if chances_missed[k] > 9 { return false }
     }
+
+    traffic = beat.traffic_after(traffic)
   }
 
   true
 }
 
-test "a jammed branch never stops a fork from feeding the other" (seed: u16) {
+// slow/every-tangle.sh tries all the seeds.
+test "a fork feeds a branch that has room, unless both are full loops that its offer stops" (
+  seed: u16,
+) {
   expect goes_on_feeding(seed)
 }
 
-test "nor does it among full loops, or behind a fork that changes its mind" {
-  expect goes_on_feeding(each(7, 769, 8147, 12070, 47116))
+test "it does so beside one full loop, or behind a fork that changes its mind" {
+  expect goes_on_feeding(each(7, 769, 12070, 47116), excuses_loops: false)
+}
+
+test "the tangles in which a fork is stuck are those of the exception" {
+  seed = each(8147, 15156, 30816)
+  expect goes_on_feeding(seed) and not goes_on_feeding(seed, excuses_loops: false)
 }
