@@ -49,23 +49,46 @@ spec fn is_set(
       routes.is_paired(fork) and side == traffic.parity()
     }
     some(chosen) => not routes.is_paired(fork) and match chosen {
-      :in_turn | :back_in_turn => side == turn_of(traffic, fork)
+      :in_turn => side == turn_of(traffic, fork)
       :detour => side != turn_of(traffic, fork)
-      :out_of_gridlock => was_held_up(routes, traffic, fork)
+      :back_in_turn => side == turn_of(traffic, fork) and routes.way(fork, side) != :nowhere
+      :out_of_gridlock => side != turn_of(traffic, fork) and was_held_up(routes, traffic, fork)
     }
   }
 }
 
-spec fn Steering.detours_only_at_jams(
+// A fork is on a detour if its branch is jammed, and not otherwise. That leaves out the forks that
+// have been back and forth.
+spec fn Steering.detours_just_at_jams(
   self,
   routes: Routes,
   traffic: Traffic,
   waits: PerWindow<Bool>,
 ) -> Bool {
-  every fork, choice in @choices {
-    if choice == :detour {
-      not has_room(routes.way(fork, turn_of(traffic, fork)), waits)
-    }
+  every fork, choice in @choices { suits(routes, traffic, waits, fork, choice) }
+}
+
+spec fn suits(
+  routes: Routes,
+  traffic: Traffic,
+  waits: PerWindow<Bool>,
+  fork: WindowId,
+  choice: Choice?,
+) -> Bool {
+  is_jammed = not has_room(routes.way(fork, turn_of(traffic, fork)), waits)
+  (if choice == :detour { is_jammed }) and (if choice == :in_turn { not is_jammed })
+}
+
+// A fork that went back to its branch only waits there needlessly on the first beat of a jam.
+spec fn Steering.is_patient_only_once(
+  self,
+  routes: Routes,
+  traffic: Traffic,
+  waits: PerWindow<Bool>,
+  fork: WindowId,
+) -> Bool {
+  if waits[fork] and @waits_needlessly(routes, waits, fork) {
+    not was_held_up(routes, traffic, fork)
   }
 }
 
@@ -121,7 +144,9 @@ pub fn Steering.revise(
   proved require @is_sound(routes, traffic)
   claim @is_sound(routes, traffic)
   claim if not result {
-    @sides == old @sides and @detours_only_at_jams(routes, traffic, waits)
+    @sides == old @sides
+      and @detours_just_at_jams(routes, traffic, waits)
+      and every fork, _ in @choices { @is_patient_only_once(routes, traffic, waits, fork) }
   }
 
   claim if result {
@@ -147,7 +172,7 @@ fn Steering.avoid_jams(
   proved require @is_sound(routes, traffic)
   claim @is_sound(routes, traffic)
   claim if not result {
-    identical(self, old self) and @detours_only_at_jams(routes, traffic, waits)
+    identical(self, old self) and @detours_just_at_jams(routes, traffic, waits)
   }
 
   claim @retries_left == old @retries_left
@@ -159,9 +184,8 @@ fn Steering.avoid_jams(
     invariant @is_sound(routes, traffic)
     invariant if has_switched { @switches_left() < old @switches_left() }
     invariant if not has_switched {
-      identical(self, old self) and every w in forks[..done] {
-        if @choices.get(w) == :detour { not has_room(routes.way(w, turn_of(traffic, w)), waits) }
-      }
+      identical(self, old self)
+        and every w in forks[..done] { suits(routes, traffic, waits, w, @choices.get(w)) }
     }
 
     is_jammed = not has_room(routes.way(fork, turn_of(traffic, fork)), waits)
@@ -188,11 +212,21 @@ fn Steering.retry_detours(
   proved require @is_sound(routes, traffic)
   claim @is_sound(routes, traffic)
   claim if not result { @sides == old @sides and identical(@choices, old @choices) }
+  claim if not result {
+    every fork, _ in @choices { @is_patient_only_once(routes, traffic, waits, fork) }
+  }
+
   claim @retries_left == max(old @retries_left - 1, 0)
   claim if result and old @retries_left == 0 { @switches_left() < old @switches_left() }
 
   var has_switched = false
-  for fork in @choices.keys() {
+  forks = @choices.keys()
+  for done, fork in forks {
+    invariant if not has_switched {
+      identical(self, old self)
+        and every w in forks[..done] { @is_patient_only_once(routes, traffic, waits, w) }
+    }
+
     if not @waits_needlessly(routes, waits, fork) { continue }
     (line, is_loop) = line_ahead(routes, @sides, waits, fork)
 
@@ -230,6 +264,8 @@ fn line_ahead(
   waits: PerWindow<Bool>,
   from: WindowId,
 ) -> (List<WindowId>, Bool) {
+  claim if waits[from] { result.0.has(from) }
+
   var line = List<WindowId>(), window = from
   spec var is_in_line: PerWindow<Bool> = List.filled(grid_size, false)
   while waits[window] and not line.has(window) {

@@ -37,6 +37,7 @@ pub fn Passing.new(routes: Routes, traffic: Traffic) -> Passing {
   claim every window in 0..grid_size { result.starts_held(window) == traffic.is_held[window] }
   claim result.is_prompt(routes)
   claim result.forks_take_turns(routes, traffic)
+  claim result.forks_avoid_jams(routes, traffic)
   claim result.merges_take_turns(routes, traffic)
 
   var steering = Steering(routes, traffic)
@@ -114,6 +115,22 @@ pub spec fn Passing.forks_take_turns(self, routes: Routes, traffic: Traffic) -> 
           or @is_jammed(routes.way(fork, turn))
           or (routes.way(fork, turn) is :to(next) and traffic.last_waited[next] > last_sent)
       }
+    }
+  }
+}
+
+// If just the branch whose turn it is has no room, a fork offers its lantern to the other. It may
+// first wait one beat, so that's excused if the branch has had room ever since its last lantern.
+pub spec fn Passing.forks_avoid_jams(self, routes: Routes, traffic: Traffic) -> Bool {
+  every fork in 0..grid_size {
+    turn = forks.turn_of(traffic, fork)
+    last_sent = max(traffic.last_used.even[fork], traffic.last_used.odd[fork])
+    if @starts_held(fork)
+        and not routes.is_paired(fork)
+        and @is_jammed(routes.way(fork, turn))
+        and not @is_jammed(routes.way(fork, turn.other())) {
+      @sides[fork] != turn
+        or (routes.way(fork, turn) is :to(next) and traffic.last_waited[next] <= last_sent)
     }
   }
 }

@@ -30,6 +30,7 @@ pub type Rehearsal {
   claim every beat in 0..@passings.size {
     @passings[beat].is_prompt(@routes)
       and @passings[beat].forks_take_turns(@routes, @traffic[beat])
+      and @passings[beat].forks_avoid_jams(@routes, @traffic[beat])
       and @passings[beat].merges_take_turns(@routes, @traffic[beat])
       and @passings[beat].is_recorded(@traffic[beat], @traffic[beat + 1])
   }
