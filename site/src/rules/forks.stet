@@ -44,10 +44,9 @@ spec fn is_set(
   side: Parity,
   choice: Choice?,
 ) -> Bool {
+  if not routes.offices[fork].is_fork() { return side == :even and choice is none }
   match choice {
-    none => if routes.offices[fork].is_fork() and traffic.is_held[fork] {
-      routes.is_paired(fork) and side == traffic.parity()
-    }
+    none => if traffic.is_held[fork] { routes.is_paired(fork) and side == traffic.parity() }
     some(chosen) => not routes.is_paired(fork) and match chosen {
       :in_turn => side == turn_of(traffic, fork)
       :detour => side != turn_of(traffic, fork)
@@ -99,6 +98,7 @@ pub fn Steering.new(routes: Routes, traffic: Traffic) -> Steering {
   for window in 0..grid_size {
     invariant every w in 0..window { is_set(routes, traffic, w, sides[w], choices.get(w)) }
     invariant every w, _ in choices { w < window }
+    invariant every w in window..grid_size { sides[w] == :even }
 
     if not routes.offices[window].is_fork() { continue }
     if routes.is_paired(window) {

@@ -97,7 +97,7 @@ pub spec fn Passing.is_prompt(self, routes: Routes) -> Bool {
   }
 }
 
-spec fn Passing.is_jammed(self, way: Way) -> Bool {
+pub spec fn Passing.is_jammed(self, way: Way) -> Bool {
   way == :nowhere or (way is :to(next) and @moves[next] == :to(next))
 }
 
@@ -136,10 +136,10 @@ pub spec fn Passing.forks_avoid_jams(self, routes: Routes, traffic: Traffic) -> 
 }
 
 // A window that has room serves one of the givers that offer it a lantern, and that's the one that
-// it has gone longest without.
+// it has gone longest without. A plain route always uses one side, and so has one place in line.
 pub spec fn Passing.merges_take_turns(self, routes: Routes, traffic: Traffic) -> Bool {
   every window in 0..grid_size {
-    every giver: Source {
+    (routes.offices[window].is_fork() or @sides[window] == :even) and every giver: Source {
       if turns.offers(routes, traffic, @sides, giver, window) and not @is_jammed(:to(window)) {
         served = @sources[window]
         turns.offers(routes, traffic, @sides, served, window)

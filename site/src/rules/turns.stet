@@ -29,6 +29,7 @@ pub type Traffic {
   pub readonly last_used: LastUsed,
 }
   claim @last_used.is_no_later_than(@beat)
+  claim every window in 0..grid_size { @last_waited[window] <= @beat }
 
 pub fn Traffic.empty() -> Traffic {
   unused: PerWindow<Size> = List.filled(grid_size, 0)
@@ -47,6 +48,7 @@ pub fn Traffic.next(
   take last_used: LastUsed,
 ) -> Traffic {
   proved require last_used.is_no_later_than(@beat + 1)
+  proved require every window in 0..grid_size { last_waited[window] <= @beat + 1 }
 
   Traffic { beat: @beat + 1, is_held, last_waited, last_used }
 }
