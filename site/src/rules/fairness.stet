@@ -45,14 +45,21 @@ pub proof fn merge_passes_nobody_over(
     any beat in first..second { beats[beat].sources[window] == waiting }
   }
 
+  if beats[second].sources[window] != rival or rival == :window(window) { return }
+  (traffic, sides) = (rehearsal.traffic[second], beats[second].sides)
   door_is_recorded(rehearsal, window, first, second)
-  if waiting is :window(from) {
-    way_is_recorded(rehearsal, from, beats[second].sides[from], first, second)
+
+  // The rival has been served since the first beat.
+  prove beats[second].merges_take_turns(routes, traffic)
+  prove turns.offers(routes, traffic, sides, rival, window)
+  if rival is :window(from) {
+    prove beats[first].sends(from) and beats[first].sides[from] == sides[from]
+    way_is_recorded(rehearsal, from, sides[from], first, second)
   }
 
-  if rival is :window(from) {
-    way_is_recorded(rehearsal, from, beats[first].sides[from], first, second)
-  }
+  // It's served again, so the waiting giver must have been served later still.
+  prove traffic.last_served(sides, waiting, window) > rehearsal.traffic[first].beat
+  if waiting is :window(from) { way_is_recorded(rehearsal, from, sides[from], first, second) }
 }
 
 // Each of the traffic's records is later than `since` just if its event has happened since then.

@@ -35,7 +35,7 @@ pub fn Passing.new(routes: Routes, traffic: Traffic) -> Passing {
   claim never panics
   claim result.keeps_to(routes)
   claim every window in 0..grid_size { result.starts_held(window) == traffic.is_held[window] }
-  claim result.is_prompt(routes)
+  claim result.is_prompt(routes) and result.turns_full_loops(routes, traffic)
   claim result.forks_take_turns(routes, traffic)
   claim result.forks_avoid_jams(routes, traffic)
   claim result.merges_take_turns(routes, traffic)
@@ -94,6 +94,28 @@ pub spec fn Passing.is_prompt(self, routes: Routes) -> Bool {
     has_no_room = way == :nowhere or (way is :to(next) and @ends_held(next))
     (if @moves[window] == :to(window) { has_no_room })
       and (if routes.offices[window].has_street_door { @ends_held(window) })
+  }
+}
+
+// Every lantern of a full loop moves on, if nobody else offers one to any of its windows.
+pub spec fn Passing.turns_full_loops(self, routes: Routes, traffic: Traffic) -> Bool {
+  every ring: PerWindow<Bool> {
+    is_left_alone = every window in 0..grid_size {
+      if ring[window] {
+        traffic.is_held[window]
+          and routes.way(window, @sides[window]) is :to(next)
+          and ring[next]
+          and every giver: Source {
+            if turns.offers(routes, traffic, @sides, giver, next) { giver == :window(window) }
+          }
+      }
+    }
+
+    if is_left_alone {
+      every window in 0..grid_size {
+        if ring[window] { @sends(window) }
+      }
+    }
   }
 }
 

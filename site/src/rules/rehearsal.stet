@@ -29,6 +29,7 @@ pub type Rehearsal {
   }
   claim every beat in 0..@passings.size {
     @passings[beat].is_prompt(@routes)
+      and @passings[beat].turns_full_loops(@routes, @traffic[beat])
       and @passings[beat].forks_take_turns(@routes, @traffic[beat])
       and @passings[beat].forks_avoid_jams(@routes, @traffic[beat])
       and @passings[beat].merges_take_turns(@routes, @traffic[beat])

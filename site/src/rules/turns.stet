@@ -168,10 +168,23 @@ pub fn find_waiting(
     result[window] == must_wait(routes, traffic, sides, givers, result, window)
   }
 
+  // Lanterns in a full loop could all wait for each other, and so the rule above isn't enough.
+  claim every group: PerWindow<Bool> {
+    if is_free(routes, sides, givers, group) {
+      every w in 0..grid_size { not (group[w] and result[w]) }
+    }
+  }
+
   var waits: PerWindow<Bool> = List.filled(grid_size, false)
   for front in 0..grid_size {
     invariant every w in 0..grid_size {
       if waits[w] { must_wait(routes, traffic, sides, givers, waits, w) }
+    }
+
+    invariant every group: PerWindow<Bool> {
+      if is_free(routes, sides, givers, group) {
+        every w in 0..grid_size { not (group[w] and waits[w]) }
+      }
     }
 
     if traffic.is_held[front] and is_refused(routes, sides, givers, front) {
@@ -194,6 +207,27 @@ pub spec fn must_wait(
   traffic.is_held[window] and (is_blocked or is_refused(routes, sides, givers, window))
 }
 
+// Each window of the group has its turn at another of the group.
+pub spec fn is_free(
+  routes: Routes,
+  sides: Sides,
+  givers: PerWindow<Source>,
+  group: PerWindow<Bool>,
+) -> Bool {
+  every w in 0..grid_size {
+    if group[w] {
+      routes.way(w, sides[w]) is :to(next) and group[next] and givers[next] == :window(w)
+    }
+  }
+}
+
+// Whether the line behind a window that's outside the group stays outside it.
+spec fn stays_out(givers: PerWindow<Source>, group: PerWindow<Bool>) -> Bool {
+  every w in 0..grid_size {
+    if givers[w] is :window(from) and group[from] { group[w] }
+  }
+}
+
 // Makes a lantern wait, and the one that was to take its place, and so on down the line.
 fn hold_line(edit waits: PerWindow<Bool>, givers: PerWindow<Source>, front: WindowId) {
   proved require every w in 0..grid_size {
@@ -205,6 +239,13 @@ fn hold_line(edit waits: PerWindow<Bool>, givers: PerWindow<Source>, front: Wind
   }
 
   claim adds_only_line(old waits, waits, givers, front)
+  claim every group: PerWindow<Bool> {
+    if stays_out(givers, group) and not group[front] {
+      every w in 0..grid_size {
+        if group[w] { waits[w] == old waits[w] }
+      }
+    }
+  }
 
   var last = front
   waits[front] = true
@@ -213,6 +254,14 @@ fn hold_line(edit waits: PerWindow<Bool>, givers: PerWindow<Source>, front: Wind
     invariant waits[last] and adds_only_line(old waits, waits, givers, front)
     invariant every w in 0..grid_size {
       if w != last and waits[w] and givers[w] is :window(from) { waits[from] }
+    }
+
+    invariant every group: PerWindow<Bool> {
+      if stays_out(givers, group) and not group[front] {
+        not group[last] and every w in 0..grid_size {
+          if group[w] { waits[w] == old waits[w] }
+        }
+      }
     }
 
     waits[behind] = true
