@@ -192,7 +192,7 @@ pub fn Passing.traffic_after(self, before: Traffic) -> Traffic {
   claim every window in 0..grid_size { result.is_held[window] == @ends_held(window) }
   claim @is_recorded(before, result)
 
-  beat = before.beat + 1
+  beat = before.next_beat()
   var last_used = copy before.last_used
   var last_waited = copy before.last_waited
   for window in 0..grid_size {

@@ -70,6 +70,7 @@ pub proof fn announced_beat_is_neither_too_soon_nor_too_late(show: Show) {
 // The first show, in a city with no lanterns.
 pub fn Show.new(routes: Routes, picture: Picture) -> Show {
   claim terminates
+  claim never panics except [turns.run_out_of_beats, "deep recursion"]
   claim result.lanterns.all(lantern => lantern is none) and result.beat() == 0
   claim result.picture == picture and identical(result.rehearsal.routes, routes)
 
@@ -98,6 +99,7 @@ pub fn Show.new(routes: Routes, picture: Picture) -> Show {
 // Starts the next show, at any beat of this one. The lanterns that are indoors stay as they are.
 pub fn Show.announce(edit self, routes: Routes, picture: Picture) {
   claim terminates
+  claim never panics except [turns.run_out_of_beats, "deep recursion"]
   claim @lanterns == old @lanterns and @beat() == old @beat()
   claim @picture == picture and identical(@rehearsal.routes, routes)
 
@@ -174,6 +176,10 @@ pub fn Show.play_beat(edit self) {
       and beat.ends_held(window) == (@lanterns[window] is not none)
   }
 
+  // The lanterns arrive as they were drawn on their way.
+  claim every window in 0..grid_size { @lanterns[window] == old @next_lantern(window) }
+
+  claim never panics
   claim identical(self, Show { ..old self, lanterns: @lanterns, played: old @played + 1 })
 
   @lanterns = @rehearsal.passings[@played].carry(@lanterns, @loads[@played])

@@ -50,8 +50,13 @@ pub fn Traffic.next(
   proved require last_used.is_no_later_than(@beat + 1)
   proved require every window in 0..grid_size { last_waited[window] <= @beat + 1 }
 
-  Traffic { beat: @beat + 1, is_held, last_waited, last_used }
+  Traffic { beat: @next_beat(), is_held, last_waited, last_used }
 }
+
+pub fn Traffic.next_beat(self) -> Size { Size.of(@beat + 1) else run_out_of_beats() }
+
+// That takes 2^56 beats, which is millions of years even in a hurry.
+pub fn run_out_of_beats() -> never { panic("the festival has run out of beats") }
 
 pub fn Traffic.parity(self) -> Parity { routes.parity_of(@beat) }
 
