@@ -6,6 +6,7 @@ import ./rules/color { Color }
 import ./rules/loading { Picture }
 import ./rules/show { Show }
 import ./rules/skyline { WindowId }
+import ./rules/turns
 
 const fastest_beats_a_second = 6.5
 const hurried_beats_a_second = 50.0
@@ -101,6 +102,7 @@ fn Festival.change_plan(edit self, take design: Design, subject: Subject) {
 
 pub fn Festival.advance(edit self, seconds: F64) {
   claim terminates
+  claim never panics except [turns.run_out_of_beats, "deep recursion"]
   claim identical(@design, old @design)
 
   // A change waits for no more than the current beat.
@@ -174,7 +176,7 @@ fn Festival.release_lanterns(edit self) {
   @released.retain(lantern => now - lantern.time < flight_seconds)
   for window in skyline.windows {
     if @show.next_move(window) == :out and @show.lanterns[window] is some(color) {
-      seed = @show.beat() * skyline.grid_size + window
+      seed = @show.beat() *% skyline.grid_size +% window
       @released.push(Released { color, window, time: now, seed })
     }
   }
