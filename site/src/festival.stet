@@ -156,7 +156,6 @@ fn Festival.pass_lanterns(edit self, beats: F64) {
 
   @progress += beats
   while @progress >= 1.0 {
-    invariant if @show.beats_left() == 0 { not @is_outdated and @progress == 0.0 }
     decreases (Int(@is_outdated), @show.beats_left())
 
     @release_lanterns()

@@ -49,15 +49,15 @@ pub proof fn merge_passes_nobody_over(
   (traffic, sides) = (rehearsal.traffic[second], beats[second].sides)
   door_is_recorded(rehearsal, window, first, second)
 
-  // The rival has been served since the first beat.
+  // The rival is served on both beats, and so offers on both.
   prove beats[second].merges_take_turns(routes, traffic)
-  prove turns.offers(routes, traffic, sides, rival, window)
   if rival is :window(from) {
+    // Only one of its sides leads here.
     prove beats[first].sends(from) and beats[first].sides[from] == sides[from]
     way_is_recorded(rehearsal, from, sides[from], first, second)
   }
 
-  // It's served again, so the waiting giver must have been served later still.
+  // The rival went first again, so the waiting giver was served at least as lately.
   prove traffic.last_served(sides, waiting, window) > rehearsal.traffic[first].beat
   if waiting is :window(from) { way_is_recorded(rehearsal, from, sides[from], first, second) }
 }

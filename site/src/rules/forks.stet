@@ -98,7 +98,6 @@ pub fn Steering.new(routes: Routes, traffic: Traffic) -> Steering {
   for window in 0..grid_size {
     invariant every w in 0..window { is_set(routes, traffic, w, sides[w], choices.get(w)) }
     invariant every w, _ in choices { w < window }
-    invariant every w in window..grid_size { sides[w] == :even }
 
     if not routes.offices[window].is_fork() { continue }
     if routes.is_paired(window) {

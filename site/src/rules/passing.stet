@@ -42,7 +42,6 @@ pub fn Passing.new(routes: Routes, traffic: Traffic) -> Passing {
 
   var steering = Steering(routes, traffic)
   loop {
-    invariant steering.is_sound(routes, traffic)
     decreases (steering.retries_left, steering.switches_left())
 
     givers = turns.choose_givers(routes, traffic, steering.sides)

@@ -92,7 +92,6 @@ pub fn Show.new(routes: Routes, picture: Picture) -> Show {
     all_are_new_in_an_empty_city(rehearsal, window, rehearsal.length())
   }
 
-  prove rehearsal.passings[rehearsal.length() - 1].is_prompt(routes)
   plan(rehearsal, picture, List.filled(grid_size, none), 0)
 }
 

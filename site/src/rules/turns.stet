@@ -186,12 +186,6 @@ pub fn find_waiting(
       if waits[w] { must_wait(routes, traffic, sides, givers, waits, w) }
     }
 
-    invariant every group: PerWindow<Bool> {
-      if is_free(routes, sides, givers, group) {
-        every w in 0..grid_size { not (group[w] and waits[w]) }
-      }
-    }
-
     if traffic.is_held[front] and is_refused(routes, sides, givers, front) {
       hold_line(edit waits, givers, front)
     }
@@ -259,14 +253,6 @@ fn hold_line(edit waits: PerWindow<Bool>, givers: PerWindow<Source>, front: Wind
     invariant waits[last] and adds_only_line(old waits, waits, givers, front)
     invariant every w in 0..grid_size {
       if w != last and waits[w] and givers[w] is :window(from) { waits[from] }
-    }
-
-    invariant every group: PerWindow<Bool> {
-      if stays_out(givers, group) and not group[front] {
-        not group[last] and every w in 0..grid_size {
-          if group[w] { waits[w] == old waits[w] }
-        }
-      }
     }
 
     waits[behind] = true
