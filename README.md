@@ -46,32 +46,56 @@ Your design is kept in the browser, and changes can be undone. Press `?` for the
 These hold for any picture and any routes, even if they're redrawn in the middle of a show.
 
 - **On the announced beat, every window marked reachable holds exactly its intended color.** A
-  window is marked reachable just when it traces back to a street door.
+  window is marked reachable just when a lantern that came in after the announcement is there on
+  that beat. In the evening's first show, only the windows that will be empty are left out, and a
+  window with a street door never is.
+- **The announced beat** is the first that's 16 after new lanterns last gained ground, or else the
+  600th. They gain ground when they're in more windows than on any beat since the announcement.
+- **The festival plays the design that it's given:** its routes, and its painting or else the
+  gallery's picture. A change waits only for the current beat to end, and leaves the lanterns
+  indoors as they are. However long a frame takes, the clock doesn't skip the announced beat.
 - **A window never holds two lanterns.** No two are sent to the same window, and none is copied.
 - **Lanterns enter only by street doors, and leave only by roof doors.** In between, each one waits
   or goes to a neighboring window that its route leads to.
 - **No lantern changes color** between those doors.
-- No lantern waits, indoors or at a door, while the window that it's offered to is left empty.
+- No lantern waits, indoors or at a door, while the window that it's offered to is left empty. A
+  full loop turns on each beat on which nobody outside offers it a lantern.
 - **A fork never sends two lanterns in a row the same way while both branches have room.** If it
-  does, its other branch had no room on some beat after the first, up to that of the second. Pairs
-  trade by the beat instead.
+  does, its other branch had no room on some beat after the first, up to that of the second.
+- If the branch whose turn it is has no room and the other has, a fork offers its lantern to the
+  other, unless the branch has had room on every beat until now since the fork's last lantern.
+- Pairs trade by the beat instead. Every pair is recognized, and nothing else is taken for one.
 - **A merge that has room serves the giver that it has gone longest without,** of those that offer a
-  lantern. That giver then goes behind the ones that are still waiting. A way that's redrawn keeps
-  the old way's place in line.
+  lantern. So it never serves one giver twice while another waits. A way that's redrawn keeps the
+  old way's place in line.
 - Forks and merges keep their turns through a new announcement.
+- **A traced journey is the one that its lantern really takes,** beat by beat and in its color.
+  Every reachable window has one.
+- **The forks always settle.** Planning a show, running the clock and tracing a journey always end,
+  and never panic.
 
-The proofs are about calls that return, so they don't rule out a panic.
+### Where the proofs stop
+
+- That a fork alternates, and that no giver is served twice while another waits, are proved between
+  any two beats of one show. Joining those up across an announcement is only tested.
+- Nothing bounds how long planning takes. Running out of memory or stack isn't covered, nor is a
+  festival of 2^56 beats. A trace goes at most 600 calls deep, which a test tries.
+- The tools, the views and most of the drawing aren't proved free of panics.
+- Which windows exist, and which are neighbors, is taken from skyline.stet, and is only tested.
+- A saved design is checked at run time, as it's loaded, and is ignored if a way or a door in it is
+  impossible.
 
 ## What's only tested
 
-- What the rule for merges comes to over many beats: no rival is served twice while a giver waits,
-  and full routes and doors share equally.
-- A fork with one jammed branch feeds the other. Where routes have no loops, it leaves its turn only
-  on the very beat of the jam.
-- A full loop keeps turning.
-- Pairs are recognized as pairs, and leave no gaps.
+- Full routes and doors share a merge equally.
+- A fork doesn't keep a lantern through ten beats on which a branch has room, unless each branch is
+  a full loop that stops when it's offered one. Such a loop may lead back through the fork itself.
+  That's tried on 65,536 tangles by slow/every-tangle.sh, and three of them have such a fork.
+- Where routes have no loops, a fork leaves its turn only on the very beat of a jam.
+- Pairs leave no gaps.
 - The ready-made chains reach every window by the announced beat. That's tried on a few weaves.
-- The tools, the clock, undo and saving, and that the page gives the rules the design that you drew.
+- The tools, the clock's pace, undo and saving, and that the page hands the festival the design that
+  you drew.
 - What's drawn. Tests read pixels from the lanterns indoors, afloat and aloft, and from the rooms,
   street doors, reflection, outlines, route marks and traced journey. They read the page's words too.
 
@@ -84,9 +108,10 @@ It's in site/src.
 
 | Where | What |
 |-|-|
-| rules/ | All that's proved. Read routes, turns, forks, passing, rehearsal, loading and show, in order |
+| rules/ | Most of what's proved. Read routes, turns, forks, passing, rehearsal, fairness, loading and show, in order |
 | design/ | The gallery, the weaver of chains, and what a stroke does |
-| festival.stet | The clock that plays one show after another |
+| festival.stet | The clock that plays one show after another, with its claims |
+| journey.stet | The journey of one lantern, with its claims |
 | scene/ | The shaders, starting from scene.stet |
 | page/ | The tools, the controls and the words |
 
