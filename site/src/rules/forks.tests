@@ -74,6 +74,31 @@ test "a fork with one jammed branch gives all its lanterns to the other" {
   expect count_sent(settled(laid, 100), at(0, 2), at(0, 3)) == 100
 }
 
+// Columns 1 and 2 are forked into each other, and column 0 joins column 1 from this floor.
+fn pair_below_a_merge(floor: Int) -> Routes {
+  var laid = shafts([0, 1, 2])
+  laid.fork(at(1, 2), :to(at(2, 3)))
+  laid.fork(at(2, 2), :to(at(1, 3)))
+  laid.lead(at(0, floor), :to(at(1, floor + 1)))
+  laid
+}
+
+test "a pair with one jammed branch shares the other, whichever beats that has room on" {
+  var laid = pair_below_a_merge(each(3, 4))
+  laid.lead(at(2, 5), :nowhere)
+  beats = settled(laid, 100)
+  expect [1, 2].map(column => count_sent(beats, at(column, 2), at(1, 3))) == [25, 25]
+}
+
+test "a pair below two merges keeps both its routes moving" {
+  var laid = pair_below_a_merge(each(3, 4))
+  floor = each(3, 4)
+  laid.add_chain(List.filled_by(floor + 1, k => at(3, k)))
+  laid.lead(at(3, floor), :to(at(2, floor + 1)))
+  beats = settled(laid, 100)
+  expect [1, 2].map(column => sent_by(beats, at(column, 2)).size) == [50, 50]
+}
+
 test "a jam beyond the next fork doesn't put a fork out of turn" {
   var laid = tree(6)
   laid.lead(at(2, 9), :nowhere)
