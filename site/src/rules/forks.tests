@@ -244,16 +244,28 @@ fn is_between_loops(laid: Routes, traffic: Traffic, beat: Passing, fork: WindowI
   })
 }
 
+// Forks this many windows of the first tower and their neighbors into each other.
+fn add_pairs(edit laid: Routes, count: Int, edit rng: random.Rng) {
+  for _ in 0..count {
+    (column, floor, parity) = (rng.below(4), rng.below(13), routes.parity_of(rng.below(2)))
+    for (own, other) in [(column, column + 1), (column + 1, column)] {
+      laid.set_way(at(own, floor), parity, :to(at(own, floor + 1)))
+      laid.set_way(at(own, floor), parity.other(), :to(at(other, floor + 1)))
+    }
+  }
+}
+
 // Whether no fork of this seed's tangle keeps a lantern through ten beats on which a branch has
 // room. It may have to wait for its turn at a merge, which has at most nine givers.
-fn goes_on_feeding(seed: Int, excuses_loops: Bool = true) -> Bool {
+fn goes_on_feeding(seed: Int, pairs: Int = 0, excuses_loops: Bool = true) -> Bool {
   var rng = random.new(seed), traffic = Traffic.empty()
-  tangled = tangle(edit rng)
-  lone_forks = lone_forks_of(tangled)
-  var chances_missed = List.filled(lone_forks.size, 0)
+  var tangled = tangle(edit rng)
+  add_pairs(edit tangled, pairs, edit rng)
+  forks = skyline.windows.filter(window => tangled.offices[window].is_fork())
+  var chances_missed = List.filled(forks.size, 0)
   for _ in 0..100 {
     beat = Passing(tangled, traffic)
-    for k, fork in lone_forks {
+    for k, fork in forks {
       if beat.moves[fork] != :to(fork) {
         chances_missed[k] = 0
       } else if tangled.offices[fork].ways().any(way => has_room_on(beat, way))
@@ -276,6 +288,8 @@ test "a fork feeds a branch that has room, unless both are full loops that its o
 ) {
   expect goes_on_feeding(seed)
 }
+
+test "so does each fork of a pair" (seed: u16) { expect goes_on_feeding(seed, pairs: 4) }
 
 test "it does so beside one full loop, or behind a fork that changes its mind" {
   expect goes_on_feeding(each(7, 769, 12070, 47116), excuses_loops: false)

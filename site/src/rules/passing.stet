@@ -144,10 +144,9 @@ pub spec fn Passing.forks_take_turns(self, routes: Routes, traffic: Traffic) -> 
 // first wait one beat, so that's excused if the branch has had room ever since its last lantern.
 pub spec fn Passing.forks_avoid_jams(self, routes: Routes, traffic: Traffic) -> Bool {
   every fork in 0..grid_size {
-    turn = forks.turn_of(traffic, fork)
+    turn = if routes.is_paired(fork) { traffic.parity() } else { forks.turn_of(traffic, fork) }
     last_sent = max(traffic.last_used.even[fork], traffic.last_used.odd[fork])
     if @starts_held(fork)
-        and not routes.is_paired(fork)
         and @is_jammed(routes.way(fork, turn))
         and not @is_jammed(routes.way(fork, turn.other())) {
       @sides[fork] != turn
