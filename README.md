@@ -30,8 +30,9 @@ Your design is kept in the browser, and changes can be undone. Press `?` for the
   beat. A fork stays stuck if each branch is a full loop that stops whenever it's offered a lantern.
 - **The exception is a pair:** two forks that lead to the same two windows, or to the same window
   and the sky, as in the ready-made chains. They trade by the beat, each offering one way on even
-  beats and the other on odd ones, and so leave no gaps in two full routes. If other routes put the
-  two on the same beats when they were drawn, they go by turns like any fork, and still leave none.
+  beats and the other on odd ones, and so leave no gaps in two full routes. At a jam, each feeds its
+  other branch like any fork. If other routes put the two on the same beats when they were drawn,
+  they go by turns, and still leave no gaps.
 - When a merge has room, it serves whichever of the givers that offer a lantern it has gone longest
   without, whether that's a plain route, a fork or a street door. So full routes and doors share
   equally, and one that offers less often keeps its place in line.
@@ -62,9 +63,9 @@ These hold for any picture and any routes, even if they're redrawn in the middle
   full loop turns on each beat on which nobody outside offers it a lantern.
 - **A fork never sends two lanterns in a row the same way while both branches have room.** If it
   does, its other branch had no room on some beat after the first, up to that of the second.
-- If the branch whose turn it is has no room and the other has, a fork offers its lantern to the
+- A pair goes by the beat instead. Every pair is recognized, and nothing else is taken for one.
+- If the branch whose turn it is has no room and the other has, any fork offers its lantern to the
   other, unless the branch has had room on every beat until now since the fork's last lantern.
-- Pairs trade by the beat instead. Every pair is recognized, and nothing else is taken for one.
 - **A merge that has room serves the giver that it has gone longest without,** of those that offer a
   lantern. So it never serves one giver twice while another waits. A way that's redrawn keeps the
   old way's place in line.
@@ -90,7 +91,7 @@ These hold for any picture and any routes, even if they're redrawn in the middle
 - Full routes and doors share a merge equally.
 - A fork doesn't keep a lantern through ten beats on which a branch has room, unless each branch is
   a full loop that stops when it's offered one. Such a loop may lead back through the fork itself.
-  That's tried on 65,536 tangles by slow/every-tangle.sh, and three of them have such a fork.
+  That's tried on 65,536 tangles by slow/every-tangle.sh, with and without added pairs.
 - Where routes have no loops, a fork leaves its turn only on the very beat of a jam.
 - Pairs leave no gaps.
 - The ready-made chains reach every window by the announced beat. That's tried on a few weaves.

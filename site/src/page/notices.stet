@@ -62,7 +62,7 @@ pub view Help() {
         <p>
           "A fork leaves gaps on both its branches. To fill them, fork two routes into each "
           "other. Two forks that lead to the same two windows trade on every beat, whether or "
-          "not a lantern comes."
+          "not a lantern comes, unless a branch is jammed."
         </p>
         <shortcuts.Sheet commands={commands.all}/>
       </div>

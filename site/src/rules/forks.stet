@@ -10,7 +10,7 @@ const most_retries = 8
 // A detour is taken back if the branch turns out to have room, but a way out of gridlock isn't.
 type Choice = in_turn | detour | back_in_turn | out_of_gridlock
 
-// `choices` has the forks that hold a lantern and keep their own turn. Paired forks go by the beat.
+// `choices` has the forks that hold a lantern.
 pub type Steering {
   pub readonly sides: Sides,
   pub readonly retries_left: Size = most_retries,
@@ -46,12 +46,13 @@ spec fn is_set(
 ) -> Bool {
   if not routes.offices[fork].is_fork() { return side == :even and choice is none }
   match choice {
-    none => if traffic.is_held[fork] { routes.is_paired(fork) and side == traffic.parity() }
-    some(chosen) => not routes.is_paired(fork) and match chosen {
-      :in_turn => side == turn_of(traffic, fork)
-      :detour => side != turn_of(traffic, fork)
-      :back_in_turn => side == turn_of(traffic, fork) and routes.way(fork, side) != :nowhere
-      :out_of_gridlock => side != turn_of(traffic, fork) and was_held_up(routes, traffic, fork)
+    none => not traffic.is_held[fork]
+    some(chosen) => match chosen {
+      :in_turn => side == turn_of(routes, traffic, fork)
+      :detour => side != turn_of(routes, traffic, fork)
+      :back_in_turn => side == turn_of(routes, traffic, fork) and routes.way(fork, side) != :nowhere
+      :out_of_gridlock =>
+        side != turn_of(routes, traffic, fork) and was_held_up(routes, traffic, fork)
     }
   }
 }
@@ -74,7 +75,7 @@ spec fn suits(
   fork: WindowId,
   choice: Choice?,
 ) -> Bool {
-  is_jammed = not has_room(routes.way(fork, turn_of(traffic, fork)), waits)
+  is_jammed = not has_room(routes.way(fork, turn_of(routes, traffic, fork)), waits)
   (if choice == :detour { is_jammed }) and (if choice == :in_turn { not is_jammed })
 }
 
@@ -99,11 +100,8 @@ pub fn Steering.new(routes: Routes, traffic: Traffic) -> Steering {
     invariant every w in 0..window { is_set(routes, traffic, w, sides[w], choices.get(w)) }
     invariant every w, _ in choices { w < window }
 
-    if not routes.offices[window].is_fork() { continue }
-    if routes.is_paired(window) {
-      sides[window] = traffic.parity()
-    } else if traffic.is_held[window] {
-      sides[window] = turn_of(traffic, window)
+    if routes.offices[window].is_fork() and traffic.is_held[window] {
+      sides[window] = turn_of(routes, traffic, window)
       choices[window] = :in_turn
     }
   }
@@ -111,8 +109,12 @@ pub fn Steering.new(routes: Routes, traffic: Traffic) -> Steering {
   Steering { sides, choices }
 }
 
+fn turn_of(routes: Routes, traffic: Traffic, fork: WindowId) -> Parity {
+  if routes.is_paired(fork) { traffic.parity() } else { lone_turn_of(traffic, fork) }
+}
+
 // It's the turn of the way that the fork didn't use last. Its first lantern goes by the beat.
-pub fn turn_of(traffic: Traffic, fork: WindowId) -> Parity {
+pub fn lone_turn_of(traffic: Traffic, fork: WindowId) -> Parity {
   (even, odd) = (traffic.last_used.even[fork], traffic.last_used.odd[fork])
   if even == odd { traffic.parity() } else if even < odd { :even } else { :odd }
 }
@@ -128,9 +130,9 @@ fn has_room(way: Way, waits: PerWindow<Bool>) -> Bool {
 
 // Whether the branch whose turn it is has been without room since the fork last sent a lantern.
 fn was_held_up(routes: Routes, traffic: Traffic, fork: WindowId) -> Bool {
-  turn = turn_of(traffic, fork)
-  routes.way(fork, turn) is :to(next)
-    and traffic.last_waited[next] > traffic.last_used.way(fork, turn.other())
+  last_sent = max(traffic.last_used.even[fork], traffic.last_used.odd[fork])
+  routes.way(fork, turn_of(routes, traffic, fork)) is :to(next)
+    and traffic.last_waited[next] > last_sent
 }
 
 // Takes the lanterns that would wait with the forks as they are. Returns whether any fork switched.
@@ -187,7 +189,7 @@ fn Steering.avoid_jams(
         and every w in forks[..done] { suits(routes, traffic, waits, w, @choices.get(w)) }
     }
 
-    is_jammed = not has_room(routes.way(fork, turn_of(traffic, fork)), waits)
+    is_jammed = not has_room(routes.way(fork, turn_of(routes, traffic, fork)), waits)
     match @choices.get(fork) {
       some(:in_turn) if is_jammed => @switch(fork, :detour)
       some(:detour) if not is_jammed => @switch(fork, :back_in_turn)

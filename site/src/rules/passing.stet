@@ -122,20 +122,21 @@ pub spec fn Passing.is_jammed(self, way: Way) -> Bool {
   way == :nowhere or (way is :to(next) and @moves[next] == :to(next))
 }
 
-// A pair trades by the beat. Any other fork goes out of turn only if its branch has no room, or has
-// had none on some beat since the fork's last lantern.
+// A pair trades by the beat, and any other fork by its own lanterns.
+spec fn whose_turn(routes: Routes, traffic: Traffic, fork: WindowId) -> Parity {
+  if routes.is_paired(fork) { traffic.parity() } else { forks.lone_turn_of(traffic, fork) }
+}
+
+// A fork goes out of turn only if its branch has no room, or has had none on some beat since the
+// fork's last lantern.
 pub spec fn Passing.forks_take_turns(self, routes: Routes, traffic: Traffic) -> Bool {
   every fork in 0..grid_size {
-    turn = forks.turn_of(traffic, fork)
+    turn = whose_turn(routes, traffic, fork)
     last_sent = max(traffic.last_used.even[fork], traffic.last_used.odd[fork])
     if routes.offices[fork].is_fork() and @starts_held(fork) {
-      if routes.is_paired(fork) {
-        @sides[fork] == traffic.parity()
-      } else {
-        @sides[fork] == turn
-          or @is_jammed(routes.way(fork, turn))
-          or (routes.way(fork, turn) is :to(next) and traffic.last_waited[next] > last_sent)
-      }
+      @sides[fork] == turn
+        or @is_jammed(routes.way(fork, turn))
+        or (routes.way(fork, turn) is :to(next) and traffic.last_waited[next] > last_sent)
     }
   }
 }
@@ -144,7 +145,7 @@ pub spec fn Passing.forks_take_turns(self, routes: Routes, traffic: Traffic) -> 
 // first wait one beat, so that's excused if the branch has had room ever since its last lantern.
 pub spec fn Passing.forks_avoid_jams(self, routes: Routes, traffic: Traffic) -> Bool {
   every fork in 0..grid_size {
-    turn = if routes.is_paired(fork) { traffic.parity() } else { forks.turn_of(traffic, fork) }
+    turn = whose_turn(routes, traffic, fork)
     last_sent = max(traffic.last_used.even[fork], traffic.last_used.odd[fork])
     if @starts_held(fork)
         and @is_jammed(routes.way(fork, turn))
@@ -238,15 +239,16 @@ pub proof fn no_window_gets_two_lanterns(
   claim if passing.moves[a] == :to(next) { passing.sources[next] != :street }
 }
 
-// A fork's turn passes to its other way when it sends a lantern, and stays there until the next.
+// A lone fork's turn passes to its other way when it sends a lantern, and stays there until the
+// next.
 pub proof fn turn_follows_last_lantern(passing: Passing, before: Traffic, fork: WindowId) {
   spec has_sent = before.last_used.even[fork] != before.last_used.odd[fork]
   claim if passing.traffic_after(before) returns after {
-    turn = forks.turn_of(after, fork)
+    turn = forks.lone_turn_of(after, fork)
     if passing.sends(fork) {
       turn != passing.sides[fork]
     } else if has_sent {
-      turn == forks.turn_of(before, fork)
+      turn == forks.lone_turn_of(before, fork)
     }
   }
 }
