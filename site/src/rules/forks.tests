@@ -140,6 +140,21 @@ test "a fork that leads back to a busy merge doesn't lock it up" {
   expect count_sent(beats, at(0, 5), at(0, 6)) == 50
 }
 
+// For test/planning-work.sh. These are the slowest beats that have been found: those of a full city
+// with one long route, whose every window is forked back to the one before it.
+fn plan_a_two_way_route(beats: Int) -> Size {
+  var laid = Routes()
+  chain = helpers.winding(13)
+  laid.add_chain(chain)
+  for k in 1..chain.size { laid.fork(chain[k], :to(chain[k - 1])) }
+
+  var show = Show(shafts(List.filled_by(skyline.column_count, column => column)), motley())
+  helpers.play_out(edit show)
+  var traffic = show.rehearsal.traffic[show.played]
+  for _ in 0..beats { traffic = Passing(laid, traffic).traffic_after(traffic) }
+  traffic.beat
+}
+
 // The forks that have no partner to trade with by the beat.
 fn lone_forks_of(laid: Routes) -> List<WindowId> {
   skyline.windows.filter(window => {

@@ -20,11 +20,16 @@ pub fn shafts(columns: [Column]) -> Routes {
   laid
 }
 
-// A chain that's too long for any show. It goes to and fro across the lowest ten floors.
-pub const snake: List<WindowId> = List.filled_by(720, k => {
-  (floor, along) = (k / 72, k % 72)
-  at(if floor % 2 == 0 { along } else { 71 - along }, floor)
-})
+// A chain that goes to and fro across this many of the lowest floors.
+pub fn winding(floors: Int) -> List<WindowId> {
+  List.filled_by(floors * 72, k => {
+    (floor, along) = (k / 72, k % 72)
+    at(if floor % 2 == 0 { along } else { 71 - along }, floor)
+  })
+}
+
+// A chain that's too long for any show.
+pub const snake: List<WindowId> = winding(10)
 
 // The first tower, with forks, merges, loops and dead ends all over it. If its routes
 // only climb, it has no loops.
