@@ -190,10 +190,10 @@ fn Steering.avoid_jams(
         and every w in forks[..done] { suits(routes, traffic, waits, w, @choices.get(w)) }
     }
 
-    is_jammed = not has_room(routes.way(fork, turn_of(routes, traffic, fork)), waits)
+    (way, other) = (routes.way(fork, @sides[fork]), routes.way(fork, @sides[fork].other()))
     match @choices.get(fork) {
-      some(:in_turn) if is_jammed => @switch(fork, :detour)
-      some(:detour) if not is_jammed => @switch(fork, :back_in_turn)
+      some(:in_turn) if not has_room(way, waits) => @switch(fork, :detour)
+      some(:detour) if has_room(other, waits) => @switch(fork, :back_in_turn)
       else => continue
     }
 
@@ -272,14 +272,14 @@ fn line_ahead(
   claim cost.steps() <= 2 * grid_size
 
   var line = List<WindowId>(), window = from
-  spec var is_in_line: PerWindow<Bool> = List.filled(grid_size, false)
-  while waits[window] and not line.has(window) {
+  var is_in_line: PerWindow<Bool> = List.filled(grid_size, false)
+  while waits[window] and not is_in_line[window] {
     invariant every w in 0..grid_size { is_in_line[w] == line.has(w) }
     invariant cost.steps() + is_in_line.count(it => not it) <= 2 * grid_size
     decreases is_in_line.count(it => not it)
 
     line.push(window)
-    spec is_in_line[window] = true
+    is_in_line[window] = true
     :to(next) = routes.way(window, sides[window]) else return (line, false)
     window = next
   }
