@@ -25,6 +25,13 @@ test "a route can go diagonally, and across an alley" {
   expect design.routes == expected
 }
 
+test "a route can go diagonally up or down a step in the roofs" {
+  (from, to) = each(((6, 18), (7, 19)), ((7, 19), (6, 18)))
+  var design = Design { routes: Routes() }
+  drag(edit design, :route, [from, to])
+  expect design.routes.offices[at(from.0, from.1)].ways() == [:to(at(to.0, to.1))]
+}
+
 test "a fork branches at its first window only" {
   var design = Design { routes: shafts([0, 1]) }
   drag(edit design, :fork, [(0, 4), (2, 4)])
