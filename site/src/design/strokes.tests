@@ -1,3 +1,4 @@
+import shading { vec2 }
 import ../rules/helpers { all_in, at, shafts }
 import ../rules/routes { Office }
 
@@ -30,6 +31,36 @@ test "a route can go diagonally up or down a step in the roofs" {
   var design = Design { routes: Routes() }
   drag(edit design, :route, [from, to])
   expect design.routes.offices[at(from.0, from.1)].ways() == [:to(at(to.0, to.1))]
+}
+
+// The routes that an unsteady hand draws in an empty city, by a drag between two points.
+fn drawn_between(from: Vec2, to: Vec2, slip: Vec2) -> Routes {
+  var design = Design { routes: Routes() }, stroke = Stroke(:route, from + slip)
+  for k in 0..=12 { stroke.extend(edit design, from.mix(to, F32(k) / 12) + slip) }
+  design.routes
+}
+
+test "every way and door that a window can have is drawn by a drag along it, and nothing else is" {
+  slip = each(vec2(0, 0), vec2(0.15, 0.15), vec2(0.15, -0.15), vec2(-0.15, -0.15))
+  for window in skyline.windows {
+    (column, floor) = (skyline.column_of(window), skyline.floor_of(window))
+    here = layout.center_of(window)
+    for k in 0..9 {
+      next = skyline.window_at(column + k % 3 - 1, floor + k / 3 - 1) else continue
+      var joined = Routes()
+      joined.lead(window, :to(next))
+      expect drawn_between(here, layout.center_of(next), slip) == joined
+    }
+
+    var with_door = Routes()
+    if floor == 0 {
+      with_door.set_street_door(window, true)
+      expect drawn_between(layout.street_door(window), here, slip) == with_door
+    } else if skyline.is_under_roof(window) {
+      with_door.lead(window, :roof_door)
+      expect drawn_between(here, layout.roof_door(window), slip) == with_door
+    }
+  }
 }
 
 test "a fork branches at its first window only" {
