@@ -57,7 +57,7 @@ fn cut(edit routes: Routes, point: Vec2) {
 
 fn Stroke.draw_route(edit self, edit routes: Routes, point: Vec2) {
   goal = layout.spot_at(point) else return
-  if goal.window() is not none and (goal.center() - point).length() > snap_distance { return }
+  if is_among_windows(goal) and (goal.center() - point).length() > snap_distance { return }
 
   var from = @spot else goal
   while from != goal {
@@ -67,6 +67,11 @@ fn Stroke.draw_route(edit self, edit routes: Routes, point: Vec2) {
   }
 
   @spot = goal
+}
+
+// The sky counts where it's beside a window, since a diagonal route brushes it at a step in a roof.
+fn is_among_windows(spot: Spot) -> Bool {
+  [-1, 0, 1].any(across => skyline.window_at(spot.column + across, spot.floor) is not none)
 }
 
 // A route that comes up from the street opens a door there, and so does one that leaves by a roof.
