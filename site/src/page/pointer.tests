@@ -102,3 +102,27 @@ test "a pinch zooms in, and neither it nor a dab at the sky paints anything" {
   expect paper_at(tab, vec2(-33, -35)) == :white
   expect tab.is_visible("The Koi") and tab.is_disabled("Undo")
 }
+
+test "a cut isn't lost if the brush is taken up before it's finished" {
+  set_time_limit(5m)
+  tab = open_city()
+  for label in ["Picture", "Blank canvas", "Cut"] { tab.click(label) }
+  point_at(tab, center_of(at(2, 3)))
+  tab.pointer_down()
+  tab.press("p")
+  tab.pointer_up()
+  wait(1s)
+  expect tab.has_text(css(".unreachable"), "out of reach")
+}
+
+test "what's undone in the middle of a stroke stays undone" {
+  set_time_limit(5m)
+  tab = open_city()
+  for label in ["Picture", "Blank canvas", "Cut"] { tab.click(label) }
+  point_at(tab, center_of(at(2, 3)))
+  tab.pointer_down()
+  tab.press("ctrl+z")
+  tab.pointer_up()
+  wait(1s)
+  expect tab.texts(css("h2")) == ["The Koi"] and tab.has_text(css(".unreachable"), "out of reach")
+}
