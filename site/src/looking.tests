@@ -1,6 +1,8 @@
 // Helpers for tests that open the page with a GPU and look at what it draws.
+import json
 import shading { Vec2 }
 import test_tabs { BrowserTab, TestColor, css, open_blank_tab, wait }
+import ./design/design { Design }
 import ./layout
 import ./rules/color { Color }
 import ./rules/skyline { WindowId }
@@ -72,4 +74,10 @@ pub fn drag(tab: BrowserTab, from: WindowId, to: WindowId) {
   point_at(tab, layout.center_of(to))
   tab.pointer_up()
   wait(1s)
+}
+
+// The design that a reload would open with.
+pub fn saved_design(tab: BrowserTab) -> Design {
+  text = tab.stored(:local, "design") else return Design()
+  json.try_decode<Design>(text) else panic("the saved design can't be read")
 }

@@ -2,9 +2,10 @@ import shading { vec2 }
 import test_tabs { BrowserTab, becomes_true, css, wait }
 import ../design/weaving
 import ../layout { center_of, street_door }
-import ../looking { color_at, drag, draw, open_city, paper_at, papers_in, point_at }
+import ../looking { color_at, drag, draw, open_city, paper_at, papers_in, point_at, saved_design }
 import ../rules/helpers { at }
 import ../rules/skyline { WindowId }
+import ./commands { Command }
 
 with test_tabs
 
@@ -125,4 +126,36 @@ test "what's undone in the middle of a stroke stays undone" {
   tab.pointer_up()
   wait(1s)
   expect tab.texts(css("h2")) == ["The Koi"] and tab.has_text(css(".unreachable"), "out of reach")
+}
+
+test "whichever key is pressed during a stroke, lifting the pointer adds just that stroke" {
+  set_time_limit(12m)
+  is_painting = each(false, true)
+  tab = open_city()
+  for label in ["Picture", "Blank canvas", "Chains", "Straight up"] { tab.click(label) }
+  tab.type("Brush size", "1")
+
+  // The help is left out, since it covers the city.
+  var spoilers = List<Command>()
+  for k, command in Command.all.filter(command => command != :help) {
+    target = at(30 + k, 10)
+    tab.click(if is_painting { "Paint" } else { "Cut" })
+    if command == :redo { tab.click("Undo") }
+    point_at(tab, center_of(target))
+    tab.pointer_down()
+    tab.press(command.keys.replace("mod", "ctrl"))
+
+    var expected = saved_design(tab)
+    if is_painting and edit expected.painting is some(painting) {
+      painting[target] = :gold
+    } else {
+      expected.routes.lead(target, :nowhere)
+    }
+
+    tab.pointer_up()
+    if saved_design(tab) != expected { spoilers.push(command) }
+    tab.press("o")
+  }
+
+  expect spoilers == []
 }
