@@ -12,13 +12,13 @@ pub fn current_marks(stage: Stage) -> List<Mark> {
   match pointer.tool {
     :watch => outlines + (traced(stage) else [])
     :paint => {
-      picture = pointer.draft?.design.painting else studio.running.picture()
+      picture = pointer.drafted_design().painting else studio.running.picture()
       var marks = yielding(plans.intended(picture), stage) + outlines
       if pointer.at is some(at) { marks.push(plans.brush(at, pointer.brush_radius)) }
       marks
     }
     :route | :fork | :cut => {
-      routes = pointer.draft?.design.routes else studio.running.design.routes
+      routes = pointer.drafted_design().routes
       yielding(plans.blinds(), stage) + outlines + yielding(plans.route_map(routes, stage), stage)
     }
   }

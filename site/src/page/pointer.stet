@@ -2,7 +2,8 @@
 import shading { Vec2, vec2 }
 import extra/gestures
 import ../design/design { Design }
-import ../design/strokes { Nib, Stroke }
+import ../design/drafts { Draft }
+import ../design/strokes { Nib }
 import ../layout
 import ../rules/color { Color }
 import ../viewpoint { Viewpoint }
@@ -15,9 +16,6 @@ pub table Tool | hint: Str {
   fork         | "Drag off a route to fork it. Gold forks alternate, and blue merges take turns."
   cut          | "Drag over windows or street doors to take their routes away."
 }
-
-// A stroke changes a copy of the design, which the festival gets when the pointer is lifted.
-pub data Draft { stroke: Stroke, design: Design }
 
 pub var tool = Tool.watch
 pub var paper = Color.gold
@@ -62,26 +60,29 @@ pub fn press(event: PointerEvent) {
 }
 
 fn new_draft(point: Vec2) -> Draft? {
-  stroke = Stroke(try nib(), point)
-  var design = studio.running.design
-  if @tool == :paint { design.painting = studio.running.picture() }
-  Draft { stroke, design }
+  Draft(try nib(), point, studio.running.design, studio.running.subject)
+}
+
+// The design with any stroke that's under way. The festival gets it when the pointer is lifted.
+pub fn drafted_design() -> Design {
+  if @draft is some(draft) {
+    draft.applied_to(studio.running.design)
+  } else {
+    studio.running.design
+  }
 }
 
 pub fn move(event: PointerEvent) {
   if @pressed.move(event) is some(motion) and @draft is none { move_view(motion) }
   point = point_of(event)
   @at = point
-  if edit @draft is some(draft) { draft.stroke.extend(edit draft.design, point) }
+  if edit @draft is some(draft) { draft.extend(point) }
 }
 
 pub fn lift(event: PointerEvent) {
   @pressed.lift(event)
-  finished = @draft.take() else return
-
-  // A brush that changed no window shouldn't stop the gallery.
-  if @tool == :paint and finished.design.painting == studio.running.picture() { return }
-  studio.adopt(finished.design)
+  studio.adopt(drafted_design())
+  @draft = none
 }
 
 pub fn cancel(event: PointerEvent) {

@@ -1,0 +1,42 @@
+// A stroke that a person hasn't finished.
+import shading { Vec2 }
+import ./design { Design }
+import ./gallery { Subject }
+import ./strokes { Nib, Stroke }
+
+// `sketch` is `base` with the stroke so far. It's private because the design may change before the
+// stroke ends. If there's no painting, the brush starts one from the picture of `subject`.
+pub type Draft {
+  nib: Nib,
+  points: List<Vec2>,
+  subject: Subject,
+  base: Design,
+  sketch: Design,
+  stroke: Stroke,
+}
+
+pub fn Draft.new(nib: Nib, point: Vec2, base: Design, subject: Subject) -> Draft {
+  var sketch = copy base, stroke = Stroke(nib, point)
+  if nib is :paint(_, _) and base.painting is none { sketch.painting = subject.picture() }
+  stroke.extend(edit sketch, point)
+  Draft { nib, points: [point], subject, base, sketch, stroke }
+}
+
+pub fn Draft.extend(edit self, to: Vec2) {
+  @points.push(to)
+  @stroke.extend(edit @sketch, to)
+}
+
+// This design, with the stroke drawn on it.
+pub fn Draft.applied_to(self, design: Design) -> Design {
+  if design == @base { return @outcome() }
+
+  var again = Draft(@nib, @points[0], design, @subject)
+  for point in @points[1..] { again.extend(point) }
+  again.outcome()
+}
+
+// A brush that changed no window shouldn't stop the gallery.
+fn Draft.outcome(self) -> Design {
+  if @base.painting is none and @sketch.painting == @subject.picture() { @base } else { @sketch }
+}
