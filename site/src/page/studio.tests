@@ -38,3 +38,12 @@ test "a saved design with a street door upstairs is ignored" {
   tab.reload()
   expect tab.is_visible("The Koi") and not tab.has_text(css("main"), "out of reach")
 }
+
+test "a painting that's made in one tab outlasts a change of chains in another" {
+  set_time_limit(5m)
+  (first, second) = (open_city(), open_city())
+  for label in ["Picture", "Blank canvas"] { first.click(label) }
+  for label in ["Chains", "Remove them all"] { second.click(label) }
+  first.reload()
+  expect first.is_visible("Your Picture") and first.is_visible("1,794 windows out of reach")
+}
