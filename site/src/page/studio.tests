@@ -1,8 +1,8 @@
 import json
-import test_tabs { becomes_true, css, wait }
+import test_tabs { BrowserTab, becomes_true, css, wait }
 import ../design/weaving
-import ../looking { draw, open_city, papers_in, sample_windows }
-import ../rules/helpers { motley }
+import ../looking { drag, draw, open_city, papers_in, sample_windows, saved_design }
+import ../rules/helpers { at, motley, shafts }
 
 with test_tabs
 
@@ -46,4 +46,55 @@ test "a painting that's made in one tab outlasts a change of chains in another" 
   for label in ["Chains", "Remove them all"] { second.click(label) }
   first.reload()
   expect first.is_visible("Your Picture") and first.is_visible("1,794 windows out of reach")
+}
+
+// Each way to change the design, and what it's meant to leave alone.
+table Change   | keeps_routes: Bool | keeps_painting: Bool {
+  gallery      | true               | false
+  blank_canvas | true               | false
+  paint        | true               | false
+  weave        | false              | true
+  storm        | false              | true
+  cut          | false              | true
+  undo         | true               | true
+  redo         | true               | true
+}
+
+fn Change.make(self, tab: BrowserTab) {
+  match self {
+    :gallery => for label in ["Picture", "The Owl"] { tab.click(label) }
+    :blank_canvas => for label in ["Picture", "Blank canvas"] { tab.click(label) }
+    :weave => for label in ["Chains", "Weave anew"] { tab.click(label) }
+    :storm => for label in ["Chains", "Let a storm break some"] { tab.click(label) }
+    :paint | :cut => {
+      tab.click(if self == :paint { "Paint" } else { "Cut" })
+      drag(tab, at(2, 3), at(2, 4))
+    }
+    :undo => tab.press("ctrl+z")
+    :redo => tab.press("ctrl+shift+z")
+  }
+}
+
+test "no change erases what another tab has saved, even if this one was asleep" {
+  set_time_limit(12m)
+  is_awake = each(true, false)
+  tab = open_city()
+  theirs = Design { routes: shafts([2, 3]), painting: motley() }
+  var spoilers = List<Change>()
+  for change in Change.all {
+    // This tab has a design of its own, with something to undo and something to redo.
+    for label in ["Chains", "Straight up", "Picture", "Blank canvas", "Undo"] { tab.click(label) }
+    tab.hide()
+    tab.store(:local, "design", json.encode(theirs), is_heard: is_awake)
+    tab.show()
+    change.make(tab)
+
+    kept = saved_design(tab)
+    if (kept.routes == theirs.routes) != change.keeps_routes
+        or (kept.painting == theirs.painting) != change.keeps_painting {
+      spoilers.push(change)
+    }
+  }
+
+  expect spoilers == []
 }
