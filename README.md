@@ -12,7 +12,8 @@ next of eight is on its way.
 - **Route, fork and cut** the chains, and open doors. Windows that can't be reached are outlined in
   pink. For a puzzle, let a storm break some chains, and mend them.
 
-Your design is kept in the browser, and changes can be undone. Press `?` for the keys.
+Your design is kept in the browser, and is the same in every tab. Changes can be undone, until you
+reload or change the design in another tab. Press `?` for the keys.
 
     stet run      # serves it, for a browser that has WebGPU
     stet prove    # proves the rules

@@ -81,8 +81,8 @@ pub fn move(event: PointerEvent) {
 
 pub fn lift(event: PointerEvent) {
   @pressed.lift(event)
-  studio.adopt(drafted_design())
-  @draft = none
+  finished = @draft.take() else return
+  studio.change((edit design) => design = finished.applied_to(design))
 }
 
 pub fn cancel(event: PointerEvent) {

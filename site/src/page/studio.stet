@@ -8,7 +8,7 @@ import ../rules/color { Color }
 import ../rules/routes { Routes }
 import ../rules/skyline
 
-live saved = storage.slot<Design?>("design", none)
+live saved = storage.slot<Design?>("design", none, on.outside_change: follow_other_tab())
 
 pub var running = Festival(@saved.value else Design())
 pub var history = History<Design>.new(max_steps: 100)
@@ -18,7 +18,23 @@ pub fn pause_or_play() { @running.pause_or_play() }
 pub fn step() { @running.step() }
 pub fn hurry() { @running.hurry() }
 
-pub fn adopt(design: Design) {
+// The history goes, since undoing a step of this tab's would erase the other's work. If the design
+// was removed or can't be read, this tab keeps its own.
+fn follow_other_tab() {
+  design = @saved.value else return
+  @running.redesign(design)
+  @history.clear()
+}
+
+// Every change starts from this, since a tab that was asleep hasn't heard what the others saved.
+fn latest_design() -> Design {
+  @saved.read_again()
+  @running.design
+}
+
+pub fn change(make_change: fn(edit Design)) {
+  var design = latest_design()
+  make_change(edit design)
   if design == @running.design { return }
   @history.record(@running.design)
   put_on(design)
@@ -30,34 +46,26 @@ fn put_on(take design: Design) {
 }
 
 pub fn undo_change() {
-  var design = @running.design
+  var design = latest_design()
   if @history.undo(edit design) { put_on(design) }
 }
 
 pub fn redo_change() {
-  var design = @running.design
+  var design = latest_design()
   if @history.redo(edit design) { put_on(design) }
 }
 
 pub fn feature(subject: Subject) {
-  if @running.design.painting is not none { @history.record(@running.design) }
+  design = latest_design()
   @running.feature(subject)
+  if design.painting is none { return }
+  @history.record(design)
   @saved.set(@running.design)
 }
 
 pub fn clear_picture() {
-  adopt(Design {
-    routes: @running.design.routes,
-    painting: List.filled(skyline.grid_size, Color.midnight),
-  })
+  change((edit design) => design.painting = List.filled(skyline.grid_size, Color.midnight))
 }
 
-pub fn replace_routes(routes: Routes) {
-  adopt(Design { routes, painting: @running.design.painting })
-}
-
-pub fn raise_storm(seed: Int) {
-  var design = copy @running.design
-  design.raise_storm(seed)
-  adopt(design)
-}
+pub fn replace_routes(routes: Routes) { change((edit design) => design.routes = routes) }
+pub fn raise_storm(seed: Int) { change((edit design) => design.raise_storm(seed)) }

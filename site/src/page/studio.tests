@@ -98,3 +98,18 @@ test "no change erases what another tab has saved, even if this one was asleep" 
 
   expect spoilers == []
 }
+
+test "a tab keeps its own design if the storage is full, or is cleared" {
+  set_time_limit(5m)
+  tab = open_city()
+  for label in ["Chains", "Straight up"] { tab.click(label) }
+  is_full = each(true, false)
+  tab.set_storage_full(is_full)
+  for label in ["Picture", "Blank canvas"] { tab.click(label) }
+  if not is_full { tab.store(:local, "design", none) }
+  for label in ["Chains", "Remove them all"] { tab.click(label) }
+  wait(1s)
+  expect tab.is_visible("Your Picture") and tab.is_visible("1,794 windows out of reach")
+  for _ in 0..3 { tab.click("Undo") }
+  expect tab.is_visible("The Koi") and tab.is_disabled("Undo")
+}
