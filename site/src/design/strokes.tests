@@ -76,6 +76,28 @@ test "cutting along a route removes it and its doors, and leaves its neighbor" {
   expect design.routes == shafts([3])
 }
 
+test "a cut or a fine brush that goes straight from a window to its neighbor takes no third" {
+  whole = shafts(List.filled_by(skyline.column_count, column => column))
+  for window in skyline.windows {
+    (column, floor) = (skyline.column_of(window), skyline.floor_of(window))
+    for across in -1..=1 {
+      next = skyline.window_at(column + across, floor + 1) else continue
+      var design = Design { routes: whole, painting: all_in(:midnight) }
+      var routes = copy whole, painting = all_in(:midnight)
+      for nib in [Nib.cut, Nib.paint(:red, 0.5)] {
+        drag(edit design, nib, [(column, floor), (column + across, floor + 1)])
+      }
+
+      for taken in [window, next] {
+        routes.lead(taken, :nowhere)
+        painting[taken] = :red
+      }
+
+      expect design == Design { routes, painting }
+    }
+  }
+}
+
 test "a fine brush paints a line one window wide, and a broad one a round dab" {
   var design = Design { routes: Routes(), painting: all_in(:midnight) }
   drag(edit design, :paint(:red, 0.5), [(3, 5), (6, 5)])
