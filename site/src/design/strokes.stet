@@ -26,6 +26,7 @@ pub fn Stroke.extend(edit self, edit design: Design, to: Vec2) {
   count = ((to - @point).length() / point_spacing).ceil().to_int_clamped(1, 1000)
   for k in 1..=count {
     point = @point.mix(to, F32(k) / F32(count))
+    if k < count and is_at_a_corner(point) { continue }
     match @nib {
       :paint(color, radius) => if edit design.painting is some(picture) {
         dab(edit picture, point, color, radius)
@@ -36,6 +37,13 @@ pub fn Stroke.extend(edit self, edit design: Design, to: Vec2) {
   }
 
   @point = to
+}
+
+// Four windows meet at a corner, and a diagonal stroke only means two of them.
+fn is_at_a_corner(point: Vec2) -> Bool {
+  spot = layout.spot_at(point) else return false
+  from_middle = (point - spot.center()).abs()
+  min(from_middle.x, from_middle.y) > snap_distance
 }
 
 fn dab(edit picture: Picture, point: Vec2, color: Color, radius: F32) {
