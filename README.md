@@ -11,6 +11,8 @@ next of eight is on its way.
 - **Paint** a picture of your own, and the doors are loaded to make it.
 - **Route, fork and cut** the chains, and open doors. Windows that can't be reached are outlined in
   pink. For a puzzle, let a storm break some chains, and mend them.
+- **By keyboard,** Tab to the city. The arrows move, Home, End, Page Up and Page Down go diagonally,
+  Space begins and ends a stroke, and Escape drops it.
 
 Your design is kept in the browser, and is the same in every tab. Changes can be undone, until you
 reload or change the design in another tab. Press `?` for the keys.

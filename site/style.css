@@ -13,6 +13,8 @@
 html, body { height: 100%; margin: 0; overflow: hidden; background: #0c0b1c; }
 canvas { position: fixed; inset: 0; width: 100%; height: 100%; touch-action: none; }
 canvas:not(.watch) { cursor: crosshair; }
+canvas:focus-visible { outline: 2px solid var(--gold); outline-offset: -2px; }
+main:not(:has(canvas:focus-visible)) .for-keys { display: none; }
 
 /* Words float over the scene, and let the pointer through to it. */
 h1, .announcement, .controls, .no-gpu {

@@ -6,6 +6,7 @@ import widgets/shortcuts
 import widgets/tooltips
 import ./page/commands
 import ./page/controls
+import ./page/keyboard
 import ./page/notices
 import ./page/overlay
 import ./page/pointer
@@ -59,10 +60,13 @@ view Page() {
     on.keydown={if @listener.press(event, commands.all) is some(command) { commands.run(command) }}
   >
     <canvas
-      role="img"
+      role="application"
+      tabindex="0"
       aria-label="A skyline at night, whose lanterns pass between windows to form a picture."
       on.mount={@screen = element}
       class={pointer.tool.name}
+      on.keydown={keyboard.press(event)}
+      on.blur={pointer.leave_keys()}
       on.pointerdown={pointer.press(event)}
       on.pointermove={pointer.move(event)}
       on.pointerup={pointer.lift(event)}

@@ -1,7 +1,7 @@
 // Where things are in the scene. Windows are one unit apart. The origin is on the street in the
 // middle of the city, and y runs down.
 import shading { Vec2, vec2 }
-import ./rules/skyline { Column, WindowId, column_count }
+import ./rules/skyline { Column, WindowId, column_count, floor_count }
 
 pub const alley: F32 = 0.7
 pub const lobby_height: F32 = 1.6
@@ -27,8 +27,10 @@ pub data Spot { column: Column, floor: Int }
 
 // The nearest spot, unless the point is beside the city.
 pub fn spot_at(point: Vec2) -> Spot? {
-  if point.x.abs() > city_width / 2 + 1 { return none }
+  if point.x.abs() > city_width / 2 + 1 { none } else { spot_nearest(point) }
+}
 
+pub fn spot_nearest(point: Vec2) -> Spot {
   var column: Column = 0
   for other in 1..column_count {
     if (x_of(other) - point.x).abs() < (x_of(column) - point.x).abs() { column = other }
@@ -44,5 +46,13 @@ pub fn Spot.toward(self, goal: Spot) -> Spot {
   Spot {
     column: @column + (goal.column - @column).clamp(-1, 1),
     floor: @floor + (goal.floor - @floor).clamp(-1, 1),
+  }
+}
+
+// This goes no lower than the street, and no higher than the tallest roof's doors.
+pub fn Spot.moved(self, across: Int, up: Int) -> Spot {
+  Spot {
+    column: (@column + across).clamp(0, column_count - 1),
+    floor: (@floor + up).clamp(-1, floor_count),
   }
 }

@@ -9,7 +9,7 @@ const closest_zoom = 9
 // `window` is the window's size. Like the places in it, that's measured in CSS pixels.
 pub type Viewpoint {
   window: Vec2 = vec2(1, 1),
-  center: Vec2 = whole_center,
+  pub readonly center: Vec2 = whole_center,
   pub readonly zoom: F32 = 1,
 }
 
@@ -37,8 +37,13 @@ pub fn Viewpoint.point_under(self, place: Vec2) -> Vec2 {
 pub fn Viewpoint.follow(edit self, from: Vec2, to: Vec2, scale: F32) {
   held = @point_under(from)
   @zoom = (@zoom * scale).clamp(1, closest_zoom)
+  @look_at(@center + held - @point_under(to))
+}
+
+// Brings this point to the middle, as far as the city's edges allow.
+pub fn Viewpoint.look_at(edit self, point: Vec2) {
   slack = whole_size * (0.5 - 0.5 / @zoom)
-  @center = (@center + held - @point_under(to)).max(whole_center - slack).min(whole_center + slack)
+  @center = point.max(whole_center - slack).min(whole_center + slack)
 }
 
 pub fn Viewpoint.zoom_by(edit self, scale: F32) { @follow(@window / 2, @window / 2, scale) }

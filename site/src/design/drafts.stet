@@ -15,7 +15,7 @@ pub type Draft {
   stroke: Stroke,
 }
 
-pub fn Draft.new(nib: Nib, point: Vec2, base: Design, subject: Subject) -> Draft {
+pub fn Draft.new(nib: Nib, point: Vec2, take base: Design, subject: Subject) -> Draft {
   var sketch = copy base, stroke = Stroke(nib, point)
   if nib is :paint(_, _) and base.painting is none { sketch.painting = subject.picture() }
   stroke.extend(edit sketch, point)

@@ -1,7 +1,7 @@
 import test_tabs { css, wait }
 import ../design/weaving
-import ../layout { Spot }
-import ../looking { open_city, point_at, saved_design }
+import ../layout { Spot, center_of }
+import ../looking { draw, open_city, point_at, saved_design }
 import ../rules/helpers { at }
 import ./pointer { Tool }
 
@@ -61,4 +61,54 @@ test "each tool does the same by the keys as by a drag, from the street to the s
     expect saved_design(tab) == dragged
     tab.press("ctrl+z")
   }
+}
+
+test "a stroke of the keys outlasts the mouse, the focus and the tool, but not Escape" {
+  set_time_limit(5m)
+  tab = open_city()
+  for label in ["Chains", "Straight up", "Cut"] { tab.click(label) }
+  var expected = weaving.straight()
+  for floor in [12, 13] { expected.lead(at(35, floor), :nowhere) }
+
+  tab.press_in(css("canvas"), "space")
+  point_at(tab, center_of(at(2, 3)))
+  for key in ["up", "tab"] { tab.press(key) }
+  expect saved_design(tab).routes == expected
+
+  tab.press_in(css("canvas"), "space")
+  for key in ["left", "escape", "left"] { tab.press(key) }
+  expect saved_design(tab).routes == expected
+
+  for key in ["space", "w", "left", "space", "c"] { tab.press(key) }
+  expected.lead(at(33, 13), :nowhere)
+  expect saved_design(tab).routes == expected
+}
+
+test "a finger can draw straight after the keys" {
+  set_time_limit(5m)
+  tab = open_city()
+  for label in ["Chains", "Straight up", "Cut"] { tab.click(label) }
+  tab.press_in(css("canvas"), "space")
+  tab.finger_down(css("canvas"), 94.0, 400.0)
+  tab.finger_move(css("canvas"), 94.0, 424.0)
+  tab.finger_up()
+
+  // The keys cut the window in the middle, and the finger goes from floor 6 to floor 3 of column 5.
+  var expected = weaving.straight()
+  for window in [at(35, 12), at(5, 6), at(5, 5), at(5, 4), at(5, 3)] {
+    expected.lead(window, :nowhere)
+  }
+
+  expect saved_design(tab).routes == expected
+}
+
+test "the view follows the keys, whose place is marked" {
+  set_time_limit(12m)
+  tab = open_city()
+  tab.press_in(css("canvas"), "r")
+  for key in ["up", "i", "i", "i", "left", "left", "space"] { tab.press(key) }
+  draw(tab)
+  middle = tab.color_at(css("canvas"), 480.0, 320.0)
+  expect (middle.r, middle.g, middle.b) == (255, 255, 255)
+  expect tab.has_text(css(".hint"), "Space begins and ends a stroke")
 }

@@ -4,6 +4,7 @@ import widgets/shortcuts
 import ../journey
 import ../rules/skyline
 import ./commands
+import ./keyboard
 import ./pointer
 import ./studio
 
@@ -27,6 +28,7 @@ pub view Announcement() {
 }
 
 pub view Hint() {
+  <p class="hint for-keys">{keyboard.hint}</p>
   <p class="hint">
     if pointer.tool == :watch and pointer.window is some(window) {
       {journey.describe(studio.running.show, window)}
@@ -64,6 +66,7 @@ pub view Help() {
           "other. Two forks that lead to the same two windows trade on every beat, whether or "
           "not a lantern comes, unless a branch is jammed."
         </p>
+        <p>"To use a tool by the keys, Tab to the city. {keyboard.hint} Escape drops one."</p>
         <shortcuts.Sheet commands={commands.all}/>
       </div>
     </dialog.Dialog>

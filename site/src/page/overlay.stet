@@ -8,6 +8,15 @@ import ./pointer
 import ./studio
 
 pub fn current_marks(stage: Stage) -> List<Mark> {
+  var marks = marks_for_tool(stage)
+  if pointer.is_keyed and pointer.at is some(at) {
+    marks += plans.cursor(at, pointer.draft is not none)
+  }
+
+  marks
+}
+
+fn marks_for_tool(stage: Stage) -> List<Mark> {
   outlines = plans.unreachable(studio.running.show, stage)
   match pointer.tool {
     :watch => outlines + (traced(stage) else [])

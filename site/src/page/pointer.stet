@@ -24,13 +24,19 @@ pub var draft: Draft? = none
 pub var outlook = Viewpoint(1, 1)
 var pressed = gestures.Pointers()
 
-// Where the pointer is in the scene.
+// Where the pointer is in the scene, and whether it was the keys that put it there.
 pub var at: Vec2? = none
+pub var is_keyed = false
 
 pub live window = if @at is some(at) { layout.spot_at(at)?.window() } else { none }
 pub live brush_radius = F32(@brush_size) - 0.5
 
-pub fn take_up(chosen: Tool) { @tool = chosen }
+// A stroke of the keys ends here, since nothing is held down to remind a person of it.
+pub fn take_up(chosen: Tool) {
+  if @is_keyed { end_stroke() }
+  @tool = chosen
+}
+
 pub fn choose_paper(chosen: Color) { @paper = chosen }
 pub fn resize_brush(size: Int) { @brush_size = size }
 
@@ -49,6 +55,7 @@ fn point_of(event: PointerEvent) -> Vec2 { @outlook.point_under(place(event.x, e
 
 // A second finger or another button drops the stroke, and moves the view instead.
 pub fn press(event: PointerEvent) {
+  leave_keys()
   @pressed.press(event)
   @draft = if event.button == 0 and @pressed.count() == 1 {
     new_draft(point_of(event))
@@ -73,14 +80,24 @@ pub fn drafted_design() -> Design {
 }
 
 pub fn move(event: PointerEvent) {
+  // While the keys are drawing, a jog of the mouse shouldn't drag their stroke across the city.
+  if @is_keyed and @draft is not none { return }
   if @pressed.move(event) is some(motion) and @draft is none { move_view(motion) }
-  point = point_of(event)
+  go_to(point_of(event))
+  @is_keyed = false
+}
+
+fn go_to(point: Vec2) {
   @at = point
   if edit @draft is some(draft) { draft.extend(point) }
 }
 
 pub fn lift(event: PointerEvent) {
   @pressed.lift(event)
+  end_stroke()
+}
+
+fn end_stroke() {
   finished = @draft.take() else return
   studio.change((edit design) => design = finished.applied_to(design))
 }
@@ -92,11 +109,40 @@ pub fn cancel(event: PointerEvent) {
 
 // A finger leaves as soon as it's lifted, but still counts as pointing at what it touched.
 pub fn leave(event: PointerEvent) {
-  if not event.touch { @at = none }
+  if not event.touch and not @is_keyed { @at = none }
+}
+
+pub fn is_down() -> Bool { @pressed.count() > 0 }
+
+// The keys go on from the pointer, or else from the middle of the view, and the view follows them.
+pub fn nudge(across: Int, up: Int) {
+  point = layout.spot_nearest(@at else @outlook.center).moved(across, up).center()
+  go_to(point)
+  @outlook.look_at(point)
+  @is_keyed = true
+}
+
+pub fn begin_or_end_stroke() {
+  if @draft is not none { return end_stroke() }
+  nudge(0, 0)
+  @draft = new_draft(@at else panic("the keys are nowhere"))
+}
+
+pub fn drop_stroke() { @draft = none }
+
+// What the keys have drawn is kept when a person turns to something else.
+pub fn leave_keys() {
+  if @is_keyed { end_stroke() }
+  @is_keyed = false
 }
 
 pub fn resize(width: Int, height: Int) { @outlook.resize(width, height) }
-pub fn zoom_by(scale: F32) { @outlook.zoom_by(scale) }
+
+pub fn zoom_by(scale: F32) {
+  @outlook.zoom_by(scale)
+  if @is_keyed and @at is some(at) { @outlook.look_at(at) }
+}
+
 pub fn turn_wheel(event: PointerEvent) { move_view(gestures.wheel(event, always_zooms: true)) }
 
 fn move_view(motion: gestures.Motion) {

@@ -37,6 +37,18 @@ pub fn brush(at: Vec2, radius: F32) -> Mark {
   Mark.around(:ring, at, radius + 0.2, rgba(1, 1, 1, 0.9))
 }
 
+// Where the keys are. It's edged with dark to show over any picture, and has a dot during a stroke.
+pub fn cursor(at: Vec2, is_drawing: Bool) -> List<Mark> {
+  white = rgba(1, 1, 1, 1)
+  var marks = [0.8, 1.0].map(radius => Mark.around(:ring, at, F32(radius), blind))
+  marks.push(Mark.around(:ring, at, 0.9, white))
+  if is_drawing {
+    marks += [Mark.around(:line, at, 0.3, blind), Mark.around(:line, at, 0.2, white)]
+  }
+
+  marks
+}
+
 // Blinds dim the lanterns, so that the routes can be read over them.
 pub fn blinds() -> List<Mark> {
   skyline.windows.map(window => Mark.around(:tile, center_of(window), 0.55, blind))
