@@ -121,13 +121,14 @@ pub fn Festival.advance(edit self, seconds: F64) {
 
 // A pause lets the current beat finish, so that no lantern is left between two windows.
 pub fn Festival.pause_or_play(edit self) {
-  claim identical(@design, old @design) and stands_still(old @show, @show)
+  claim identical(@design, old @design) and identical(@show, old @show)
 
   @pace = if @pace == :paused { :steady } else { :paused }
 }
 
 pub fn Festival.step(edit self) {
   claim identical(@design, old @design) and stands_still(old @show, @show)
+  claim old @is_on_the_beat() or identical(@show, old @show)
 
   if @is_on_the_beat() { @move_on() }
   (@pace, @progress) = (:paused, max(@progress, 0.001))
@@ -136,6 +137,7 @@ pub fn Festival.step(edit self) {
 // Rushes ahead until the next picture is about to form.
 pub fn Festival.hurry(edit self) {
   claim identical(@design, old @design) and stands_still(old @show, @show)
+  claim old @is_on_the_beat() or identical(@show, old @show)
 
   if @is_on_the_beat() { @move_on() }
   @pace = :hurried

@@ -32,6 +32,21 @@ pub fn is_possible(from: WindowId, way: Way) -> Bool {
   }
 }
 
+// The type's claim shares its rule with the code that keeps it, so this says what it has to mean.
+pub proof fn ways_are_short(routes: Routes, from: WindowId, parity: Parity) {
+  spec (column, floor) = (skyline.column_of(from), skyline.floor_of(from))
+  claim match routes.way(from, parity) {
+    :nowhere => true
+    :to(next) => next != from
+      and skyline.floor_of(next) < skyline.height_of(skyline.column_of(next))
+      and -1 <= skyline.column_of(next) - column <= 1
+      and -1 <= skyline.floor_of(next) - floor <= 1
+    :roof_door => floor == skyline.height_of(column) - 1
+  }
+
+  claim if routes.offices[from].has_street_door { floor == 0 }
+}
+
 pub fn parity_of(beat: Int) -> Parity {
   if beat % 2 == 0 { :even } else { :odd }
 }

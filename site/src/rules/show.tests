@@ -1,4 +1,4 @@
-import ./helpers { all_in, at, motley, play_out, shafts, tangle }
+import ./helpers { all_in, at, motley, play, play_out, shafts, tangle }
 
 fn reachable_count(show: Show) -> Int { show.is_reachable.count(it => it) }
 
@@ -48,6 +48,17 @@ test "each color's lanterns add up, however the routes are redrawn in mid-show" 
 
     expect indoors == Color.all.map(color => show.lanterns.count(lantern => lantern == color))
     show.announce(tangle(edit rng), motley())
+  }
+}
+
+test "announcing the same routes again changes no lantern's moves" {
+  var rng = random.new(each(0..12))
+  routes = tangle(edit rng)
+  var left_alone = Show(routes, motley()), interrupted = Show(routes, motley())
+  for _ in 0..10 {
+    beats = rng.below(15)
+    expect play(edit interrupted, beats) == play(edit left_alone, beats)
+    interrupted.announce(routes, all_in(:red))
   }
 }
 
