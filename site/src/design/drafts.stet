@@ -31,7 +31,7 @@ pub fn Draft.extend(edit self, to: Vec2) {
 pub fn Draft.applied_to(self, design: Design) -> Design {
   if design == @base { return @outcome() }
 
-  var again = Draft(@nib, @points[0], design, @subject)
+  var again = Draft(@nib, @points[0], copy design, @subject)
   for point in @points[1..] { again.extend(point) }
   again.outcome()
 }
