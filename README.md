@@ -21,6 +21,25 @@ reload or change the design in another tab. Press `?` for the keys.
     stet prove    # proves the rules
     stet test     # runs the tests, which need Chromium
 
+## Open questions for the owner
+
+1. **Should a pair leave a branch dark?** It trades by the beat, so if lanterns reach it only on
+   every other beat, they may all go one way. Run a route up column 0, fork (0, 2) to (1, 3) and on
+   up, and fork (0, 6) and (1, 6) into each other. No lantern ever passes (1, 7). Instead, a fork
+   could go by turns while its partner is empty, but that may move the ready-made chains' beats.
+2. **Should one fork go out of turn to free another?** Today a fork between two full loops can be
+   stuck for good, with the route behind it outlined, even if a fork on one loop could make room by
+   taking its way out. Tangle 15156 in forks.tests is such a case.
+3. **Should a slow route count as out of reach?** Join seven full routes, each into the next. From
+   the second show on, six windows of the farthest are outlined though nothing is broken, since it
+   moves on only one beat in 64 and the announcement waits 16. Waiting longer delays each picture.
+4. **Should a painting outlast the gallery?** Choosing a gallery picture removes it, and only Undo
+   brings it back, so a reload then loses it. It could be kept in the Picture menu instead.
+5. **May a huge design stall the page?** It stands still while a show is planned. The slowest design
+   that's known, a full route of 936 windows that are each forked backward, takes about 8 seconds
+   in native code, where the opening design takes a few hundredths. Planning could be spread over
+   frames.
+
 ## How lanterns move
 
 - While both its branches have room, a fork sends its lanterns down them by turns, however far apart
@@ -42,6 +61,7 @@ reload or change the design in another tab. Press `?` for the keys.
 - A lantern waits if it's someone else's turn or its route stops, and so does the line behind it.
 - A window is reachable if, on the announced beat, it holds a lantern that came in after the
   announcement. That beat is 16 after new lanterns last gained ground, and at most 600 away.
+- A fork has two branches, so forking it again replaces one. Routing through it leaves one way.
 - A change of design makes a new announcement. Lanterns that are indoors carry on as they are, and
   the lines on the river are replaced. A reload starts the evening again.
 
@@ -57,7 +77,8 @@ These hold for any picture and any routes, even if they're redrawn in the middle
   600th. They gain ground when they're in more windows than on any beat since the announcement.
 - **The festival plays the design that it's given:** its routes, and its painting or else the
   gallery's picture. A change waits only for the current beat to end, and leaves the lanterns
-  indoors as they are. However long a frame takes, the clock doesn't skip the announced beat.
+  indoors as they are. However long a frame takes, the clock doesn't skip the announced beat, and
+  pausing, stepping or hurrying toward it doesn't move it.
 - **A window never holds two lanterns.** No two are sent to the same window, and none is copied.
 - **Lanterns enter only by street doors, and leave only by roof doors.** In between, each one waits
   or goes to a neighboring window that its route leads to.
@@ -66,7 +87,8 @@ These hold for any picture and any routes, even if they're redrawn in the middle
   full loop turns on each beat on which nobody outside offers it a lantern.
 - **A fork never sends two lanterns in a row the same way while both branches have room.** If it
   does, its other branch had no room on some beat after the first, up to that of the second.
-- A pair goes by the beat instead. Every pair is recognized, and nothing else is taken for one.
+- A pair goes by the beat instead, unless that beat's branch has been without room since the fork's
+  last lantern. Every pair is recognized, and nothing else is taken for one.
 - If the branch whose turn it is has no room and the other has, any fork offers its lantern to the
   other, unless the branch has had room on every beat until now since the fork's last lantern.
 - **A merge that has room serves the giver that it has gone longest without,** of those that offer a
@@ -82,10 +104,12 @@ These hold for any picture and any routes, even if they're redrawn in the middle
 
 - That a fork alternates, and that no giver is served twice while another waits, are proved between
   any two beats of one show. Joining those up across an announcement is only tested.
-- Nothing bounds how long planning takes. Running out of memory or stack isn't covered, nor is a
-  festival of 2^56 beats. A trace goes at most 600 calls deep, which a test tries.
+- Nothing bounds how long planning takes, though test/planning-work.sh limits the work of the
+  slowest beats that are known. Running out of memory or stack isn't covered, nor is a festival of
+  2^56 beats. A trace goes at most 600 calls deep, which a test tries.
 - The tools, the views and most of the drawing aren't proved free of panics.
-- Which windows exist, and which are neighbors, is taken from skyline.stet, and is only tested.
+- The towers' heights, and each window's column and floor, are taken from skyline.stet, and are
+  only tested.
 - A saved design is checked at run time, as it's loaded, and is ignored if a way or a door in it is
   impossible.
 
@@ -95,11 +119,13 @@ These hold for any picture and any routes, even if they're redrawn in the middle
 - A fork doesn't keep a lantern through ten beats on which a branch has room, unless each branch is
   a full loop that stops when it's offered one. Such a loop may lead back through the fork itself.
   That's tried on 65,536 tangles by slow/every-tangle.sh, with and without added pairs.
-- Where routes have no loops, a fork leaves its turn only on the very beat of a jam.
+- Where routes have no loops, an unpaired fork leaves its turn only on the very beat of a jam.
 - Pairs leave no gaps.
 - The ready-made chains reach every window by the announced beat. That's tried on a few weaves.
-- The tools, the clock's pace, undo and saving, and that the page hands the festival the design that
-  you drew.
+- The tools, by pointer and by keyboard, and that the page hands the festival the design that you
+  drew.
+- The clock's pace, undo and saving, and that one tab doesn't erase another's work. If two tabs save
+  within a few milliseconds, one change may be lost.
 - What's drawn. Tests read pixels from the lanterns indoors, afloat and aloft, and from the rooms,
   street doors, reflection, outlines, route marks and traced journey. They read the page's words too.
 
@@ -117,7 +143,7 @@ It's in site/src.
 | festival.stet | The clock that plays one show after another, with its claims |
 | journey.stet | The journey of one lantern, with its claims |
 | scene/ | The shaders, starting from scene.stet |
-| page/ | The tools, the controls and the words |
+| page/ | The tools, the keys, the controls and the words |
 
 The controls use Stet's look, icons, menus, dialog, tooltips, shortcuts, undo and gestures.
 extra/zoomable was left out, since it magnifies markup and takes drags for panning, where this
