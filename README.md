@@ -25,8 +25,8 @@ reload or change the design in another tab. Press `?` for the keys.
 
 1. **Should a pair leave a branch dark?** It trades by the beat, so if lanterns reach it only on
    every other beat, they may all go one way. Run a route up column 0, fork (0, 2) to (1, 3) and on
-   up, and fork (0, 6) and (1, 6) into each other. No lantern ever passes (1, 7). Instead, a fork
-   could go by turns while its partner is empty, but that may move the ready-made chains' beats.
+   up, and fork (0, 6) and (1, 6) into each other. Above them, one column stays dark. Instead, a
+   fork could go by turns while its partner is empty, but that may delay the ready-made chains.
 2. **Should one fork go out of turn to free another?** Today a fork between two full loops can be
    stuck for good, with the route behind it outlined, even if a fork on one loop could make room by
    taking its way out. Tangle 15156 in forks.tests is such a case.
