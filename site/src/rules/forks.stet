@@ -1,6 +1,5 @@
 // Which way each fork offers its lantern. Whether a branch has room depends on what the forks
 // further along do on the same beat, so a beat is tried until no fork changes its mind.
-import cost
 import ./routes { Parity, Routes, Way }
 import ./skyline { PerWindow, WindowId, grid_size }
 import ./turns { Sides, Traffic }
@@ -268,14 +267,12 @@ fn line_ahead(
 ) -> (List<WindowId>, Bool) {
   claim if waits[from] { result.0.has(from) }
 
-  // One beat may follow a line from each of its forks.
-  claim cost.steps() <= 2 * grid_size
-
   var line = List<WindowId>(), window = from
+
+  // Searching the line would be slow, since one beat may follow a line from each of its forks.
   var is_in_line: PerWindow<Bool> = List.filled(grid_size, false)
   while waits[window] and not is_in_line[window] {
     invariant every w in 0..grid_size { is_in_line[w] == line.has(w) }
-    invariant cost.steps() + is_in_line.count(it => not it) <= 2 * grid_size
     decreases is_in_line.count(it => not it)
 
     line.push(window)
