@@ -1,10 +1,12 @@
 // Helpers for tests that open the page with a GPU and look at what it draws.
 import json
 import shading { Vec2 }
-import test_tabs { BrowserTab, TestColor, css, open_blank_tab, wait }
+import test_tabs { BrowserTab, TestColor, css, open_blank_tab, role, wait }
 import ./design/design { Design }
 import ./layout
 import ./rules/color { Color }
+import ./rules/helpers { at }
+import ./rules/loading { Picture }
 import ./rules/skyline { WindowId }
 import ./viewpoint { Viewpoint }
 
@@ -31,8 +33,8 @@ pub fn draw(tab: BrowserTab) {
 
 fn pixel_of(point: Vec2) -> (F64, F64) {
   camera = Viewpoint(width, height).camera()
-  at = (point - camera.top_left) / camera.size
-  (F64(at.x) * width, F64(at.y) * height)
+  share = (point - camera.top_left) / camera.size
+  (F64(share.x) * width, F64(share.y) * height)
 }
 
 pub fn color_at(tab: BrowserTab, point: Vec2) -> TestColor {
@@ -80,4 +82,30 @@ pub fn drag(tab: BrowserTab, from: WindowId, to: WindowId) {
 pub fn saved_design(tab: BrowserTab) -> Design {
   text = tab.stored(:local, "design") else return Design()
   json.try_decode<Design>(text) else panic("the saved design can't be read")
+}
+
+pub fn choose(tab: BrowserTab, menu: Str, item: Str) {
+  tab.click(menu)
+  tab.click(item)
+}
+
+pub fn items_of(tab: BrowserTab, menu: Str) -> List<Text> {
+  tab.click(menu)
+  items = tab.texts(role(:menuitem))
+  tab.press("escape")
+  items
+}
+
+// Makes a painting of one stroke on a blank canvas.
+pub fn paint_line(tab: BrowserTab, paper: Color, from: WindowId, to: WindowId) -> Picture {
+  choose(tab, "Picture", "Blank canvas")
+  tab.click(paper.name)
+  drag(tab, from, to)
+  painting = saved_design(tab).painting else panic("nothing was painted")
+  expect painting[from] == paper and painting[to] == paper
+  painting
+}
+
+pub fn paint_gold_line(tab: BrowserTab) -> Picture {
+  paint_line(tab, :gold, at(30, 10), at(45, 10))
 }

@@ -1,0 +1,66 @@
+// The two paintings that the Picture menu keeps, as a person meets them.
+import test_tabs { BrowserTab, becomes_true, css }
+import ../design/weaving
+import ../looking {
+  choose, draw, items_of, open_city, paint_gold_line, papers_in, sample_windows, saved_design,
+}
+import ../rules/color { Color }
+import ../rules/helpers { at }
+import ../rules/loading { Picture }
+import ../rules/skyline { WindowId }
+
+with test_tabs
+
+fn title(tab: BrowserTab) -> Text { tab.texts(css("h2")).join("") }
+
+// What the Picture menu lists above the gallery.
+fn listed(tab: BrowserTab) -> List<Text> {
+  items = items_of(tab, "Picture")
+  items[..items.find("The Koi") else panic("the gallery isn't listed")]
+}
+
+fn reload(tab: BrowserTab) {
+  tab.reload()
+  tab.set_gpu_drawing(false)
+}
+
+// The colors that are drawn in these windows on the announced beat.
+fn formed(tab: BrowserTab, windows: [WindowId]) -> List<Color> {
+  for label in ["Watch", "Hurry to the picture"] { tab.click(label) }
+  expect becomes_true(8s, () => tab.has_text(css(".announcement"), "now!"))
+  draw(tab)
+  papers_in(tab, windows)
+}
+
+fn expect_on_show(tab: BrowserTab, painting: Picture) {
+  windows = sample_windows() + [at(30, 10), at(45, 10), at(2, 3), at(2, 8)]
+  expect title(tab) == "Your Picture" and saved_design(tab).painting == painting
+  expect formed(tab, windows) == windows.map(window => painting[window])
+}
+
+test "a painting outlasts a look at the gallery and a reload" {
+  set_time_limit(12m)
+  tab = open_city()
+  expect listed(tab) == []
+  gold_line = paint_gold_line(tab)
+  choose(tab, "Picture", "The Owl")
+  reload(tab)
+  expect title(tab) == "The Koi" and listed(tab) == ["Your Picture"]
+
+  choose(tab, "Picture", "Your Picture")
+  expect formed(tab, skyline.windows) == skyline.windows.map(window => gold_line[window])
+  expect papers_in(tab, [at(30, 10), at(2, 3)]) == [:gold, :midnight]
+}
+
+test "a painting outlasts a look at the gallery in another tab" {
+  set_time_limit(12m)
+  (first, second) = (open_city(), open_city())
+  gold_line = paint_gold_line(first)
+  choose(second, "Picture", "The Owl")
+  choose(first, "Chains", "Straight up")
+  expect listed(first) == ["Your Picture"] and listed(second) == ["Your Picture"]
+
+  choose(second, "Picture", "Your Picture")
+  expect saved_design(first).routes == weaving.straight()
+  for tab in [first, second] { expect_on_show(tab, gold_line) }
+}
