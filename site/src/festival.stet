@@ -88,7 +88,8 @@ pub fn Festival.redesign(edit self, take design: Design) {
 
 // Goes back to the gallery, at this picture.
 pub fn Festival.feature(edit self, subject: Subject) {
-  claim identical(@design, Design { routes: old @design.routes }) and @subject == subject
+  claim identical(@design.routes, old @design.routes) and @design.painting == old @design.painting
+  claim @picture() == subject.picture() and @subject == subject
   claim @is_outdated == (@progress != 0.0)
   claim stands_still(old @show, @show)
 

@@ -1,13 +1,16 @@
 // The two paintings that the Picture menu keeps, as a person meets them.
+import json
 import test_tabs { BrowserTab, becomes_true, css }
+import ../design/design { Design }
 import ../design/weaving
 import ../looking {
-  choose, draw, items_of, open_city, paint_gold_line, papers_in, sample_windows, saved_design,
+  choose, drag, draw, items_of, open_city, paint_gold_line, papers_in, sample_windows, saved_design,
 }
 import ../rules/color { Color }
-import ../rules/helpers { at }
+import ../rules/helpers { at, motley, shafts }
 import ../rules/loading { Picture }
 import ../rules/skyline { WindowId }
+import ./pointer { Tool }
 
 with test_tabs
 
@@ -63,4 +66,48 @@ test "a painting outlasts a look at the gallery in another tab" {
   choose(second, "Picture", "Your Picture")
   expect saved_design(first).routes == weaving.straight()
   for tab in [first, second] { expect_on_show(tab, gold_line) }
+}
+
+type Deed = pick(menu: Text, item: Text) | stroke(Tool) | reload
+
+// The menus are read from the page, so that an item that's added later is tried too.
+fn every_deed(tab: BrowserTab) -> List<Deed> {
+  picks =
+    ["Picture", "Chains"].flat_map(menu => items_of(tab, menu).map(item => Deed.pick(menu, item)))
+
+  picks + Tool.all.map(tool => Deed.stroke(tool)) + [Deed.reload]
+}
+
+fn Deed.do(self, tab: BrowserTab) {
+  match self {
+    :pick(menu, item) => choose(tab, menu, item)
+    :stroke(tool) => {
+      tab.press(tool.name.first_bytes(1))
+      drag(tab, at(2, 3), at(3, 4))
+    }
+    :reload => reload(tab)
+  }
+}
+
+fn Deed.paints(self) -> Bool {
+  self == :pick("Picture", "Blank canvas") or self == :stroke(:paint)
+}
+
+fn is_saved(tab: BrowserTab, painting: Picture) -> Bool {
+  tab.stored(:local, "design") is some(text) and text.contains(json.encode(painting))
+}
+
+test "nothing that a person can do loses or alters a painting, except painting" {
+  set_time_limit(12m)
+  tab = open_city()
+  design = json.encode(Design { routes: shafts([2, 3]), painting: motley() })
+  tab.store(:local, "design", design)
+  var spoilers = List<Deed>()
+  for deed in every_deed(tab).filter(deed => not deed.paints()) {
+    tab.store(:local, "design", design)
+    deed.do(tab)
+    if not is_saved(tab, motley()) { spoilers.push(deed) }
+  }
+
+  expect spoilers == []
 }

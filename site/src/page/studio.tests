@@ -50,7 +50,7 @@ test "a painting that's made in one tab outlasts a change of chains in another" 
 
 // Each way to change the design, and what it's meant to leave alone.
 table Change   | keeps_routes: Bool | keeps_painting: Bool {
-  gallery      | true               | false
+  gallery      | true               | true
   blank_canvas | true               | false
   paint        | true               | false
   weave        | false              | true
