@@ -33,12 +33,19 @@ reload or change the design in another tab. Press `?` for the keys.
 3. **Should a slow route count as out of reach?** Join seven full routes, each into the next. From
    the second show on, six windows of the farthest are outlined though nothing is broken, since it
    moves on only one beat in 64 and the announcement waits 16. Waiting longer delays each picture.
-4. **Should a painting outlast the gallery?** Choosing a gallery picture removes it, and only Undo
-   brings it back, so a reload then loses it. It could be kept in the Picture menu instead.
-5. **May a huge design stall the page?** It stands still while a show is planned. The slowest design
+4. **May a huge design stall the page?** It stands still while a show is planned. The slowest design
    that's known, a full route of 936 windows that are each forked backward, takes about 8 seconds
    in native code, where the opening design takes a few hundredths. Planning could be spread over
    frames.
+
+## Your paintings
+
+- **Your Picture,** at the top of the Picture menu, is the painting that you last had on show.
+  Choosing it shows it again, with a new announcement, on the routes as they are now. If it's
+  already on show, nothing changes. The brush changes it while it's on show.
+- Choosing a gallery picture shows the gallery in turn from there, and leaves the painting alone.
+- Each of these is one step for Undo and Redo. Going from one gallery picture to another is no step.
+- The painting, and whether the gallery is on show, outlast a reload and are the same in every tab.
 
 ## How lanterns move
 
@@ -75,8 +82,8 @@ These hold for any picture and any routes, even if they're redrawn in the middle
   window with a street door never is.
 - **The announced beat** is the first that's 16 after new lanterns last gained ground, or else the
   600th. They gain ground when they're in more windows than on any beat since the announcement.
-- **The festival plays the design that it's given:** its routes, and its painting or else the
-  gallery's picture. A change waits only for the current beat to end, and leaves the lanterns
+- **The festival plays the design that it's given:** its routes, and the painting that's on show or
+  else the gallery's picture. A change waits only for the current beat to end, and leaves the lanterns
   indoors as they are. However long a frame takes, the clock doesn't skip the announced beat, and
   pausing, stepping or hurrying toward it doesn't move it.
 - **A window never holds two lanterns.** No two are sent to the same window, and none is copied.

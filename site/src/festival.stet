@@ -37,17 +37,17 @@ pub type Festival {
   lingered: F64 = 0.0,
   is_outdated: Bool = false,
 }
-  // The show has the routes that were drawn, and the painting if there is one.
+  // The show has the routes that were drawn, and the painting if it's on show.
   claim if not @is_outdated {
     identical(@show.rehearsal.routes, @design.routes)
-      and @show.picture == (@design.painting else @subject.picture())
+      and @show.picture == (@design.painting_on_show() else @subject.picture())
   }
   // No picture is held while a change is waiting, or while lanterns are between windows.
   claim if @show.beats_left() == 0 { not @is_outdated and @progress == 0.0 }
 
 // The festival's promise, in terms of what the designer painted.
 pub proof fn painting_appears_on_the_beat(festival: Festival, window: WindowId) {
-  claim if festival.is_on_the_beat() and festival.design.painting is some(painting) {
+  claim if festival.is_on_the_beat() and festival.design.painting_on_show() is some(painting) {
     if festival.show.is_reachable[window] { festival.show.lanterns[window] == painting[window] }
   }
 }
@@ -71,11 +71,11 @@ pub fn Festival.is_on_the_beat(self) -> Bool { @show.beats_left() == 0 }
 pub fn Festival.picture(self) -> Picture { picture_for(@design, @subject) }
 
 fn picture_for(design: Design, subject: Subject) -> Picture {
-  design.painting else subject.picture()
+  design.painting_on_show() else subject.picture()
 }
 
 pub fn Festival.title(self) -> Text {
-  if @design.painting is none { @subject.title } else { "Your Picture" }
+  if @design.shows_gallery() { @subject.title } else { "Your Picture" }
 }
 
 pub fn Festival.redesign(edit self, take design: Design) {
@@ -88,12 +88,14 @@ pub fn Festival.redesign(edit self, take design: Design) {
 
 // Goes back to the gallery, at this picture.
 pub fn Festival.feature(edit self, subject: Subject) {
-  claim identical(@design.routes, old @design.routes) and @design.painting == old @design.painting
-  claim @picture() == subject.picture() and @subject == subject
+  claim identical(@design, Design { ..old @design, is_put_away: @design.is_put_away })
+  claim @design.shows_gallery() and @subject == subject
   claim @is_outdated == (@progress != 0.0)
   claim stands_still(old @show, @show)
 
-  @change_plan(Design { routes: @design.routes }, subject)
+  var design = copy @design
+  design.show_gallery()
+  @change_plan(design, subject)
 }
 
 fn Festival.change_plan(edit self, take design: Design, subject: Subject) {

@@ -8,11 +8,23 @@ import ./weaving
 
 const storm_breaks = 3
 
-// With no painting, the festival shows the gallery's pictures in turn.
-pub data Design { routes: Routes, painting: Picture? = none }
+// `painting` is Your Picture. If there's none, or it's put away, the festival shows the gallery's
+// pictures in turn.
+pub data Design { routes: Routes, painting: Picture? = none, is_put_away: Bool = false }
 pub Design is Json
 
 pub fn Design.new() -> Design { Design { routes: weaving.weave(1) } }
+
+pub fn Design.shows_gallery(self) -> Bool { @painting is none or @is_put_away }
+
+pub fn Design.painting_on_show(self) -> Picture? { if @shows_gallery() { none } else { @painting } }
+
+pub fn Design.show_gallery(edit self) { @is_put_away = @painting is not none }
+pub fn Design.show_painting(edit self) { @is_put_away = false }
+
+pub fn Design.start_painting(edit self, take canvas: Picture) {
+  (@painting, @is_put_away) = (canvas, false)
+}
 
 // Cuts a few routes, for a person to find and mend. One stroke is enough for each.
 pub fn Design.raise_storm(edit self, seed: Int) {

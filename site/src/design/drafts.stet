@@ -5,7 +5,7 @@ import ./gallery { Subject }
 import ./strokes { Nib, Stroke }
 
 // `sketch` is `base` with the stroke so far. It's private because the design may change before the
-// stroke ends. If there's no painting, the brush starts one from the picture of `subject`.
+// stroke ends. If the gallery is on show, the brush starts from the picture of `subject`.
 pub type Draft {
   nib: Nib,
   points: List<Vec2>,
@@ -17,7 +17,7 @@ pub type Draft {
 
 pub fn Draft.new(nib: Nib, point: Vec2, take base: Design, subject: Subject) -> Draft {
   var sketch = copy base, stroke = Stroke(nib, point)
-  if nib is :paint(_, _) and base.painting is none { sketch.painting = subject.picture() }
+  if nib is :paint(_, _) and base.shows_gallery() { sketch.start_painting(subject.picture()) }
   stroke.extend(edit sketch, point)
   Draft { nib, points: [point], subject, base, sketch, stroke }
 }
@@ -38,5 +38,6 @@ pub fn Draft.applied_to(self, design: Design) -> Design {
 
 // A brush that changed no window shouldn't stop the gallery.
 fn Draft.outcome(self) -> Design {
-  if @base.painting is none and @sketch.painting == @subject.picture() { @base } else { @sketch }
+  is_unpainted = @base.shows_gallery() and @sketch.painting_on_show() == @subject.picture()
+  if is_unpainted { @base } else { @sketch }
 }

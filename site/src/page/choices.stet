@@ -39,6 +39,9 @@ pub view PictureMenu() {
     view label() {
       <Icon name={icons.image}/> <span class="wide-only">"Picture"</span>
     }
+    if studio.running.design.painting is not none {
+      <MenuItem on.click={studio.show_painting()}>"Your Picture"</MenuItem>
+    }
     for subject in Subject.all {
       <MenuItem on.click={studio.feature(subject)}>{subject.title}</MenuItem>
     }

@@ -21,7 +21,7 @@ fn marks_for_tool(stage: Stage) -> List<Mark> {
   match pointer.tool {
     :watch => outlines + (traced(stage) else [])
     :paint => {
-      picture = pointer.drafted_design().painting else studio.running.picture()
+      picture = pointer.drafted_design().painting_on_show() else studio.running.picture()
       var marks = yielding(plans.intended(picture), stage) + outlines
       if pointer.at is some(at) { marks.push(plans.brush(at, pointer.brush_radius)) }
       marks

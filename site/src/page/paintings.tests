@@ -1,7 +1,8 @@
 // The two paintings that the Picture menu keeps, as a person meets them.
 import json
-import test_tabs { BrowserTab, becomes_true, css }
+import test_tabs { BrowserTab, becomes_true, css, role, wait }
 import ../design/design { Design }
+import ../design/gallery { Subject }
 import ../design/weaving
 import ../looking {
   choose, drag, draw, items_of, open_city, paint_gold_line, papers_in, sample_windows, saved_design,
@@ -66,6 +67,58 @@ test "a painting outlasts a look at the gallery in another tab" {
   choose(second, "Picture", "Your Picture")
   expect saved_design(first).routes == weaving.straight()
   for tab in [first, second] { expect_on_show(tab, gold_line) }
+}
+
+test "leaving a painting for the gallery is one step, however many pictures are looked at" {
+  set_time_limit(12m)
+  tab = open_city()
+  gold_line = paint_gold_line(tab)
+  for item in ["The Owl", "The Lotus"] { choose(tab, "Picture", item) }
+  tab.click("Undo")
+  expect_on_show(tab, gold_line)
+  tab.click("Redo")
+  expect title(tab) == "The Lotus" and listed(tab) == ["Your Picture"]
+}
+
+test "a painting comes back on the routes as they are now, and choosing it again does nothing" {
+  set_time_limit(5m)
+  tab = open_city()
+  _ = paint_gold_line(tab)
+  choose(tab, "Picture", "The Owl")
+  choose(tab, "Chains", "Remove them all")
+  choose(tab, "Picture", "Your Picture")
+  wait(1s)
+  tab.click("Pause or play")
+  wait(1s)
+  expect title(tab) == "Your Picture" and tab.is_visible("1,794 windows out of reach")
+
+  countdown = tab.texts(role(:timer))
+  choose(tab, "Picture", "Your Picture")
+  expect tab.texts(role(:timer)) == countdown
+  tab.click("Undo")
+  expect title(tab) == "The Owl" and tab.is_visible("1,794 windows out of reach")
+}
+
+test "a design that was saved before paintings could be put away still opens" {
+  set_time_limit(12m)
+  tab = open_city()
+  gold_line = paint_gold_line(tab)
+  (routes, painting) = (json.encode(weaving.straight()), json.encode(gold_line))
+  tab.store(:local, "design", "\{\"routes\":{routes},\"painting\":{painting}}")
+  reload(tab)
+  expect listed(tab) == ["Your Picture"]
+  expect_on_show(tab, gold_line)
+  expect tab.is_visible("Beat 49: now!")
+}
+
+test "the brush shows the gallery's picture as its plan while the painting is put away" {
+  set_time_limit(12m)
+  tab = open_city()
+  _ = paint_gold_line(tab)
+  choose(tab, "Picture", "The Owl")
+  draw(tab)
+  owl = Subject.owl.picture()
+  expect papers_in(tab, sample_windows()) == sample_windows().map(window => owl[window])
 }
 
 type Deed = pick(menu: Text, item: Text) | stroke(Tool) | reload

@@ -58,13 +58,15 @@ pub fn redo_change() {
 pub fn feature(subject: Subject) {
   design = latest_design()
   @running.feature(subject)
-  if design.painting is none { return }
+  if design.shows_gallery() { return }
   @history.record(design)
   @saved.set(@running.design)
 }
 
+pub fn show_painting() { change((edit design) => design.show_painting()) }
+
 pub fn clear_picture() {
-  change((edit design) => design.painting = List.filled(skyline.grid_size, Color.midnight))
+  change((edit design) => design.start_painting(List.filled(skyline.grid_size, Color.midnight)))
 }
 
 pub fn replace_routes(routes: Routes) { change((edit design) => design.routes = routes) }
