@@ -121,6 +121,38 @@ test "the brush shows the gallery's picture as its plan while the painting is pu
   expect papers_in(tab, sample_windows()) == sample_windows().map(window => owl[window])
 }
 
+test "a painting outlasts a dab on a gallery picture and a reload, and the two can be swapped" {
+  set_time_limit(12m)
+  tab = open_city()
+  gold_line = paint_gold_line(tab)
+  choose(tab, "Picture", "The Owl")
+  tab.click("red")
+  tab.type("Brush size", "1")
+  drag(tab, at(2, 3), at(2, 3))
+  var dabbed = Subject.owl.picture()
+  dabbed[at(2, 3)] = :red
+  expect title(tab) == "Your Picture" and saved_design(tab).painting == dabbed
+
+  reload(tab)
+  expect listed(tab) == ["Your Picture", "Your Earlier Picture"]
+  for painting in [gold_line, dabbed] {
+    choose(tab, "Picture", "Your Earlier Picture")
+    expect_on_show(tab, painting)
+  }
+}
+
+test "a painting outlasts two blank canvases and a reload, and a blank one isn't kept for it" {
+  set_time_limit(12m)
+  tab = open_city()
+  gold_line = paint_gold_line(tab)
+  for _ in 0..2 { choose(tab, "Picture", "Blank canvas") }
+  reload(tab)
+  expect listed(tab) == ["Your Picture", "Your Earlier Picture"]
+  choose(tab, "Picture", "Your Earlier Picture")
+  expect_on_show(tab, gold_line)
+  expect listed(tab) == ["Your Picture"]
+}
+
 type Deed = pick(menu: Text, item: Text) | stroke(Tool) | reload
 
 // The menus are read from the page, so that an item that's added later is tried too.
