@@ -23,7 +23,16 @@ pub fn Design.show_gallery(edit self) { @is_put_away = @painting is not none }
 pub fn Design.show_painting(edit self) { @is_put_away = false }
 
 pub fn Design.start_painting(edit self, take canvas: Picture) {
+  claim if old @painting is some(last) and not is_blank(last) { @keeps(last) }
+
   (@painting, @is_put_away) = (canvas, false)
+}
+
+spec fn Design.keeps(self, painting: Picture) -> Bool { @painting == painting }
+
+// The places above the roofs don't count, since they're never shown and no brush reaches them.
+fn is_blank(picture: Picture) -> Bool {
+  skyline.windows.all(window => picture[window] == :midnight)
 }
 
 // Cuts a few routes, for a person to find and mend. One stroke is enough for each.

@@ -174,25 +174,22 @@ fn Deed.do(self, tab: BrowserTab) {
   }
 }
 
-fn Deed.paints(self) -> Bool {
-  self == :pick("Picture", "Blank canvas") or self == :stroke(:paint)
-}
-
 fn is_saved(tab: BrowserTab, painting: Picture) -> Bool {
   tab.stored(:local, "design") is some(text) and text.contains(json.encode(painting))
 }
 
-test "nothing that a person can do loses or alters a painting, except painting" {
+test "nothing that a person can do loses or alters their only painting, except brushing it" {
   set_time_limit(12m)
+  is_put_away = each(false, true)
   tab = open_city()
-  design = json.encode(Design { routes: shafts([2, 3]), painting: motley() })
+  design = json.encode(Design { routes: shafts([2, 3]), painting: motley(), is_put_away })
   tab.store(:local, "design", design)
   var spoilers = List<Deed>()
-  for deed in every_deed(tab).filter(deed => not deed.paints()) {
+  for deed in every_deed(tab) {
     tab.store(:local, "design", design)
     deed.do(tab)
     if not is_saved(tab, motley()) { spoilers.push(deed) }
   }
 
-  expect spoilers == []
+  expect spoilers == (if is_put_away { [] } else { [Deed.stroke(:paint)] })
 }
