@@ -40,12 +40,22 @@ reload or change the design in another tab. Press `?` for the keys.
 
 ## Your paintings
 
-- **Your Picture,** at the top of the Picture menu, is the painting that you last had on show.
-  Choosing it shows it again, with a new announcement, on the routes as they are now. If it's
-  already on show, nothing changes. The brush changes it while it's on show.
-- Choosing a gallery picture shows the gallery in turn from there, and leaves the painting alone.
-- Each of these is one step for Undo and Redo. Going from one gallery picture to another is no step.
-- The painting, and whether the gallery is on show, outlast a reload and are the same in every tab.
+The Picture menu keeps two paintings, above the gallery's pictures. Each is listed only if there is
+one.
+
+- **Your Picture** is the painting that you last had on show. Choosing it shows it again, with a new
+  announcement, on the routes as they are now. If it's already on show, nothing changes. The brush
+  changes it while it's on show.
+- Choosing a gallery picture shows the gallery in turn from there, and leaves both paintings alone.
+- Blank canvas starts a new Your Picture, and so does a brush stroke that changes a window of a
+  gallery picture. The old one becomes **Your Earlier Picture.** Choosing that swaps the two, and
+  shows the one that you chose, titled "Your Picture".
+- A painting whose windows are all midnight never becomes the earlier one. It's dropped instead.
+- **Two is the limit, so starting a third drops the earlier one, and only Undo brings that back.**
+- Each of these changes is one step for Undo and Redo, which put back both paintings, and whether
+  the gallery was on show. Going from one gallery picture to another is no step.
+- Both paintings, and whether the gallery is on show, outlast a reload and are the same in every
+  tab. Each tab has its own place in the gallery.
 
 ## How lanterns move
 

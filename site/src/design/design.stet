@@ -9,15 +9,23 @@ import ./weaving
 const storm_breaks = 3
 
 // `painting` is Your Picture. If there's none, or it's put away, the festival shows the gallery's
-// pictures in turn.
-pub data Design { routes: Routes, painting: Picture? = none, is_put_away: Bool = false }
+// pictures in turn. `earlier` is Your Earlier Picture.
+pub data Design {
+  routes: Routes,
+  painting: Picture? = none,
+  is_put_away: Bool = false,
+  earlier: Picture? = none,
+}
+
 pub Design is Json
 
 pub fn Design.new() -> Design { Design { routes: weaving.weave(1) } }
 
 pub fn Design.shows_gallery(self) -> Bool { @painting is none or @is_put_away }
 
-pub fn Design.painting_on_show(self) -> Picture? { if @shows_gallery() { none } else { @painting } }
+pub fn Design.painting_on_show(self) -> Picture? {
+  if @shows_gallery() { none } else { @painting }
+}
 
 pub fn Design.show_gallery(edit self) { @is_put_away = @painting is not none }
 pub fn Design.show_painting(edit self) { @is_put_away = false }
@@ -25,10 +33,18 @@ pub fn Design.show_painting(edit self) { @is_put_away = false }
 pub fn Design.start_painting(edit self, take canvas: Picture) {
   claim if old @painting is some(last) and not is_blank(last) { @keeps(last) }
 
+  if @painting is some(last) and not is_blank(last) { @earlier = last }
   (@painting, @is_put_away) = (canvas, false)
 }
 
-spec fn Design.keeps(self, painting: Picture) -> Bool { @painting == painting }
+pub fn Design.swap_paintings(edit self) {
+  chosen = @earlier.take() else return
+  @start_painting(chosen)
+}
+
+spec fn Design.keeps(self, painting: Picture) -> Bool {
+  @painting == painting or @earlier == painting
+}
 
 // The places above the roofs don't count, since they're never shown and no brush reaches them.
 fn is_blank(picture: Picture) -> Bool {

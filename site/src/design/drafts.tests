@@ -21,3 +21,21 @@ test "a brush starts from the gallery's picture, unless it changes no window" {
   draft.extend(center_of(at(2, 13)))
   expect draft.applied_to(unpainted).painting == expected
 }
+
+test "a brush on the gallery sets a kept painting aside, unless it changes no window" {
+  owl = Subject.owl.picture()
+  kept = Design {
+    routes: shafts([2]),
+    painting: all_in(:red),
+    is_put_away: true,
+    earlier: all_in(:jade),
+  }
+
+  same_paper = Draft(:paint(owl[at(2, 3)], 0.5), center_of(at(2, 3)), kept, :owl)
+  expect same_paper.applied_to(kept) == kept
+
+  var dabbed = copy owl
+  dabbed[at(2, 3)] = :lime
+  expect Draft(:paint(:lime, 0.5), center_of(at(2, 3)), kept, :owl).applied_to(kept)
+    == Design { routes: shafts([2]), painting: dabbed, earlier: all_in(:red) }
+}

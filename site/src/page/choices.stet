@@ -42,6 +42,9 @@ pub view PictureMenu() {
     if studio.running.design.painting is not none {
       <MenuItem on.click={studio.show_painting()}>"Your Picture"</MenuItem>
     }
+    if studio.running.design.earlier is not none {
+      <MenuItem on.click={studio.swap_paintings()}>"Your Earlier Picture"</MenuItem>
+    }
     for subject in Subject.all {
       <MenuItem on.click={studio.feature(subject)}>{subject.title}</MenuItem>
     }

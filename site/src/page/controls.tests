@@ -26,6 +26,10 @@ test "the help opens and closes" {
   expect tab.has_text(role(:dialog), "Hurry to the picture")
   expect tab.has_text(role(:dialog), "A fork sends its lanterns down its two branches by turns")
   expect tab.has_text(role(:dialog), "and passes over none for good")
+  expect tab.has_text(
+    role(:dialog),
+    "a third drops the earlier one, and only Undo brings that back",
+  )
   tab.click("Close")
   expect tab.count(role(:dialog)) == 0
 }

@@ -66,6 +66,12 @@ pub view Help() {
           "other. Two forks that lead to the same two windows trade on every beat, whether or "
           "not a lantern comes, unless a branch is jammed."
         </p>
+        <p>
+          "The Picture menu keeps two of your paintings. Blank canvas, or painting on a gallery "
+          "picture, starts a new Your Picture, and the old one becomes Your Earlier Picture "
+          "unless it's all midnight. Two is the limit, so starting a third drops the earlier one, "
+          "and only Undo brings that back."
+        </p>
         <p>"To use a tool by the keys, Tab to the city. {keyboard.hint} Escape drops one."</p>
         <shortcuts.Sheet commands={commands.all}/>
       </div>

@@ -5,7 +5,8 @@ import ../design/design { Design }
 import ../design/gallery { Subject }
 import ../design/weaving
 import ../looking {
-  choose, drag, draw, items_of, open_city, paint_gold_line, papers_in, sample_windows, saved_design,
+  choose, drag, draw, items_of, open_city, paint_gold_line, paint_line, papers_in, sample_windows,
+  saved_design,
 }
 import ../rules/color { Color }
 import ../rules/helpers { at, motley, shafts }
@@ -151,6 +152,18 @@ test "a painting outlasts two blank canvases and a reload, and a blank one isn't
   choose(tab, "Picture", "Your Earlier Picture")
   expect_on_show(tab, gold_line)
   expect listed(tab) == ["Your Picture"]
+}
+
+test "a third painting drops the earlier one, and Undo brings that back" {
+  set_time_limit(12m)
+  tab = open_city()
+  gold_line = paint_gold_line(tab)
+  red_line = paint_line(tab, :red, at(2, 3), at(2, 8))
+  choose(tab, "Picture", "Blank canvas")
+  expect saved_design(tab).earlier == red_line and not is_saved(tab, gold_line)
+  tab.click("Undo")
+  expect_on_show(tab, red_line)
+  expect saved_design(tab).earlier == gold_line
 }
 
 type Deed = pick(menu: Text, item: Text) | stroke(Tool) | reload

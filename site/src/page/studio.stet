@@ -64,6 +64,7 @@ pub fn feature(subject: Subject) {
 }
 
 pub fn show_painting() { change((edit design) => design.show_painting()) }
+pub fn swap_paintings() { change((edit design) => design.swap_paintings()) }
 
 pub fn clear_picture() {
   change((edit design) => design.start_painting(List.filled(skyline.grid_size, Color.midnight)))
