@@ -9,8 +9,9 @@ import ../looking {
   saved_design,
 }
 import ../rules/color { Color }
-import ../rules/helpers { at, motley, shafts }
+import ../rules/helpers { all_in, at, motley, shafts }
 import ../rules/loading { Picture }
+import ../rules/routes { Routes }
 import ../rules/skyline { WindowId }
 import ./pointer { Tool }
 
@@ -205,4 +206,105 @@ test "nothing that a person can do loses or alters their only painting, except b
   }
 
   expect spoilers == (if is_put_away { [] } else { [Deed.stroke(:paint)] })
+}
+
+// The rules of README.md, "Your paintings", written out plainly.
+data Kept {
+  yours: Picture? = none,
+  earlier: Picture? = none,
+  is_gallery: Bool = true,
+  has_routes: Bool = false,
+}
+
+type Step = gallery | yours | earlier | blank | dab(Color) | chains
+
+fn Kept.with_new(self, painting: Picture) -> Kept {
+  is_worth_keeping = @yours is some(yours) and skyline.windows.any(it => yours[it] != :midnight)
+  earlier = if is_worth_keeping { @yours } else { @earlier }
+  Kept { ..self, yours: painting, earlier, is_gallery: false }
+}
+
+fn Kept.dabbed(self, paper: Color, shown_title: Str) -> Kept {
+  subject = Subject.all.first_where(subject => subject.title == shown_title)
+  var painting = subject?.picture() else @yours else panic("nothing is on show")
+  if painting[at(2, 3)] == paper { return self }
+  painting[at(2, 3)] = paper
+  if @is_gallery { @with_new(painting) } else { Kept { ..self, yours: painting } }
+}
+
+// Makes a change in the page, and returns what should then be kept.
+fn Kept.after(self, step: Step, tab: BrowserTab) -> Kept {
+  match step {
+    :gallery => {
+      choose(tab, "Picture", "The Owl")
+      Kept { ..self, is_gallery: true }
+    }
+    :yours => {
+      choose(tab, "Picture", "Your Picture")
+      Kept { ..self, is_gallery: false }
+    }
+    :earlier => {
+      choose(tab, "Picture", "Your Earlier Picture")
+      Kept { ..self, earlier: none }.with_new(@earlier else panic("there's no earlier painting"))
+    }
+    :blank => {
+      choose(tab, "Picture", "Blank canvas")
+      @with_new(all_in(:midnight))
+    }
+    :dab(paper) => {
+      shown_title = title(tab)
+      for label in ["Paint", paper.name] { tab.click(label) }
+      tab.type("Brush size", "1")
+      drag(tab, at(2, 3), at(2, 3))
+      @dabbed(paper, shown_title)
+    }
+    :chains => {
+      choose(tab, "Chains", if @has_routes { "Remove them all" } else { "Straight up" })
+      Kept { ..self, has_routes: not @has_routes }
+    }
+  }
+}
+
+fn Kept.expect_in(self, tab: BrowserTab) {
+  design = saved_design(tab)
+  expect design.painting == @yours and design.earlier == @earlier
+  expect (design.routes != Routes()) == @has_routes
+  expect (title(tab) != "Your Picture") == @is_gallery
+
+  var names = List<Text>()
+  if @yours is not none { names.push("Your Picture") }
+  if @earlier is not none { names.push("Your Earlier Picture") }
+  expect listed(tab) == names
+}
+
+test "each change is one step for Undo and Redo, reaches the other tab and outlasts a reload" {
+  set_time_limit(12m)
+  steps: List<Step> = [
+    :gallery, :blank, :blank, :gallery, :blank, :dab(:red), :yours, :gallery, :gallery, :chains,
+    :dab(:red), :earlier, :gallery, :earlier, :gallery, :yours, :gallery, :blank, :dab(:lime),
+    :dab(:midnight), :gallery, :dab(:pink), :blank, :earlier,
+  ]
+
+  // A pause keeps the gallery from moving on in the middle of a step.
+  tabs = [open_city(), open_city()]
+  for tab in tabs { tab.click("Pause or play") }
+  tabs[0].store(:local, "design", json.encode(Design { routes: Routes() }))
+
+  var kept = Kept {}
+  for k, step in steps {
+    (tab, other) = (tabs[k % 2], tabs[1 - k % 2])
+    next = kept.after(step, tab)
+    expect tab.is_enabled("Undo") == (next != kept)
+    if next != kept {
+      tab.click("Undo")
+      kept.expect_in(tab)
+      expect tab.is_disabled("Undo")
+      tab.click("Redo")
+    }
+
+    kept = next
+    reload(tab)
+    tab.click("Pause or play")
+    for either in [tab, other] { kept.expect_in(either) }
+  }
 }
