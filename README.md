@@ -96,6 +96,14 @@ These hold for any picture and any routes, even if they're redrawn in the middle
   else the gallery's picture. A change waits only for the current beat to end, and leaves the lanterns
   indoors as they are. However long a frame takes, the clock doesn't skip the announced beat, and
   pausing, stepping or hurrying toward it doesn't move it.
+- **The picture on the beat is the one that's on show,** whether that's Your Picture or the
+  gallery's, and whenever it was chosen.
+- **Going to the gallery or back to Your Picture changes neither painting,** and nor does a storm.
+  Swapping the two shows the earlier one, and loses neither unless it's all midnight. Starting a new
+  painting makes the old one the earlier, unless it's all midnight, in which case the earlier stays.
+  None of the choices of a picture changes the routes.
+- A brush stroke changes nothing but Your Picture, once that has been started. A stroke of any other
+  tool changes nothing but the routes.
 - **A window never holds two lanterns.** No two are sent to the same window, and none is copied.
 - **Lanterns enter only by street doors, and leave only by roof doors.** In between, each one waits
   or goes to a neighboring window that its route leads to.
@@ -141,6 +149,8 @@ These hold for any picture and any routes, even if they're redrawn in the middle
 - The ready-made chains reach every window by the announced beat. That's tried on a few weaves.
 - The tools, by pointer and by keyboard, and that the page hands the festival the design that you
   drew.
+- That the menus and the brush ask for the right change to the paintings, that new chains leave them
+  alone, and which paintings count as all midnight.
 - The clock's pace, undo and saving, and that one tab doesn't erase another's work. If two tabs save
   within a few milliseconds, one change may be lost.
 - What's drawn. Tests read pixels from the lanterns indoors, afloat and aloft, and from the rooms,
@@ -156,7 +166,7 @@ It's in site/src.
 | Where | What |
 |-|-|
 | rules/ | Most of what's proved. Read routes, turns, forks, passing, rehearsal, fairness, loading and show, in order |
-| design/ | The gallery, the weaver of chains, and what a stroke does |
+| design/ | The two paintings, the gallery, the weaver of chains, and what a stroke does |
 | festival.stet | The clock that plays one show after another, with its claims |
 | journey.stet | The journey of one lantern, with its claims |
 | scene/ | The shaders, starting from scene.stet |

@@ -45,10 +45,15 @@ pub type Festival {
   // No picture is held while a change is waiting, or while lanterns are between windows.
   claim if @show.beats_left() == 0 { not @is_outdated and @progress == 0.0 }
 
-// The festival's promise, in terms of what the designer painted.
-pub proof fn painting_appears_on_the_beat(festival: Festival, window: WindowId) {
-  claim if festival.is_on_the_beat() and festival.design.painting_on_show() is some(painting) {
-    if festival.show.is_reachable[window] { festival.show.lanterns[window] == painting[window] }
+// The festival's promise, in terms of the picture that's on show, whichever was chosen and
+// whenever.
+pub proof fn chosen_picture_appears_on_the_beat(festival: Festival, window: WindowId) {
+  claim if festival.is_on_the_beat() and festival.show.is_reachable[window] {
+    if festival.design.painting is some(painting) and not festival.design.is_put_away {
+      festival.show.lanterns[window] == painting[window]
+    } else {
+      festival.show.lanterns[window] == festival.subject.picture()[window]
+    }
   }
 }
 

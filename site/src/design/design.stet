@@ -28,16 +28,42 @@ pub fn Design.painting_on_show(self) -> Picture? {
 }
 
 pub fn Design.show_gallery(edit self) { @is_put_away = @painting is not none }
-pub fn Design.show_painting(edit self) { @is_put_away = false }
+
+pub fn Design.show_painting(edit self) {
+  claim identical(self, Design { ..old self, is_put_away: @is_put_away })
+  claim @painting_on_show() == @painting
+
+  @is_put_away = false
+}
 
 pub fn Design.start_painting(edit self, take canvas: Picture) {
-  claim if old @painting is some(last) and not is_blank(last) { @keeps(last) }
+  claim identical(@routes, old @routes) and @painting_on_show() == canvas
+
+  // A painting is only lost if it's blank, or if it's the earlier of two and the other isn't blank.
+  claim if old @painting is some(last) and not is_blank(last) {
+    @earlier == last
+  } else {
+    @earlier == old @earlier
+  }
 
   if @painting is some(last) and not is_blank(last) { @earlier = last }
   (@painting, @is_put_away) = (canvas, false)
 }
 
 pub fn Design.swap_paintings(edit self) {
+  claim identical(@routes, old @routes)
+  claim if old @earlier is some(chosen) {
+    @painting_on_show() == chosen
+      and @earlier == (if old @painting is some(last) and not is_blank(last) { last } else { none })
+  } else {
+    identical(self, old self)
+  }
+
+  // No painting is lost that has any color in it.
+  claim every painting: Picture {
+    if (old self).keeps(painting) and not is_blank(painting) { @keeps(painting) }
+  }
+
   chosen = @earlier.take() else return
   @start_painting(chosen)
 }
@@ -53,6 +79,8 @@ fn is_blank(picture: Picture) -> Bool {
 
 // Cuts a few routes, for a person to find and mend. One stroke is enough for each.
 pub fn Design.raise_storm(edit self, seed: Int) {
+  claim identical(self, Design { ..old self, routes: @routes })
+
   var rng = random.new(seed)
   exposed = skyline.windows.filter(window => {
     office = @routes.offices[window]

@@ -23,6 +23,14 @@ pub fn Stroke.new(nib: Nib, point: Vec2) -> Stroke {
 }
 
 pub fn Stroke.extend(edit self, edit design: Design, to: Vec2) {
+  // The brush only changes Your Picture, and the other tools only change the routes.
+  claim (@nib is :paint(_, _)) == (old @nib is :paint(_, _))
+  claim if @nib is :paint(_, _) {
+    identical(design, Design { ..old design, painting: design.painting })
+  } else {
+    identical(design, Design { ..old design, routes: design.routes })
+  }
+
   count = ((to - @point).length() / point_spacing).ceil().to_int_clamped(1, 1000)
   for k in 1..=count {
     point = @point.mix(to, F32(k) / F32(count))
