@@ -40,7 +40,11 @@ pub fn change(make_change: fn(edit Design)) {
   put_on(design)
 }
 
+// Planning can stall the page, so a change is saved first. Otherwise it could overwrite what
+// another tab saved in the meantime, or be lost to a reload.
 fn put_on(take design: Design) {
+  claim before Storage.set { Festival.redesign never called }
+
   @running.redesign(design)
   @saved.set(design)
 }
