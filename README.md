@@ -152,7 +152,8 @@ These hold for any picture and any routes, even if they're redrawn in the middle
 - That the menus and the brush ask for the right change to the paintings, that new chains leave them
   alone, and which paintings count as all midnight.
 - The clock's pace, undo and saving, and that one tab doesn't erase another's work. If two tabs save
-  within a few milliseconds, one change may be lost.
+  within a few milliseconds, or one saves while the other is waking and planning a show that it had
+  missed, one change may be lost.
 - What's drawn. Tests read pixels from the lanterns indoors, afloat and aloft, and from the rooms,
   street doors, reflection, outlines, route marks and traced journey. They read the page's words too.
 

@@ -45,8 +45,8 @@ pub fn change(make_change: fn(edit Design)) {
 fn put_on(take design: Design) {
   claim before Storage.set { Festival.redesign never called }
 
-  @running.redesign(design)
   @saved.set(design)
+  @running.redesign(design)
 }
 
 pub fn undo_change() {
@@ -60,11 +60,14 @@ pub fn redo_change() {
 }
 
 pub fn feature(subject: Subject) {
-  design = latest_design()
+  var design = latest_design()
+  if not design.shows_gallery() {
+    @history.record(design)
+    design.show_gallery()
+    @saved.set(design)
+  }
+
   @running.feature(subject)
-  if design.shows_gallery() { return }
-  @history.record(design)
-  @saved.set(@running.design)
 }
 
 pub fn show_painting() { change((edit design) => design.show_painting()) }
