@@ -8,7 +8,7 @@ next of eight is on its way.
 
 - **Watch.** Point at a window to see its lantern's journey. Pause, step, hurry, zoom in, or turn on
   the chimes.
-- **Paint** a picture of your own, and the doors are loaded to make it.
+- **Paint** a picture of your own, and the doors are loaded to make it. Your last two are kept.
 - **Route, fork and cut** the chains, and open doors. Windows that can't be reached are outlined in
   pink. For a puzzle, let a storm break some chains, and mend them.
 - **By keyboard,** Tab to the city. The arrows move, Home, End, Page Up and Page Down go diagonally,
@@ -20,23 +20,6 @@ reload or change the design in another tab. Press `?` for the keys.
     stet run      # serves it, for a browser that has WebGPU
     stet prove    # proves the rules
     stet test     # runs the tests, which need Chromium
-
-## Open questions for the owner
-
-1. **Should a pair leave a branch dark?** It trades by the beat, so if lanterns reach it only on
-   every other beat, they may all go one way. Run a route up column 0, fork (0, 2) to (1, 3) and on
-   up, and fork (0, 6) and (1, 6) into each other. Above them, one column stays dark. Instead, a
-   fork could go by turns while its partner is empty, but that may delay the ready-made chains.
-2. **Should one fork go out of turn to free another?** Today a fork between two full loops can be
-   stuck for good, with the route behind it outlined, even if a fork on one loop could make room by
-   taking its way out. Tangle 15156 in forks.tests is such a case.
-3. **Should a slow route count as out of reach?** Join seven full routes, each into the next. From
-   the second show on, six windows of the farthest are outlined though nothing is broken, since it
-   moves on only one beat in 64 and the announcement waits 16. Waiting longer delays each picture.
-4. **May a huge design stall the page?** It stands still while a show is planned. The slowest design
-   that's known, a full route of 936 windows that are each forked backward, takes about 8 seconds
-   in native code, where the opening design takes a few hundredths. Planning could be spread over
-   frames.
 
 ## Your paintings
 
@@ -50,6 +33,8 @@ one.
 - Blank canvas starts a new Your Picture, and so does a brush stroke that changes a window of a
   gallery picture. The old one becomes **Your Earlier Picture.** Choosing that swaps the two, and
   shows the one that you chose, titled "Your Picture".
+- A stroke is drawn on the design that it ends on. So if the gallery comes on show in the middle of
+  a brush stroke, that stroke starts a new Your Picture.
 - A painting whose windows are all midnight never becomes the earlier one. It's dropped instead.
 - **Two is the limit, so starting a third drops the earlier one, and only Undo brings that back.**
 - Each of these changes is one step for Undo and Redo, which put back both paintings, and whether
@@ -66,38 +51,42 @@ one.
   merge, a fork waits to be served.
 - If the branch whose turn it is has no room, the fork feeds the other, and the turn stays where it
   is. If going the other way is what would make the room, as at a full loop, it may first wait a
-  beat. A fork stays stuck if each branch is a full loop that stops whenever it's offered a lantern.
+  beat. A fork stays stuck if each branch is a full loop that stops whenever it's offered a lantern,
+  even one that leads back through the stuck fork itself. No fork goes out of turn to free another.
 - **The exception is a pair:** two forks that lead to the same two windows, or to the same window
   and the sky, as in the ready-made chains. They trade by the beat, each offering one way on even
   beats and the other on odd ones, and so leave no gaps in two full routes. At a jam, each feeds its
   other branch like any fork. If other routes put the two on the same beats when they were drawn,
-  they go by turns, and still leave no gaps.
+  they go by turns, and still leave no gaps. A pair that trades by the beat goes on doing so even
+  if that leaves a branch dark, as it can when lanterns come only on every other beat.
 - When a merge has room, it serves whichever of the givers that offer a lantern it has gone longest
   without, whether that's a plain route, a fork or a street door. So full routes and doors share
   equally, and one that offers less often keeps its place in line.
 - A lantern waits if it's someone else's turn or its route stops, and so does the line behind it.
 - A window is reachable if, on the announced beat, it holds a lantern that came in after the
-  announcement. That beat is 16 after new lanterns last gained ground, and at most 600 away.
+  announcement. That beat is 16 after new lanterns last gained ground, and at most 600 away. It
+  waits no longer, so a very slow route may be outlined though it isn't broken.
 - A fork has two branches, so forking it again replaces one. Routing through it leaves one way.
 - A change of design makes a new announcement. Lanterns that are indoors carry on as they are, and
-  the lines on the river are replaced. A reload starts the evening again.
+  the lines on the river are replaced. A reload starts the evening again. The page stands still
+  while a show is planned, so a huge design may stall it. The slowest that's known, a route of 936
+  windows that are each forked backward, takes about 8 seconds in native code.
 
 ## What's proved
 
 These hold for any picture and any routes, even if they're redrawn in the middle of a show.
 
-- **On the announced beat, every window marked reachable holds exactly its intended color.** A
-  window is marked reachable just when a lantern that came in after the announcement is there on
-  that beat. In the evening's first show, only the windows that will be empty are left out, and a
-  window with a street door never is.
+- **On the announced beat, every window marked reachable holds exactly its intended color.** That's
+  its color in the picture that's on show, whichever was chosen and whenever. A window is marked
+  reachable just when a lantern that came in after the announcement is there on that beat. In the
+  evening's first show, only the windows that will be empty are left out, and a window with a street
+  door never is.
 - **The announced beat** is the first that's 16 after new lanterns last gained ground, or else the
   600th. They gain ground when they're in more windows than on any beat since the announcement.
 - **The festival plays the design that it's given:** its routes, and the painting that's on show or
-  else the gallery's picture. A change waits only for the current beat to end, and leaves the lanterns
-  indoors as they are. However long a frame takes, the clock doesn't skip the announced beat, and
-  pausing, stepping or hurrying toward it doesn't move it.
-- **The picture on the beat is the one that's on show,** whether that's Your Picture or the
-  gallery's, and whenever it was chosen.
+  else the gallery's picture. A change waits only for the current beat to end, and leaves the
+  lanterns indoors as they are. However long a frame takes, the clock doesn't skip the announced
+  beat, and pausing, stepping or hurrying toward it doesn't move it.
 - **Going to the gallery or back to Your Picture changes neither painting,** and nor does a storm.
   Swapping the two shows the earlier one, and loses neither unless it's all midnight. Starting a new
   painting makes the old one the earlier, unless it's all midnight, in which case the earlier stays.
