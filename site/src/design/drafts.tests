@@ -39,3 +39,13 @@ test "a brush on the gallery sets a kept painting aside, unless it changes no wi
   expect Draft(:paint(:lime, 0.5), center_of(at(2, 3)), kept, :owl).applied_to(kept)
     == Design { routes: shafts([2]), painting: dabbed, earlier: all_in(:red) }
 }
+
+test "a brush stroke that ends on the gallery starts a new painting, and keeps the one it began on" {
+  var design = Design { routes: shafts([2]), painting: all_in(:red) }
+  draft = Draft(:paint(:lime, 0.5), center_of(at(2, 3)), design, :owl)
+  design.show_gallery()
+  var dabbed = Subject.owl.picture()
+  dabbed[at(2, 3)] = :lime
+  expect draft.applied_to(design)
+    == Design { routes: shafts([2]), painting: dabbed, earlier: all_in(:red) }
+}

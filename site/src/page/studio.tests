@@ -2,7 +2,7 @@ import json
 import test_tabs { BrowserTab, becomes_true, css, wait }
 import ../design/weaving
 import ../looking { drag, draw, open_city, papers_in, sample_windows, saved_design }
-import ../rules/helpers { at, motley, shafts }
+import ../rules/helpers { all_in, at, motley, shafts }
 
 with test_tabs
 
@@ -49,20 +49,24 @@ test "a painting that's made in one tab outlasts a change of chains in another" 
 }
 
 // Each way to change the design, and what it's meant to leave alone.
-table Change   | keeps_routes: Bool | keeps_painting: Bool {
-  gallery      | true               | true
-  blank_canvas | true               | false
-  paint        | true               | false
-  weave        | false              | true
-  storm        | false              | true
-  cut          | false              | true
-  undo         | true               | true
-  redo         | true               | true
+table Change   | keeps_routes: Bool | keeps_painting: Bool | keeps_earlier: Bool {
+  gallery      | true               | true                 | true
+  your_picture | true               | true                 | true
+  swap         | true               | false                | false
+  blank_canvas | true               | false                | false
+  paint        | true               | false                | true
+  weave        | false              | true                 | true
+  storm        | false              | true                 | true
+  cut          | false              | true                 | true
+  undo         | true               | true                 | true
+  redo         | true               | true                 | true
 }
 
 fn Change.make(self, tab: BrowserTab) {
   match self {
     :gallery => for label in ["Picture", "The Owl"] { tab.click(label) }
+    :your_picture => for label in ["Picture", "Your Picture"] { tab.click(label) }
+    :swap => for label in ["Picture", "Your Earlier Picture"] { tab.click(label) }
     :blank_canvas => for label in ["Picture", "Blank canvas"] { tab.click(label) }
     :weave => for label in ["Chains", "Weave anew"] { tab.click(label) }
     :storm => for label in ["Chains", "Let a storm break some"] { tab.click(label) }
@@ -79,10 +83,12 @@ test "no change erases what another tab has saved, even if this one was asleep" 
   set_time_limit(12m)
   is_awake = each(true, false)
   tab = open_city()
-  theirs = Design { routes: shafts([2, 3]), painting: motley() }
+  ours = Design { routes: Routes(), painting: all_in(:red), earlier: all_in(:sky) }
+  theirs = Design { routes: shafts([2, 3]), painting: motley(), earlier: all_in(:jade) }
   var spoilers = List<Change>()
   for change in Change.all {
     // This tab has a design of its own, with something to undo and something to redo.
+    tab.store(:local, "design", json.encode(ours))
     for label in ["Chains", "Straight up", "Picture", "Blank canvas", "Undo"] { tab.click(label) }
     tab.hide()
     tab.store(:local, "design", json.encode(theirs), is_heard: is_awake)
@@ -91,7 +97,8 @@ test "no change erases what another tab has saved, even if this one was asleep" 
 
     kept = saved_design(tab)
     if (kept.routes == theirs.routes) != change.keeps_routes
-        or (kept.painting == theirs.painting) != change.keeps_painting {
+        or (kept.painting == theirs.painting) != change.keeps_painting
+        or (kept.earlier == theirs.earlier) != change.keeps_earlier {
       spoilers.push(change)
     }
   }
