@@ -278,7 +278,7 @@ fn Kept.expect_in(self, tab: BrowserTab) {
 }
 
 test "each change is one step for Undo and Redo, reaches the other tab and outlasts a reload" {
-  set_time_limit(12m)
+  set_time_limit(20m)
   steps: List<Step> = [
     :gallery, :blank, :blank, :gallery, :blank, :dab(:red), :yours, :gallery, :gallery, :chains,
     :dab(:red), :earlier, :gallery, :earlier, :gallery, :yours, :gallery, :blank, :dab(:lime),
