@@ -11,6 +11,7 @@ next of eight is on its way.
 - **Paint** a picture of your own, and the doors are loaded to make it. Your last two are kept.
 - **Route, fork and cut** the chains, and open doors. Windows that can't be reached are outlined in
   pink. For a puzzle, let a storm break some chains, and mend them.
+- **Stage it** from a loading sheet, which says what to buy and what goes in at each door, and when.
 - **By keyboard,** Tab to the city. The arrows move, Home, End, Page Up and Page Down go diagonally,
   Space begins and ends a stroke, and Escape drops it.
 
@@ -20,6 +21,15 @@ reload or change the design in another tab. Press `?` for the keys.
     stet run      # serves it, for a browser that has WebGPU
     stet prove    # proves the rules
     stet test     # runs the tests, which need Chromium
+
+## An open question
+
+**Does a doorkeeper who has nothing to put in still count as waiting at the door?** In the festival
+there's always a line at a street door, and that matters even on a beat when nobody gets in. It can
+hold a full loop still, and now and then it decides which way a fork goes. The loading sheet is the
+evening's first show, so it takes the answer to be yes, and its summary tells the doorkeepers so. If
+they stood back on those beats instead, a full loop through a door's window would turn, and its
+colors would end up in the wrong windows.
 
 ## Your paintings
 
@@ -41,6 +51,30 @@ one.
   the gallery was on show. Going from one gallery picture to another is no step.
 - Both paintings, and whether the gallery is on show, outlast a reload and are the same in every
   tab. Each tab has its own place in the gallery.
+
+## The loading sheet
+
+**Loading sheet,** or the key L, plans one performance of the picture on show, on your routes, from
+an empty city, with beats counted from 1. That's the evening's first show, so the same picture and
+routes always give the same sheet, whatever is indoors. Its columns and floors count from 1 at the
+bottom left. A lantern that has flown when the picture forms is a **spare,** and may be of any
+paper.
+
+- **The summary** gives the title, the beat, the numbers of doors, lanterns and spares, and the count
+  of each paper in the formed picture. It says how many windows this performance leaves out of
+  reach, if any, and doesn't count their colors.
+- **The doors** are numbered from the left, and pointing the Watch tool at one gives its heading.
+  Each of a door's lines is the longest run of one paper, or of spares, on consecutive beats. A beat
+  on which the door must wait is in no line. **Go to door** takes a door's number.
+- **Download** saves a file such as "The Owl, beat 137.csv", with a row for each lantern, by door and
+  then by beat: `door,column,beat,paper,window_column,window_floor`. A spare has no window.
+- **Print** gives the summary, and then each door on a new page, under the title and the beat. With
+  no doors, there's nothing to download or print.
+- The festival plays on behind the sheet, which changes and saves nothing. A stroke of the keys
+  that's under way when you press L is left off the sheet, and is still under way when it closes.
+- The sheet keeps its picture, and your place in it, while the gallery moves on. If the design
+  changes, it becomes the sheet for the new design and the picture then on show.
+- A sheet is only planned while it's open. That takes as long as planning any show on those routes.
 
 ## How lanterns move
 
