@@ -65,9 +65,7 @@ pub fn describe(show: Show, window: WindowId) -> Text {
 
   journey = ending_at(show, window) else return "No new lantern reaches this window in time."
   entry = journey.entry
-
-  // Doors are numbered from the left.
-  door = show.rehearsal.routes.offices[..entry.door + 1].count(office => office.has_street_door)
+  door = show.rehearsal.routes.door_number(entry.door)
   verb = if entry.beat < show.played { "went" } else { "goes" }
   beat = show.first_beat + entry.beat + 1
   "This window's {journey.color.name} lantern {verb} in at door {door} on beat {beat}."

@@ -30,6 +30,12 @@ pub fn spot_at(point: Vec2) -> Spot? {
   if point.x.abs() > city_width / 2 + 1 { none } else { spot_nearest(point) }
 }
 
+// The column whose street door would be at this point.
+pub fn doorway_at(point: Vec2) -> Column? {
+  spot = try spot_at(point)
+  if spot.floor < 0 and point.y < waterline { spot.column } else { none }
+}
+
 pub fn spot_nearest(point: Vec2) -> Spot {
   var column: Column = 0
   for other in 1..column_count {

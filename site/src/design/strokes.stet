@@ -66,9 +66,8 @@ fn dab(edit picture: Picture, point: Vec2, color: Color, radius: F32) {
 }
 
 fn cut(edit routes: Routes, point: Vec2) {
-  spot = layout.spot_at(point) else return
-  if spot.window() is some(window) { routes.lead(window, :nowhere) }
-  if spot.floor < 0 and point.y < layout.waterline { routes.set_street_door(spot.column, false) }
+  if layout.spot_at(point)?.window() is some(window) { routes.lead(window, :nowhere) }
+  if layout.doorway_at(point) is some(column) { routes.set_street_door(column, false) }
 }
 
 fn Stroke.draw_route(edit self, edit routes: Routes, point: Vec2) {

@@ -32,6 +32,10 @@ pub view Hint() {
   <p class="hint">
     if pointer.tool == :watch and pointer.window is some(window) {
       {journey.describe(studio.running.show, window)}
+    } else if pointer.tool == :watch
+        and pointer.doorway is some(column)
+        and studio.running.design.routes.offices[column].has_street_door {
+      {studio.running.design.routes.door_name(column)}
     } else {
       {pointer.tool.hint}
     }

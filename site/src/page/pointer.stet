@@ -29,6 +29,7 @@ pub var at: Vec2? = none
 pub var is_keyed = false
 
 pub live window = if @at is some(at) { layout.spot_at(at)?.window() } else { none }
+pub live doorway = if @at is some(at) { layout.doorway_at(at) } else { none }
 pub live brush_radius = F32(@brush_size) - 0.5
 
 // A stroke of the keys ends here, since nothing is held down to remind a person of it.

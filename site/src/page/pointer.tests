@@ -1,9 +1,10 @@
+import json
 import shading { vec2 }
 import test_tabs { BrowserTab, becomes_true, css, wait }
 import ../design/weaving
 import ../layout { center_of, street_door }
 import ../looking { color_at, drag, draw, open_city, paper_at, papers_in, point_at, saved_design }
-import ../rules/helpers { at }
+import ../rules/helpers { at, shafts }
 import ../rules/skyline { WindowId }
 import ./commands { Command }
 
@@ -83,6 +84,28 @@ test "pointing at a window traces its lantern back to the door where it will go 
   draw(tab)
   expect tab.has_text(css(".hint"), "This window's pink lantern goes in at door 1 on beat")
   expect paper_at(tab, center_of(second)) == :pink and paper_at(tab, street_door(door)) == :pink
+}
+
+test "the Watch tool names a street door, by the pointer or by the keys" {
+  set_time_limit(5m)
+  tab = open_city()
+  tab.store(:local, "design", json.encode(Design { routes: shafts([2, 6, 71]) }))
+  point_at(tab, street_door(6))
+  expect tab.texts(css(".hint")) == ["Door 2, in column 7"]
+  point_at(tab, street_door(71))
+  expect tab.texts(css(".hint")) == ["Door 3, in column 72"]
+
+  // There's no door in the next column, or in the river.
+  for point in [street_door(7), street_door(6) + vec2(0, 2)] {
+    point_at(tab, point)
+    expect tab.texts(css(".hint")) == [Tool.watch.hint]
+  }
+
+  point_at(tab, center_of(at(2, 0)))
+  tab.press_in(css("canvas"), "down")
+  expect tab.texts(css(".hint")).last() == "Door 1, in column 3"
+  tab.press("c")
+  expect tab.texts(css(".hint")).last() == Tool.cut.hint
 }
 
 test "a pinch zooms in, and neither it nor a dab at the sky paints anything" {

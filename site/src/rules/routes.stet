@@ -1,6 +1,6 @@
 // The passing routes: where each office hands its lantern, and where the doors are.
 import json { Json }
-import ./skyline { PerWindow, WindowId, grid_size }
+import ./skyline { Column, PerWindow, WindowId, grid_size }
 
 pub type Parity = even | odd
 pub type Way = nowhere | to(WindowId) | roof_door
@@ -68,6 +68,15 @@ pub fn Routes.way(self, from: WindowId, parity: Parity) -> Way {
     :even => @offices[from].even
     :odd => @offices[from].odd
   }
+}
+
+// Street doors are numbered from the left, starting at 1.
+pub fn Routes.door_number(self, door: WindowId) -> Int {
+  @offices[..door + 1].count(office => office.has_street_door)
+}
+
+pub fn Routes.door_name(self, column: Column) -> Text {
+  "Door {@door_number(column)}, in column {column + 1}"
 }
 
 // A pair is two forks that lead to the same two windows, or to the same window and the sky, on
