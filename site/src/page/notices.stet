@@ -2,7 +2,6 @@
 import widgets/dialog
 import widgets/shortcuts
 import ../journey
-import ../rules/skyline
 import ./commands
 import ./keyboard
 import ./pointer
@@ -13,7 +12,7 @@ pub view Announcement() {
   live announced = studio.running.show.announced_beat()
   live left = studio.running.show.beats_left()
   live played = studio.running.show.played
-  live unreachable = skyline.windows.size - studio.running.show.is_reachable.count(it => it)
+  live unreachable = studio.running.show.out_of_reach()
 
   <section class="announcement" class.now={@left == 0}>
     <h2>{@title}</h2>

@@ -152,6 +152,19 @@ pub spec fn Rehearsal.place_of(self, entry: Entry, beats: Size) -> WindowId? {
   if last.moves[try @place_of(entry, beats - 1)] is :to(next) { next } else { none }
 }
 
+// Where a lantern that came in is when the rehearsal ends. It's none if it has left by then.
+pub fn Rehearsal.last_place_of(self, entry: Entry) -> WindowId? {
+  require entry.beat < @length(), @passings[entry.beat].sources[entry.door] == :street
+
+  var window = entry.door
+  for beat in entry.beat + 1..@length() {
+    :to(next) = @passings[beat].moves[window] else return none
+    window = next
+  }
+
+  window
+}
+
 // A trace finds the very lantern that gets to a window, and misses none that does.
 pub proof fn trace_back_is_exact(
   rehearsal: Rehearsal,

@@ -136,6 +136,7 @@ pub fn confetti(beat: Int) -> Load {
 pub fn Show.beat(self) -> Int { @first_beat + @played }
 pub fn Show.announced_beat(self) -> Int { @first_beat + @rehearsal.length() }
 pub fn Show.beats_left(self) -> Int { @rehearsal.length() - @played }
+pub fn Show.out_of_reach(self) -> Int { skyline.windows.size - @is_reachable.count(it => it) }
 
 // These three look one beat ahead, and so give none once the picture has formed.
 pub fn Show.next_move(self, window: WindowId) -> Move? {
