@@ -94,7 +94,50 @@ h1 { top: 1.25rem; left: 1.5rem; max-width: 40vw; font: italic 1.15rem/1.3 var(-
 
 .swatch[aria-pressed="true"] { box-shadow: 0 0 0 2px #0c0b1c, 0 0 0 4px white; }
 
+.sample {
+  display: inline-block;
+  width: 0.9em;
+  height: 0.9em;
+  margin-inline-start: 0.4em;
+  border: 1px solid #888;
+  border-radius: 50%;
+  vertical-align: -0.1em;
+}
+
+.loading-sheet { font-variant-numeric: tabular-nums; }
+.loading-sheet h3 { margin: 0; font: 1.25rem/1.3 var(--font-heading); }
+.loading-sheet ul { margin: 0; padding: 0; list-style: none; }
+.loading-sheet .figures { display: flex; flex-wrap: wrap; gap: 0.2rem 1.2rem; }
+.loading-sheet .summary h3 { font-size: 1.6rem; }
+.loading-sheet .summary, .door { padding-block: 1rem; }
+.door > header { margin-bottom: 0.5rem; align-items: baseline; }
+.door ul { columns: 14rem; line-height: 1.7; }
+.door li { break-inside: avoid; }
+
+/* The sheet's controls stay put, while its pages scroll. */
+@media screen {
+  .loading-sheet {
+    display: flex;
+    flex-direction: column;
+    gap: 0.75rem;
+    width: min(52rem, 100vw - 1rem);
+    max-width: none;
+    height: min(60rem, 100dvh - 1rem);
+    max-height: none;
+    overflow: hidden;
+  }
+
+  .loading-sheet > * { margin: 0; }
+  .loading-sheet .pages { flex: 1; min-height: 0; overflow-y: auto; }
+  .loading-sheet .pages, .door { border-top: 1px solid var(--edge); }
+  .loading-sheet h3 { color: var(--gold); }
+}
+
+/* With this label, a narrower toolbar would need another row. */
+@media (max-width: 1023px) { .widest-only { display: none; } }
+
 @media (max-width: 640px), (max-height: 480px) {
+  .toolbar { column-gap: 0.5rem; }
   h1 { left: 1rem; font-size: 0.95rem; }
   .announcement { right: 1rem; }
   .announcement h2 { font-size: 1.3rem; }

@@ -9,6 +9,7 @@ import ./page/controls
 import ./page/keyboard
 import ./page/notices
 import ./page/overlay
+import ./page/paperwork
 import ./page/pointer
 import ./page/studio
 import ./scene/scene
@@ -66,7 +67,7 @@ view Page() {
       on.mount={@screen = element}
       class={pointer.tool.name}
       on.keydown={keyboard.press(event)}
-      on.blur={pointer.leave_keys()}
+      on.blur={if not paperwork.is_open() { pointer.leave_keys() }}
       on.pointerdown={pointer.press(event)}
       on.pointermove={pointer.move(event)}
       on.pointerup={pointer.lift(event)}
@@ -83,6 +84,7 @@ view Page() {
       <controls.Controls/>
     }
     <notices.Help/>
+    <paperwork.LoadingSheet/>
     <tooltips.Tooltips/>
   </main>
 }

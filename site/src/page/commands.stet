@@ -1,6 +1,7 @@
 // What the buttons and the keys do.
 import widgets/shortcuts { Keys }
 import ./chimes
+import ./paperwork
 import ./pointer
 import ./studio
 
@@ -18,6 +19,7 @@ pub table Command | label: Str             | keys: Str {
   zoom_in         | "Look closer"          | "i"
   zoom_out        | "Stand back"           | "o"
   chimes          | "Chimes"               | "m"
+  loading_sheet   | "Loading sheet"        | "l"
   help            | "How it works"         | "?"
 }
 
@@ -41,6 +43,7 @@ pub fn run(command: Command) {
     :zoom_in => pointer.zoom_by(2)
     :zoom_out => pointer.zoom_by(0.5)
     :chimes => chimes.toggle()
+    :loading_sheet => paperwork.open()
     :help => @shows_help = not @shows_help
   }
 }

@@ -30,6 +30,9 @@ pub view Controls() {
         <Button command={:redo} disabled={not studio.history.can_redo()}>
           <Icon name={icons.redo_2}/>
         </Button>
+        <Button command={:loading_sheet}>
+          <Icon name={icons.clipboard_list}/> <span class="widest-only">"Loading sheet"</span>
+        </Button>
       </div>
       <div role="group" aria-label="The beat">
         <Button command={:pause_or_play}>

@@ -177,6 +177,7 @@ test "whichever key is pressed during a stroke, lifting the pointer adds just th
 
     tab.pointer_up()
     if saved_design(tab) != expected { spoilers.push(command) }
+    if command == :loading_sheet { tab.click("Close") }
     tab.press("o")
   }
 

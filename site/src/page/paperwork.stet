@@ -1,0 +1,88 @@
+// The loading sheet, as a person sees it.
+import widgets/dialog
+import ../rules/color { Color }
+import ../sheet { Door, Sheet }
+import ./studio
+
+// It's none while the sheet is closed. It's kept rather than derived, since it holds on to its
+// picture while the gallery moves on.
+var shown: Sheet? = none
+
+pub fn open() {
+  @shown = Sheet(studio.running.title(), studio.running.design.routes, studio.running.picture())
+}
+
+pub fn is_open() -> Bool { @shown is not none }
+fn close() { @shown = none }
+
+pub view LoadingSheet() {
+  if @shown is some(shown) {
+    <dialog.Dialog class="loading-sheet" aria-label="Loading sheet" on.close={close()}>
+      <header class="row">
+        <h2>"Loading sheet"</h2>
+        <button class="end" on.click={close()}>"Close"</button>
+      </header>
+      <div class="pages" role="region" aria-label="Summary and doors" tabindex="0">
+        <Summary shown={shown}/>
+        for door in shown.doors { <DoorPage door={door}/> }
+      </div>
+    </dialog.Dialog>
+  }
+}
+
+view Summary(shown: Sheet) {
+  <section class="summary stack">
+    <h3>{shown.title}</h3>
+    <ul class="figures" aria-label="Totals">
+      <li>"Forms on beat {shown.beat}"</li>
+      <li>{shown.doors.size.with_noun("door")}</li>
+      <li>{shown.lantern_count().with_noun("lantern")}</li>
+      <li>{shown.count_of(none).with_noun("spare")}</li>
+    </ul>
+    if shown.doors.is_empty() {
+      <p>"No doors are open."</p>
+    } else {
+      <ul class="figures" aria-label="Papers">
+        for paper in Color.all {
+          count = shown.count_of(paper)
+          if count > 0 { <li><Lot count={count} paper={paper}/></li> }
+        }
+      </ul>
+    }
+    if shown.out_of_reach > 0 {
+      <p class="unreachable">"{shown.out_of_reach.with_noun("window")} out of reach"</p>
+    }
+    <p class="muted">
+      "This plans one performance on your routes, from an empty city, with beats counted from 1. "
+      "Columns and floors count from 1 at the bottom left. A spare has already flown when the "
+      "picture forms, and may be of any paper."
+    </p>
+    <p class="muted">
+      "On a beat that isn't listed, a doorkeeper puts nothing in, but waits at the door as if with "
+      "a lantern. The offices take their turns by who is waiting."
+    </p>
+  </section>
+}
+
+view DoorPage(door: Door) {
+  <section class="door" id="door-{door.number}">
+    <header class="row">
+      <h3>{door.name}</h3>
+      <p class="muted">{door.lanterns.size.with_noun("lantern")}</p>
+    </header>
+    <ul>
+      for line in door.lines() {
+        <li>"{line.beats()}: " <Lot count={line.count()} paper={line.paper}/></li>
+      }
+    </ul>
+  </section>
+}
+
+// Some lanterns of one paper, with its swatch, or else some spares.
+view Lot(count: Int, paper: Color?) {
+  "{count.with_commas()} {sheet.name_of(paper)}"
+  if paper is some(color) {
+    (red, green, blue) = color.channels()
+    <span class="sample" style.background-color="rgb({red} {green} {blue})"></span>
+  }
+}

@@ -1,0 +1,127 @@
+// The loading sheet, as a person meets it. The ticket's places count from 1, and `at` from 0.
+import test_tabs { BrowserTab, css, role, wait }
+import ../design/design { Design }
+import ../design/weaving
+import ../layout { center_of, street_door }
+import ../looking { choose, drag, open_city, point_at, saved_design }
+import ../rules/helpers { at }
+import ../rules/skyline { WindowId }
+
+with test_tabs
+
+// The title, the totals and the papers, and then any windows that are out of reach.
+fn summary(tab: BrowserTab) -> Text {
+  tab.texts(css(".summary :is(h3, li, .unreachable)")).join(" | ")
+}
+
+// A door's heading, its number of lanterns and its lines.
+fn door_page(tab: BrowserTab, number: Int) -> List<Text> {
+  tab.texts(css("#door-{number} :is(h3, p, li)"))
+}
+
+fn paint(tab: BrowserTab, paper: Color, from: WindowId, to: WindowId) {
+  choose(tab, "Picture", "Blank canvas")
+  tab.type("Brush size", "1")
+  tab.click(paper.name)
+  drag(tab, from, to)
+}
+
+fn route_from_the_street(tab: BrowserTab, stops: [WindowId], leaves: Bool = false) {
+  point_at(tab, street_door(stops[0]))
+  tab.pointer_down()
+  for stop in stops { point_at(tab, center_of(stop)) }
+  if leaves { point_at(tab, layout.roof_door(stops[stops.size - 1])) }
+  tab.pointer_up()
+}
+
+fn open_gold_line() -> BrowserTab {
+  tab = open_city()
+  choose(tab, "Chains", "Straight up")
+  paint(tab, :gold, at(30, 10), at(45, 10))
+  tab.click("Loading sheet")
+  tab
+}
+
+test "the sheet for a gold line, on chains that go straight up" {
+  set_time_limit(5m)
+  tab = open_gold_line()
+  expect summary(tab)
+    == "Your Picture | Forms on beat 49 | 72 doors | 3,528 lanterns | 1,734 spares | "
+      + "1,778 midnight | 16 gold"
+  expect tab.has_text(css(".summary"), "from an empty city, with beats counted from 1")
+  expect door_page(tab, 31) == [
+    "Door 31, in column 31",
+    "49 lanterns",
+    "Beats 1–20: 20 spare",
+    "Beats 21–38: 18 midnight",
+    "Beat 39: 1 gold",
+    "Beats 40–49: 10 midnight",
+  ]
+
+  expect tab.count(css("#door-31 .sample")) == 3
+  expect tab.attribute(css("#door-31 li:nth-of-type(3) .sample"), "style")
+    == "background-color: rgb(255, 200, 40);"
+  tab.click("Close")
+  expect tab.count(role(:dialog)) == 0 and tab.is_focused("Loading sheet")
+}
+
+test "the sheet for no doors, and then for a route that stops" {
+  set_time_limit(5m)
+  tab = open_city()
+  paint(tab, :red, at(2, 4), at(2, 4))
+  choose(tab, "Chains", "Remove them all")
+  tab.press("l")
+  expect tab.is_visible("No doors are open.") and tab.count(css(".door")) == 0
+  expect summary(tab)
+    == "Your Picture | Forms on beat 16 | 0 doors | 0 lanterns | 0 spares | "
+      + "1,794 windows out of reach"
+  tab.press("escape")
+
+  route_from_the_street(tab, [at(2, 0), at(2, 4)])
+  tab.press("l")
+  expect not tab.is_visible("No doors are open.")
+  expect summary(tab)
+    == "Your Picture | Forms on beat 21 | 1 door | 5 lanterns | 0 spares | "
+      + "4 midnight | 1 red | 1,789 windows out of reach"
+  expect door_page(tab, 1)
+    == ["Door 1, in column 3", "5 lanterns", "Beat 1: 1 red", "Beats 2–5: 4 midnight"]
+
+  for label in ["Close", "Watch"] { tab.click(label) }
+  point_at(tab, street_door(2))
+  expect tab.texts(css(".hint")) == ["Door 1, in column 3"]
+}
+
+test "the sheet for two routes that merge" {
+  set_time_limit(5m)
+  tab = open_city()
+  paint(tab, :red, at(1, 13), at(1, 13))
+  choose(tab, "Chains", "Remove them all")
+  route_from_the_street(tab, [at(1, 0), at(1, 13)], leaves: true)
+  route_from_the_street(tab, [at(0, 0), at(0, 2), at(1, 3)])
+  tab.press("l")
+  expect summary(tab)
+    == "Your Picture | Forms on beat 30 | 2 doors | 33 lanterns | 16 spares | "
+      + "16 midnight | 1 red | 1,777 windows out of reach"
+  expect door_page(tab, 1)
+    == ["Door 1, in column 1", "17 lanterns", "Beats 1–4: 4 spare"]
+      + [6, 8, 10, 12].map(beat => "Beat {beat}: 1 spare")
+      + ["Beat 14: 1 red"]
+      + List.filled_by(8, k => "Beat {16 + 2 * k}: 1 midnight")
+  expect door_page(tab, 2)[..4]
+    == ["Door 2, in column 2", "16 lanterns", "Beats 1–3: 3 spare", "Beat 5: 1 spare"]
+}
+
+test "opening the sheet doesn't end a stroke of the keys, which goes on afterward" {
+  set_time_limit(5m)
+  tab = open_city()
+  for label in ["Chains", "Straight up", "Cut"] { tab.click(label) }
+  tab.press_in(css("canvas"), "space")
+  tab.press("l")
+  expect summary(tab).starts_with("The Koi | Forms on beat 49 | 72 doors | 3,528 lanterns")
+  expect saved_design(tab).routes == weaving.straight()
+
+  for key in ["escape", "up", "space"] { tab.press(key) }
+  var expected = weaving.straight()
+  for floor in [12, 13] { expected.lead(at(35, floor), :nowhere) }
+  expect saved_design(tab).routes == expected
+}
