@@ -67,7 +67,7 @@ view Page() {
       on.mount={@screen = element}
       class={pointer.tool.name}
       on.keydown={keyboard.press(event)}
-      on.blur={if not paperwork.is_open() { pointer.leave_keys() }}
+      on.blur={if not paperwork.is_open { pointer.leave_keys() }}
       on.pointerdown={pointer.press(event)}
       on.pointermove={pointer.move(event)}
       on.pointerup={pointer.lift(event)}
@@ -84,7 +84,7 @@ view Page() {
       <controls.Controls/>
     }
     <notices.Help/>
-    <paperwork.LoadingSheet/>
+    if paperwork.is_open { <paperwork.LoadingSheet/> }
     <tooltips.Tooltips/>
   </main>
 }

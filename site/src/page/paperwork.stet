@@ -1,33 +1,68 @@
 // The loading sheet, as a person sees it.
+import widgets/combobox
 import widgets/dialog
 import ../rules/color { Color }
 import ../sheet { Door, Sheet }
 import ./studio
 
-// It's none while the sheet is closed. It's kept rather than derived, since it holds on to its
-// picture while the gallery moves on.
-var shown: Sheet? = none
+pub var is_open = false
 
-pub fn open() {
-  @shown = Sheet(studio.running.title(), studio.running.design.routes, studio.running.picture())
-}
+pub fn open() { @is_open = true }
+fn close() { @is_open = false }
 
-pub fn is_open() -> Bool { @shown is not none }
-fn close() { @shown = none }
-
+// This is only drawn while the sheet is open, so a closed sheet costs nothing.
 pub view LoadingSheet() {
-  if @shown is some(shown) {
-    <dialog.Dialog class="loading-sheet" aria-label="Loading sheet" on.close={close()}>
-      <header class="row">
-        <h2>"Loading sheet"</h2>
-        <button class="end" on.click={close()}>"Close"</button>
-      </header>
+  var shown: Sheet? = none
+
+  // The sheet follows the design, but keeps its picture while the gallery moves on.
+  task plan {
+    restart on studio.running.design
+
+    @shown = Sheet(studio.running.title(), studio.running.design.routes, studio.running.picture())
+  }
+
+  <dialog.Dialog class="loading-sheet" aria-label="Loading sheet" on.close={close()}>
+    <header class="row">
+      <h2>"Loading sheet"</h2>
+      <button class="end" on.click={close()}>"Close"</button>
+    </header>
+    if @shown is some(shown) {
+      <div class="row actions">
+        if not shown.doors.is_empty() { <DoorFinder doors={shown.doors}/> }
+      </div>
       <div class="pages" role="region" aria-label="Summary and doors" tabindex="0">
         <Summary shown={shown}/>
         for door in shown.doors { <DoorPage door={door}/> }
       </div>
-    </dialog.Dialog>
+    }
+  </dialog.Dialog>
+}
+
+view DoorFinder(doors: [Door]) {
+  var typed = ""
+  live matches = doors.filter_map(door => {
+    if "{door.number}".starts_with(@typed.trim()) { (door.number, door.name) } else { none }
+  })
+
+  fn go_to(number: Int) {
+    @typed = ""
+    Window.focus("door-{number}")
+    Window.scroll_to("door-{number}")
   }
+
+  <combobox.Combobox
+    aria-label="Go to door"
+    placeholder="Go to door"
+    inputmode="numeric"
+    mode={:auto_highlight}
+    no_options="No such door"
+    text={@typed}
+    options={@matches}
+    on.input={@typed = value}
+    on.pick={go_to(value.0)}
+  >
+    view row(door) { {door.1} }
+  </combobox.Combobox>
 }
 
 view Summary(shown: Sheet) {
@@ -65,7 +100,7 @@ view Summary(shown: Sheet) {
 }
 
 view DoorPage(door: Door) {
-  <section class="door" id="door-{door.number}">
+  <section class="door" id="door-{door.number}" aria-label={door.name} tabindex="-1">
     <header class="row">
       <h3>{door.name}</h3>
       <p class="muted">{door.lanterns.size.with_noun("lantern")}</p>

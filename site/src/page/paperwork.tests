@@ -1,5 +1,6 @@
 // The loading sheet, as a person meets it. The ticket's places count from 1, and `at` from 0.
-import test_tabs { BrowserTab, css, role, wait }
+import json
+import test_tabs { BrowserTab, becomes_true, css, role, wait }
 import ../design/design { Design }
 import ../design/weaving
 import ../layout { center_of, street_door }
@@ -17,6 +18,16 @@ fn summary(tab: BrowserTab) -> Text {
 // A door's heading, its number of lanterns and its lines.
 fn door_page(tab: BrowserTab, number: Int) -> List<Text> {
   tab.texts(css("#door-{number} :is(h3, p, li)"))
+}
+
+fn go_to_door(tab: BrowserTab, number: Int) {
+  tab.type("Go to door", "{number}")
+  tab.press("enter")
+}
+
+fn is_in_view(tab: BrowserTab, number: Int) -> Bool {
+  (pages, heading) = (tab.bounding_box(css(".pages")), tab.bounding_box(css("#door-{number} h3")))
+  pages.y <= heading.y and heading.y + heading.height <= pages.y + pages.height
 }
 
 fn paint(tab: BrowserTab, paper: Color, from: WindowId, to: WindowId) {
@@ -124,4 +135,65 @@ test "opening the sheet doesn't end a stroke of the keys, which goes on afterwar
   var expected = weaving.straight()
   for floor in [12, 13] { expected.lead(at(35, floor), :nowhere) }
   expect saved_design(tab).routes == expected
+}
+
+test "any door can be gone to by its number, or picked from the list, again and again" {
+  set_time_limit(5m)
+  tab = open_gold_line()
+  for number in [72, 7, 1, 31] {
+    expect not is_in_view(tab, number)
+    go_to_door(tab, number)
+    expect is_in_view(tab, number) and tab.is_focused(css("#door-{number}"))
+  }
+
+  tab.type("Go to door", "73")
+  expect tab.is_visible("No such door")
+  tab.press("enter")
+  expect is_in_view(tab, 31)
+  tab.type("Go to door", "6")
+  tab.click(role(:option, "Door 64, in column 64"))
+  expect is_in_view(tab, 64)
+}
+
+test "the sheet keeps its picture and its place while the gallery moves on" {
+  set_time_limit(5m)
+  tab = open_city()
+  tab.press("l")
+  go_to_door(tab, 20)
+  place = tab.bounding_box(css("#door-20"))
+  expect becomes_true(30s, () => tab.has_text(css(".announcement"), "The Butterfly"))
+  wait(1s)
+  expect summary(tab).starts_with("The Koi | Forms on beat 137")
+  expect tab.bounding_box(css("#door-20")) == place and is_in_view(tab, 20)
+
+  for key in ["escape", "l"] { tab.press(key) }
+  expect summary(tab).starts_with("The Butterfly | Forms on beat 137")
+  expect tab.stored(:local, "design") is none
+}
+
+test "the sheet follows a change of design in another tab" {
+  set_time_limit(5m)
+  first = open_city()
+  choose(first, "Picture", "Blank canvas")
+  first.press("l")
+  expect summary(first).starts_with("Your Picture | Forms on beat 137 | 27 doors")
+
+  second = open_city()
+  choose(second, "Chains", "Straight up")
+  expect summary(first).starts_with("Your Picture | Forms on beat 49 | 72 doors")
+  choose(second, "Chains", "Remove them all")
+  expect first.is_visible("No doors are open.")
+  first.press("escape")
+  expect first.count(role(:dialog)) == 0
+}
+
+test "a change of design brings the sheet to the picture that's then on show" {
+  set_time_limit(5m)
+  tab = open_city()
+  for key in ["h", "l"] { tab.press(key) }
+  expect becomes_true(30s, () => tab.has_text(css(".announcement"), "The Butterfly"))
+  tab.store(:local, "design", json.encode(Design()))
+  expect summary(tab).starts_with("The Koi | Forms on beat 137")
+  tab.store(:local, "design", json.encode(Design { routes: weaving.straight() }))
+  expect summary(tab).starts_with("The Butterfly | Forms on beat 49")
 }
