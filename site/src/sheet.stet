@@ -1,5 +1,6 @@
 // The loading sheet: which lantern goes in at each door on each beat of the evening's first show.
 // Its lines and totals are all worked out from one list of lanterns for each door.
+import csv
 import ./rules/color { Color }
 import ./rules/loading { Picture }
 import ./rules/rehearsal { Entry }
@@ -75,3 +76,22 @@ pub fn Line.beats(self) -> Text {
 }
 
 pub fn name_of(paper: Color?) -> Str { paper?.name else "spare" }
+
+pub fn Sheet.caption(self) -> Text { "{@title}, beat {@beat}" }
+
+// Columns and floors count from 1 here. No cell is text that a person wrote.
+pub fn Sheet.to_csv(self) -> Text {
+  var file = csv.Writer.for_programs(',', line_ending: :lf)
+  file.write_row(["door", "column", "beat", "paper", "window_column", "window_floor"])
+  for door in @doors {
+    for lantern in door.lanterns {
+      for number in [door.number, door.column + 1, lantern.beat] { file.write_cell("{number}") }
+      file.write_cell(name_of(lantern.paper()))
+      file.write_cell(lantern.goal.map(goal => "{skyline.column_of(goal.window) + 1}") else "")
+      file.write_cell(lantern.goal.map(goal => "{skyline.floor_of(goal.window) + 1}") else "")
+      file.end_row()
+    }
+  }
+
+  file.take_text()
+}

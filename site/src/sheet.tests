@@ -2,6 +2,8 @@ import random
 import ./design/design { Design }
 import ./design/gallery { Subject }
 import ./design/weaving
+import ./festival { Festival }
+import ./journey
 import ./rules/helpers { all_in, at, motley, shafts, snake, tangle }
 import ./rules/passing { Lanterns, Load, Passing }
 import ./rules/turns { Traffic }
@@ -36,6 +38,34 @@ test "a gold line, on chains that go straight up" {
     "Beat 39: 1 gold",
     "Beats 40–49: 10 midnight",
   ]
+}
+
+test "the gold line's file" {
+  text = gold_line().to_csv()
+  rows = text.split('\n').list()
+  expect rows.size == 3529 + 1 and rows[3529] == "" and not text.has('\r')
+  expect rows[0] == "door,column,beat,paper,window_column,window_floor"
+  expect rows[1] == "1,1,1,spare,," and rows[36] == "1,1,36,midnight,1,14"
+  expect rows[3528] == "72,72,49,midnight,72,1"
+  expect rows.first_where(row => row.contains("gold")) == "31,31,39,gold,31,11"
+}
+
+test "each window's row has what the Watch tool says of it, in the evening's first show" {
+  festival = Festival(Design())
+  sheet = Sheet("", festival.design.routes, festival.picture())
+  expect figures_of(sheet) == [137, 27, 3699, 1905, 0]
+
+  var seen = List<WindowId>()
+  for row in sheet.to_csv().lines()[1..] {
+    [door, _, beat, paper, column, floor] = row.split(',').list() else panic("that isn't a row")
+    if paper == "spare" { continue }
+    window = at((column.to_int() else 0) - 1, (floor.to_int() else 0) - 1)
+    told = journey.describe(festival.show, window).replace("went", "goes")
+    expect told == "This window's {paper} lantern goes in at door {door} on beat {beat}."
+    seen.push(window)
+  }
+
+  expect seen.sorted() == skyline.windows
 }
 
 test "with no doors, no color is counted" {
@@ -105,6 +135,19 @@ fn expect_to_form(routes: Routes, picture: Picture, edit rng: random.Rng) {
 
   goals = sheet.doors.flat_map(door => door.lanterns.filter_map(lantern => lantern.goal?.window))
   expect goals.sorted() == lit
+
+  // The file has the same lanterns as the lines, in the same order.
+  var rows = List<Text>()
+  for k, door in sheet.doors {
+    for line in door.lines() {
+      for beat in line.first..=line.last {
+        rows.push("{k + 1},{door.column + 1},{beat},{name_of(line.paper)}")
+      }
+    }
+  }
+
+  expect rows.size == sheet.lantern_count()
+  expect sheet.to_csv().lines()[1..].map(row => row.split(',').list()[..4].join(",")) == rows
 }
 
 test "doorkeepers who follow their lines form the picture, on tangled routes" (seed: u16) {

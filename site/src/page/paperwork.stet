@@ -1,4 +1,6 @@
 // The loading sheet, as a person sees it.
+import browser
+import icons { Icon }
 import widgets/combobox
 import widgets/dialog
 import ../rules/color { Color }
@@ -9,6 +11,10 @@ pub var is_open = false
 
 pub fn open() { @is_open = true }
 fn close() { @is_open = false }
+
+fn download(shown: Sheet) {
+  Files.download(File([shown.to_csv()], "{shown.caption()}.csv", type: "text/csv"))
+}
 
 // This is only drawn while the sheet is open, so a closed sheet costs nothing.
 pub view LoadingSheet() {
@@ -29,6 +35,9 @@ pub view LoadingSheet() {
     if @shown is some(shown) {
       <div class="row actions">
         if not shown.doors.is_empty() { <DoorFinder doors={shown.doors}/> }
+        <button class="primary end" disabled={shown.doors.is_empty()} on.click={download(shown)}>
+          <Icon name={icons.download}/> "Download"
+        </button>
       </div>
       <div class="pages" role="region" aria-label="Summary and doors" tabindex="0">
         <Summary shown={shown}/>

@@ -1,10 +1,10 @@
 // The loading sheet, as a person meets it. The ticket's places count from 1, and `at` from 0.
 import json
-import test_tabs { BrowserTab, becomes_true, css, role, wait }
+import test_tabs { BrowserTab, TestFile, becomes_true, css, role, wait }
 import ../design/design { Design }
 import ../design/weaving
 import ../layout { center_of, street_door }
-import ../looking { choose, drag, open_city, point_at, saved_design }
+import ../looking { choose, drag, open_city, point_at, sample_windows, saved_design }
 import ../rules/helpers { at }
 import ../rules/skyline { WindowId }
 
@@ -28,6 +28,13 @@ fn go_to_door(tab: BrowserTab, number: Int) {
 fn is_in_view(tab: BrowserTab, number: Int) -> Bool {
   (pages, heading) = (tab.bounding_box(css(".pages")), tab.bounding_box(css("#door-{number} h3")))
   pages.y <= heading.y and heading.y + heading.height <= pages.y + pages.height
+}
+
+fn downloaded(tab: BrowserTab) -> TestFile {
+  before = tab.downloads().size
+  tab.click("Download")
+  expect tab.downloads().size == before + 1
+  tab.downloads()[before]
 }
 
 fn paint(tab: BrowserTab, paper: Color, from: WindowId, to: WindowId) {
@@ -72,6 +79,14 @@ test "the sheet for a gold line, on chains that go straight up" {
   expect tab.count(css("#door-31 .sample")) == 3
   expect tab.attribute(css("#door-31 li:nth-of-type(3) .sample"), "style")
     == "background-color: rgb(255, 200, 40);"
+
+  file = downloaded(tab)
+  rows = file.text().lines()
+  expect file.name == "Your Picture, beat 49.csv" and file.text().ends_with(",72,1\n")
+  expect rows.size == 3529 and rows[0] == "door,column,beat,paper,window_column,window_floor"
+  expect rows[1] == "1,1,1,spare,," and rows[36] == "1,1,36,midnight,1,14"
+  expect rows.first_where(row => row.contains("gold")) == "31,31,39,gold,31,11"
+
   tab.click("Close")
   expect tab.count(role(:dialog)) == 0 and tab.is_focused("Loading sheet")
 }
@@ -83,6 +98,7 @@ test "the sheet for no doors, and then for a route that stops" {
   choose(tab, "Chains", "Remove them all")
   tab.press("l")
   expect tab.is_visible("No doors are open.") and tab.count(css(".door")) == 0
+  expect tab.is_disabled("Download")
   expect summary(tab)
     == "Your Picture | Forms on beat 16 | 0 doors | 0 lanterns | 0 spares | "
       + "1,794 windows out of reach"
@@ -165,6 +181,7 @@ test "the sheet keeps its picture and its place while the gallery moves on" {
   wait(1s)
   expect summary(tab).starts_with("The Koi | Forms on beat 137")
   expect tab.bounding_box(css("#door-20")) == place and is_in_view(tab, 20)
+  expect downloaded(tab).name == "The Koi, beat 137.csv"
 
   for key in ["escape", "l"] { tab.press(key) }
   expect summary(tab).starts_with("The Butterfly | Forms on beat 137")
@@ -181,6 +198,8 @@ test "the sheet follows a change of design in another tab" {
   second = open_city()
   choose(second, "Chains", "Straight up")
   expect summary(first).starts_with("Your Picture | Forms on beat 49 | 72 doors")
+  file = downloaded(first)
+  expect file.name == "Your Picture, beat 49.csv" and file.text().lines().size == 3529
   choose(second, "Chains", "Remove them all")
   expect first.is_visible("No doors are open.")
   first.press("escape")
@@ -196,4 +215,64 @@ test "a change of design brings the sheet to the picture that's then on show" {
   expect summary(tab).starts_with("The Koi | Forms on beat 137")
   tab.store(:local, "design", json.encode(Design { routes: weaving.straight() }))
   expect summary(tab).starts_with("The Butterfly | Forms on beat 49")
+}
+
+test "the koi's sheet changes nothing, and is the same whatever is indoors" {
+  set_time_limit(5m)
+  tab = open_city()
+  tab.click("Pause or play")
+  wait(1s)
+  countdown = tab.texts(role(:timer))
+  tab.press("l")
+  expect summary(tab)
+    .starts_with("The Koi | Forms on beat 137 | 27 doors | 3,699 lanterns | 1,905 spares")
+
+  first = downloaded(tab)
+  tab.click("Close")
+  wait(1s)
+  expect tab.texts(role(:timer)) == countdown and tab.is_disabled("Undo")
+  expect tab.stored(:local, "design") is none
+
+  // sheet.tests compares every window.
+  for window in sample_windows()[..8] {
+    place = ",{skyline.column_of(window) + 1},{skyline.floor_of(window) + 1}"
+    row = first.text().lines().first_where(row => row.ends_with(place)) else panic("it has no row")
+    [door, _, beat, paper, _, _] = row.split(',').list() else panic("that isn't a row")
+    point_at(tab, center_of(window))
+    expect tab.texts(css(".hint")).map(hint => hint.replace("went", "goes"))
+      == ["This window's {paper} lantern goes in at door {door} on beat {beat}."]
+  }
+
+  tab.press("h")
+  expect becomes_true(30s, () => tab.is_visible("The Butterfly"))
+  wait(2s)
+  choose(tab, "Picture", "The Koi")
+  tab.press("l")
+  expect downloaded(tab) == first
+}
+
+fn fits_the_phone(tab: BrowserTab) -> Bool {
+  boxes = tab.bounding_boxes(css("dialog, dialog :is(button, input, .floating-panel), .toolbar"))
+  boxes.all(box => box.x >= 0.0 and box.x + box.width <= 390.0 and box.y + box.height <= 800.0)
+    and not tab.overflows_horizontally(css("html, .toolbar, dialog, .pages"))
+}
+
+test "on a phone, by the keys alone" {
+  set_time_limit(5m)
+  tab = open_city()
+  tab.resize(390, 800)
+  choose(tab, "Chains", "Straight up")
+  for key in ["l", "tab", "7", "2", "enter"] {
+    tab.press(key)
+    expect fits_the_phone(tab)
+  }
+
+  expect is_in_view(tab, 72)
+  for _ in 0..2 { tab.press("shift+tab") }
+  expect tab.is_focused("Download")
+  tab.press("enter")
+  expect tab.downloads().map(file => file.name) == ["The Koi, beat 49.csv"]
+  expect is_in_view(tab, 72) and fits_the_phone(tab)
+  tab.press("escape")
+  expect tab.count(role(:dialog)) == 0 and fits_the_phone(tab)
 }
