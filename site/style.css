@@ -111,7 +111,7 @@ h1 { top: 1.25rem; left: 1.5rem; max-width: 40vw; font: italic 1.15rem/1.3 var(-
 .loading-sheet .summary h3 { font-size: 1.6rem; }
 .loading-sheet .summary, .door { padding-block: 1rem; }
 .door > header { margin-bottom: 0.5rem; align-items: baseline; }
-.door ul { columns: 14rem; line-height: 1.7; }
+.door ul { columns: 13rem; line-height: 1.7; }
 .door li { break-inside: avoid; }
 
 /* The sheet's controls stay put, while its pages scroll. */
@@ -128,11 +128,28 @@ h1 { top: 1.25rem; left: 1.5rem; max-width: 40vw; font: italic 1.15rem/1.3 var(-
   }
 
   .loading-sheet > * { margin: 0; }
+  .loading-sheet .caption { display: none; }
   .loading-sheet .actions input { flex: 1 1 6rem; width: 6rem; max-width: 14rem; }
   .loading-sheet .pages { flex: 1; min-height: 0; overflow-y: auto; }
   .loading-sheet .pages, .door { border-top: 1px solid var(--edge); }
   .loading-sheet h3 { color: var(--gold); }
   .door:focus h3 { text-decoration: underline; text-underline-offset: 0.2em; }
+}
+
+/* An open sheet is printed in place of the city, and each door is a page to hand out. */
+@media print {
+  html:has(.loading-sheet), body:has(.loading-sheet) {
+    height: auto;
+    overflow: visible;
+    background: white;
+    color-scheme: light;
+  }
+
+  .loading-sheet, .loading-sheet * { color: black; outline: none; }
+  .loading-sheet { background: white; }
+  main:has(.loading-sheet) > :not(.loading-sheet), .loading-sheet > :not(.pages) { display: none; }
+  .door { break-before: page; }
+  .sample { print-color-adjust: exact; }
 }
 
 /* With this label, a narrower toolbar would need another row. */

@@ -38,10 +38,13 @@ pub view LoadingSheet() {
         <button class="primary end" disabled={shown.doors.is_empty()} on.click={download(shown)}>
           <Icon name={icons.download}/> "Download"
         </button>
+        <button disabled={shown.doors.is_empty()} on.click={Window.print()}>
+          <Icon name={icons.printer}/> "Print"
+        </button>
       </div>
       <div class="pages" role="region" aria-label="Summary and doors" tabindex="0">
         <Summary shown={shown}/>
-        for door in shown.doors { <DoorPage door={door}/> }
+        for door in shown.doors { <DoorPage door={door} caption={shown.caption()}/> }
       </div>
     }
   </dialog.Dialog>
@@ -108,8 +111,9 @@ view Summary(shown: Sheet) {
   </section>
 }
 
-view DoorPage(door: Door) {
+view DoorPage(door: Door, caption: Str) {
   <section class="door" id="door-{door.number}" aria-label={door.name} tabindex="-1">
+    <div class="caption">{caption}</div>
     <header class="row">
       <h3>{door.name}</h3>
       <p class="muted">{door.lanterns.size.with_noun("lantern")}</p>

@@ -98,7 +98,7 @@ test "the sheet for no doors, and then for a route that stops" {
   choose(tab, "Chains", "Remove them all")
   tab.press("l")
   expect tab.is_visible("No doors are open.") and tab.count(css(".door")) == 0
-  expect tab.is_disabled("Download")
+  expect tab.is_disabled("Download") and tab.is_disabled("Print")
   expect summary(tab)
     == "Your Picture | Forms on beat 16 | 0 doors | 0 lanterns | 0 spares | "
       + "1,794 windows out of reach"
@@ -268,11 +268,35 @@ test "on a phone, by the keys alone" {
   }
 
   expect is_in_view(tab, 72)
-  for _ in 0..2 { tab.press("shift+tab") }
+  for _ in 0..3 { tab.press("shift+tab") }
   expect tab.is_focused("Download")
   tab.press("enter")
   expect tab.downloads().map(file => file.name) == ["The Koi, beat 49.csv"]
   expect is_in_view(tab, 72) and fits_the_phone(tab)
   tab.press("escape")
   expect tab.count(role(:dialog)) == 0 and fits_the_phone(tab)
+}
+
+test "the printout has the summary and every door, and nothing else" {
+  set_time_limit(12m)
+  tab = open_gold_line()
+  go_to_door(tab, 31)
+  (figures, lines) = (summary(tab), tab.texts(css(".door li")))
+  expect not tab.is_visible(css(".caption")) and tab.is_visible(css(".toolbar"))
+  tab.click("Print")
+
+  tab.set_printing(true)
+  wait(500ms)
+  expect summary(tab) == figures and tab.texts(css(".door li")) == lines
+  expect tab.texts(css(".door h3")) == List.filled_by(72, k => "Door {k + 1}, in column {k + 1}")
+  expect tab.texts(css(".caption")) == List.filled(72, "Your Picture, beat 49")
+  expect not tab.is_visible(css("canvas, h1, h2, .toolbar, .hint, button, input"))
+
+  // No box that scrolls has cut the last door off.
+  (whole, last) = (tab.bounding_box(css("dialog")), tab.bounding_box(css("#door-72")))
+  expect last.y + last.height <= whole.y + whole.height
+
+  tab.set_printing(false)
+  wait(500ms)
+  expect is_in_view(tab, 31) and tab.is_visible(css(".toolbar"))
 }
