@@ -146,7 +146,7 @@ h1 { top: 1.25rem; left: 1.5rem; max-width: 40vw; font: italic 1.15rem/1.3 var(-
   }
 
   .loading-sheet, .loading-sheet * { color: black; outline: none; }
-  .loading-sheet { background: white; }
+  .loading-sheet { background: white; animation: none; transition: none; }
   main:has(.loading-sheet) > :not(.loading-sheet), .loading-sheet > :not(.pages) { display: none; }
   .door { break-before: page; }
   .sample { print-color-adjust: exact; }

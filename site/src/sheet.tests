@@ -176,3 +176,26 @@ test "a full loop keeps its picture only while its door is waiting" {
   routes.set_street_door(0, false)
   expect Passing(routes, full).sends(at(0, 1))
 }
+
+// Doors that merge in twos and so wait on every other beat, while a slow route keeps the show
+// going.
+fn busiest_routes() -> Routes {
+  var routes = shafts(List.filled_by(30, k => 2 * k) + [60, 61, 62])
+  for k in 0..30 { routes.add_chain([at(2 * k + 1, 0), at(2 * k, 1)]) }
+  for k in 0..3 { routes.fork(at(60 + k, k), :to(at(61 + k, k + 1))) }
+  for column in [61, 62] { routes.set_street_door(column, false) }
+  routes.lead_along(List.filled_by(90, k => {
+    (floor, along) = (3 + k / 9, k % 9)
+    at(if floor % 2 == 1 { 63 + along } else { 71 - along }, floor)
+  }))
+
+  routes
+}
+
+test "a sheet of 600 beats and 18,000 lines" {
+  set_time_limit(2m)
+  var rng = random.new(1)
+  sheet = Sheet("", busiest_routes(), motley())
+  expect sheet.beat == 600 and sheet.doors.sum(door => door.lines().size) > 18_000
+  expect_to_form(busiest_routes(), motley(), edit rng)
+}
