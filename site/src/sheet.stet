@@ -3,10 +3,12 @@
 import csv
 import ./rules/color { Color }
 import ./rules/loading { Picture }
-import ./rules/rehearsal { Entry }
+import ./rules/passing { Lanterns }
+import ./rules/rehearsal { Entry, Rehearsal, trace_back_is_exact }
 import ./rules/routes { Routes }
 import ./rules/show { Show }
 import ./rules/skyline { Column, WindowId, column_count }
+import ./rules/turns
 
 // A lantern's place in the formed picture.
 pub data Goal { window: WindowId, paper: Color }
@@ -23,9 +25,19 @@ pub data Door { key number: Int, column: Column, name: Text, lanterns: List<Lant
 pub data Sheet { title: Text, beat: Int, doors: List<Door>, out_of_reach: Int }
 
 pub fn Sheet.new(title: Str, routes: Routes, picture: Picture) -> Sheet {
+  claim terminates
+  claim never panics except [turns.run_out_of_beats, "deep recursion"]
+  claim if Show(routes, picture) returns first { result.is_for(first) }
+
   show = Show(routes, picture)
   var doors = List<Door>()
   for column in 0..column_count {
+    invariant doors.size == routes.offices[..column].count(office => office.has_street_door)
+    invariant every k, door in doors {
+      door.number == k + 1
+        and are_taken_in(show, door.column, door.lanterns, show.rehearsal.length())
+    }
+
     if not routes.offices[column].has_street_door { continue }
     (number, name) = (routes.door_number(column), routes.door_name(column))
     doors.push(Door { number, column, name, lanterns: lanterns_at(show, column) })
@@ -35,8 +47,12 @@ pub fn Sheet.new(title: Str, routes: Routes, picture: Picture) -> Sheet {
 }
 
 fn lanterns_at(show: Show, door: Column) -> List<Lantern> {
+  claim are_taken_in(show, door, result, show.rehearsal.length())
+
   var lanterns = List<Lantern>()
   for beat, passing in show.rehearsal.passings {
+    invariant are_taken_in(show, door, lanterns, beat)
+
     if passing.sources[door] != :street { continue }
     place = show.rehearsal.last_place_of(Entry { door, beat })
     goal = place.map(window => Goal { window, paper: show.picture[window] })
@@ -56,8 +72,17 @@ pub fn Sheet.count_of(self, paper: Color?) -> Int {
 }
 
 pub fn Door.lines(self) -> List<Line> {
+  // The lines spell out the door's lanterns, each exactly once, and no two could be joined.
+  claim result.flat_map(spelled_out) == @lanterns.map(lantern => (lantern.beat, lantern.paper()))
+  claim every line in result { line.first <= line.last }
+  claim every k in 1..result.size {
+    result[k - 1].paper != result[k].paper or result[k - 1].last + 1 != result[k].first
+  }
+
   var lines = List<Line>()
-  for lantern in @lanterns {
+  for done, lantern in @lanterns {
+    invariant lines.flat_map(spelled_out) == @lanterns[..done].map(it => (it.beat, it.paper()))
+
     (beat, paper) = (lantern.beat, lantern.paper())
     if lines.last() is some(line) and line.paper == paper and line.last + 1 == beat {
       lines[lines.size - 1].last = beat
@@ -67,6 +92,10 @@ pub fn Door.lines(self) -> List<Line> {
   }
 
   lines
+}
+
+spec fn spelled_out(line: Line) -> [(Int, Color?)] {
+  range_list(line.first, line.last + 1).map(beat => (beat, line.paper))
 }
 
 pub fn Line.count(self) -> Int { @last - @first + 1 }
@@ -94,4 +123,93 @@ pub fn Sheet.to_csv(self) -> Text {
   }
 
   file.take_text()
+}
+
+// It has each street door once, from the left, with that door's lanterns.
+spec fn Sheet.is_for(self, show: Show) -> Bool {
+  @beat == show.announced_beat()
+    and (every column in 0..column_count {
+      show.rehearsal.routes.offices[column].has_street_door
+        == any door in @doors { door.column == column }
+    })
+    and (every later in 0..@doors.size {
+      every earlier in 0..later { @doors[earlier].column < @doors[later].column }
+    })
+    and every k, door in @doors {
+      door.number == k + 1
+        and are_taken_in(show, door.column, door.lanterns, show.rehearsal.length())
+    }
+}
+
+// These are just the lanterns that get in at a door in so many beats, each once and in order.
+spec fn are_taken_in(show: Show, door: Column, lanterns: [Lantern], beats: Size) -> Bool {
+  require beats <= show.rehearsal.length()
+
+  (every lantern in lanterns { 1 <= lantern.beat <= beats and lantern.is_real(show, door) })
+    and (every later in 0..lanterns.size {
+      every earlier in 0..later { lanterns[earlier].beat < lanterns[later].beat }
+    })
+    and every beat in 0..beats {
+      if show.rehearsal.passings[beat].sources[door] == :street {
+        any lantern in lanterns { lantern.beat == beat + 1 }
+      }
+    }
+}
+
+// It gets in on its beat. It's a spare if it has flown by the end, and otherwise has the window
+// that it's in then, and that window's color.
+spec fn Lantern.is_real(self, show: Show, door: Column) -> Bool {
+  require 1 <= @beat <= show.rehearsal.length()
+
+  show.rehearsal.passings[@beat - 1].sources[door] == :street
+    and @goal?.window
+      == show.rehearsal.place_of(Entry { door, beat: @beat - 1 }, show.rehearsal.length())
+    and if @goal is some(goal) { goal.paper == show.picture[goal.window] }
+}
+
+// The sheet's promise. `cities` has what the windows hold at the start and after each beat. The
+// doorkeepers only have to get the papers right, so nothing is asked of the spares.
+pub proof fn following_the_sheet_forms_the_picture(
+  sheet: Sheet,
+  show: Show,
+  cities: [Lanterns],
+  window: WindowId,
+) {
+  require show.first_beat == 0 and sheet.is_for(show) and cities.size == sheet.beat + 1
+  require every beat, passing in show.rehearsal.passings {
+    passing.accounts_for(cities[beat], cities[beat + 1])
+  }
+
+  require every door in sheet.doors {
+    every lantern in door.lanterns {
+      if lantern.paper() is some(paper) { cities[lantern.beat][door.column] == paper }
+    }
+  }
+
+  claim if show.is_reachable[window] { cities[sheet.beat][window] == show.picture[window] }
+
+  entry = show.rehearsal.trace_back(window, sheet.beat) else return
+  trace_back_is_exact(show.rehearsal, window, entry, sheet.beat)
+  keeps_its_paper(show.rehearsal, cities, window, sheet.beat)
+  prove show.rehearsal.routes.offices[entry.door].has_street_door
+  door = sheet.doors.first_where(door => door.column == entry.door) else return
+  prove are_taken_in(show, door.column, door.lanterns, sheet.beat)
+  lantern = door.lanterns.first_where(lantern => lantern.beat == entry.beat + 1) else return
+  prove lantern.paper() == show.picture[window]
+}
+
+proof fn keeps_its_paper(rehearsal: Rehearsal, cities: [Lanterns], window: WindowId, beats: Size) {
+  require beats <= rehearsal.length() < cities.size
+  require every beat, passing in rehearsal.passings {
+    passing.accounts_for(cities[beat], cities[beat + 1])
+  }
+
+  claim if rehearsal.trace_back(window, beats) is some(entry) {
+    rehearsal.passings[entry.beat].sources[entry.door] == :street
+      and cities[beats][window] == cities[entry.beat + 1][entry.door]
+  }
+
+  if beats > 0 and rehearsal.passings[beats - 1].sources[window] is :window(from) {
+    keeps_its_paper(rehearsal, cities, from, beats - 1)
+  }
 }

@@ -5,7 +5,7 @@ import ./design/weaving
 import ./festival { Festival }
 import ./journey
 import ./rules/helpers { all_in, at, motley, shafts, snake, tangle }
-import ./rules/passing { Lanterns, Load, Passing }
+import ./rules/passing { Load, Passing }
 import ./rules/turns { Traffic }
 
 fn words_of(door: Door) -> List<Text> {

@@ -155,9 +155,18 @@ pub spec fn Rehearsal.place_of(self, entry: Entry, beats: Size) -> WindowId? {
 // Where a lantern that came in is when the rehearsal ends. It's none if it has left by then.
 pub fn Rehearsal.last_place_of(self, entry: Entry) -> WindowId? {
   require entry.beat < @length(), @passings[entry.beat].sources[entry.door] == :street
+  claim result == @place_of(entry, @length())
+
+  prove if @place_of(entry, @length()) is not none {
+    every beat in entry.beat + 1..=@length() { @place_of(entry, beat) is not none }
+  } by {
+    stays_indoors_until(self, entry, @length())
+  }
 
   var window = entry.door
   for beat in entry.beat + 1..@length() {
+    invariant @place_of(entry, beat) == window
+
     :to(next) = @passings[beat].moves[window] else return none
     window = next
   }
