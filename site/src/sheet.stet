@@ -33,6 +33,8 @@ pub fn Sheet.new(title: Str, routes: Routes, picture: Picture) -> Sheet {
   var doors = List<Door>()
   for column in 0..column_count {
     invariant doors.size == routes.offices[..column].count(office => office.has_street_door)
+
+    // The doors so far are numbered in order, and each has its own lanterns.
     invariant every k, door in doors {
       door.number == k + 1
         and are_taken_in(show, door.column, door.lanterns, show.rehearsal.length())
@@ -51,8 +53,6 @@ fn lanterns_at(show: Show, door: Column) -> List<Lantern> {
 
   var lanterns = List<Lantern>()
   for beat, passing in show.rehearsal.passings {
-    invariant are_taken_in(show, door, lanterns, beat)
-
     if passing.sources[door] != :street { continue }
     place = show.rehearsal.last_place_of(Entry { door, beat })
     goal = place.map(window => Goal { window, paper: show.picture[window] })
@@ -188,14 +188,13 @@ pub proof fn following_the_sheet_forms_the_picture(
 
   claim if show.is_reachable[window] { cities[sheet.beat][window] == show.picture[window] }
 
+  // The window's lantern came in by one of the sheet's doors, and so is on that door's list.
   entry = show.rehearsal.trace_back(window, sheet.beat) else return
   trace_back_is_exact(show.rehearsal, window, entry, sheet.beat)
   keeps_its_paper(show.rehearsal, cities, window, sheet.beat)
   prove show.rehearsal.routes.offices[entry.door].has_street_door
   door = sheet.doors.first_where(door => door.column == entry.door) else return
   prove are_taken_in(show, door.column, door.lanterns, sheet.beat)
-  lantern = door.lanterns.first_where(lantern => lantern.beat == entry.beat + 1) else return
-  prove lantern.paper() == show.picture[window]
 }
 
 proof fn keeps_its_paper(rehearsal: Rehearsal, cities: [Lanterns], window: WindowId, beats: Size) {

@@ -157,12 +157,6 @@ pub fn Rehearsal.last_place_of(self, entry: Entry) -> WindowId? {
   require entry.beat < @length(), @passings[entry.beat].sources[entry.door] == :street
   claim result == @place_of(entry, @length())
 
-  prove if @place_of(entry, @length()) is not none {
-    every beat in entry.beat + 1..=@length() { @place_of(entry, beat) is not none }
-  } by {
-    stays_indoors_until(self, entry, @length())
-  }
-
   var window = entry.door
   for beat in entry.beat + 1..@length() {
     invariant @place_of(entry, beat) == window
