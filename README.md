@@ -74,7 +74,8 @@ paper.
   that's under way when you press L is left off the sheet, and is still under way when it closes.
 - The sheet keeps its picture, and your place in it, while the gallery moves on. If the design
   changes, it becomes the sheet for the new design and the picture then on show.
-- A sheet is only planned while it's open. That takes as long as planning any show on those routes.
+- A sheet is only planned when it's opened, or when the design changes under it. The page stands
+  still meanwhile, as it does for any show.
 
 ## How lanterns move
 
@@ -145,8 +146,16 @@ These hold for any picture and any routes, even if they're redrawn in the middle
 - Forks and merges keep their turns through a new announcement.
 - **A traced journey is the one that its lantern really takes,** beat by beat and in its color.
   Every reachable window has one.
-- **The forks always settle.** Planning a show, running the clock and tracing a journey always end,
-  and never panic.
+- **The loading sheet lists just the lanterns that get in** during the evening's first show, each
+  once, at its door and on its beat. It has every street door, numbered from the left. A lantern is
+  a spare just when it has flown by the sheet's beat, and any other has the window that it's in
+  then, and that window's color.
+- **If the listed papers go in, every reachable window holds its color on the sheet's beat,**
+  whatever the spares are. That's with the offices passing as they do in the festival, where a door
+  that must wait still counts as waiting.
+- A door's lines cover each of its lanterns exactly once, and no two in a row could be joined.
+- **The forks always settle.** Planning a show, listing its lanterns for the sheet, running the clock
+  and tracing a journey always end, and never panic.
 
 ### Where the proofs stop
 
@@ -174,6 +183,10 @@ These hold for any picture and any routes, even if they're redrawn in the middle
   drew.
 - That the menus and the brush ask for the right change to the paintings, that new chains leave them
   alone, and which paintings count as all midnight.
+- The loading sheet's totals, its count of windows out of reach, its words and its file, and that
+  the page gives it the right picture and routes, and saves nothing. Doorkeepers who have only their
+  lines are played through on tangled routes, and on a sheet of 18,000 lines.
+- That the printout has the summary and every line, and none of the controls.
 - The clock's pace, undo and saving, and that one tab doesn't erase another's work. If two tabs save
   within a few milliseconds, or one saves while the other is waking and planning a show that it had
   missed, one change may be lost.
@@ -181,7 +194,8 @@ These hold for any picture and any routes, even if they're redrawn in the middle
   street doors, reflection, outlines, route marks and traced journey. They read the page's words too.
 
 The walls, the crowd and the clouds have only been looked at. The chimes' notes are tested, but
-nobody has listened to them.
+nobody has listened to them. The Print button, and the printout's page breaks and colors, were
+checked by hand in Chromium, with PDFs of up to 183 pages.
 
 ## The code
 
@@ -193,10 +207,13 @@ It's in site/src.
 | design/ | The two paintings, the gallery, the weaver of chains, and what a stroke does |
 | festival.stet | The clock that plays one show after another, with its claims |
 | journey.stet | The journey of one lantern, with its claims |
+| sheet.stet | The loading sheet and its file, with their claims |
 | scene/ | The shaders, starting from scene.stet |
-| page/ | The tools, the keys, the controls and the words |
+| page/ | The tools, the keys, the controls and the words. paperwork.stet shows the loading sheet |
 
-The controls use Stet's look, icons, menus, dialog, tooltips, shortcuts, undo and gestures.
+The controls use Stet's look, icons, menus, dialog, combobox, tooltips, shortcuts, undo and gestures.
+extra/data_table was left out, since a door's lines are short sentences in one fixed order, with no
+columns to sort or filter, and all of them have to be printed.
 extra/zoomable was left out, since it magnifies markup and takes drags for panning, where this
 canvas has to be redrawn sharply and needs drags for its tools. There are no toasts, since each
 message describes a lasting state.

@@ -30,6 +30,8 @@ test "the help opens and closes" {
     role(:dialog),
     "a third drops the earlier one, and only Undo brings that back",
   )
+  expect tab.has_text(role(:dialog), "The Loading sheet plans one performance")
+  expect tab.has_text(css(".shortcuts"), "Loading sheet")
   tab.click("Close")
   expect tab.count(role(:dialog)) == 0
 }

@@ -75,6 +75,13 @@ pub view Help() {
           "unless it's all midnight. Two is the limit, so starting a third drops the earlier one, "
           "and only Undo brings that back."
         </p>
+        <p>
+          "The Loading sheet plans one performance of the picture on show, from an empty city. It "
+          "counts the lanterns of each paper, and lists what goes in at each door on each beat. "
+          "A spare has flown before the picture forms, so it may be of any paper. Download the "
+          "sheet as a file, or print it with a new page for each door. To see a door's number, "
+          "point the Watch tool at it."
+        </p>
         <p>"To use a tool by the keys, Tab to the city. {keyboard.hint} Escape drops one."</p>
         <shortcuts.Sheet commands={commands.all}/>
       </div>
