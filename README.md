@@ -22,15 +22,6 @@ reload or change the design in another tab. Press `?` for the keys.
     stet prove    # proves the rules
     stet test     # runs the tests, which need Chromium
 
-## An open question
-
-**Does a doorkeeper who has nothing to put in still count as waiting at the door?** In the festival
-there's always a line at a street door, and that matters even on a beat when nobody gets in. It can
-hold a full loop still, and now and then it decides which way a fork goes. The loading sheet is the
-evening's first show, so it takes the answer to be yes, and its summary tells the doorkeepers so. If
-they stood back on those beats instead, a full loop through a door's window would turn, and its
-colors would end up in the wrong windows.
-
 ## Your paintings
 
 The Picture menu keeps two paintings, above the gallery's pictures. Each is listed only if there is
@@ -66,6 +57,9 @@ paper.
 - **The doors** are numbered from the left, and pointing the Watch tool at one gives its heading.
   Each of a door's lines is the longest run of one paper, or of spares, on consecutive beats. A beat
   on which the door must wait is in no line. **Go to door** takes a door's number.
+- **A doorkeeper counts as waiting on each unlisted beat after the door's first line.** That can hold
+  a full loop still, or decide which way a fork goes. Nobody waits at a door that's still shut. A
+  door's printed page tells its keeper to wait, if the door has such a beat.
 - **Download** saves a file such as "The Owl, beat 137.csv", with a row for each lantern, by door and
   then by beat: `door,column,beat,paper,window_column,window_floor`. A spare has no window.
 - **Print** gives the summary, and then each door on a new page, under the title and the beat. With
@@ -76,6 +70,24 @@ paper.
   changes, it becomes the sheet for the new design and the picture then on show.
 - A sheet is only planned when it's opened, or when the design changes under it. The page stands
   still meanwhile, as it does for any show.
+
+### Fewer spares
+
+A door's **early spares** are those that go in before its first lantern of the picture. With **Fewer
+spares** ticked, the sheet leaves out the ones that you can do without, and each door stays shut
+until its first line.
+
+- **Ticking the box only takes early spares off the sheet.** Its beat, its doors' numbers and its
+  count out of reach stay the same, and every lantern that's still listed keeps its door, beat, paper
+  and window. With the box clear, the sheet lists every lantern of the evening's first show.
+- **You can do without spares if the rest of the sheet still comes true:** just the listed lanterns
+  get in, on their beats, and each ends in its window or has flown. So some early spares may stay,
+  since they take turns at a merge, set a fork's turn or fill a line that others wait in.
+- The counts are of the lanterns listed, and the summary adds how many spares are left out. The
+  file's name and each printed door's caption read like "The Koi, beat 137, fewer spares".
+- The box is clear when the page loads, and then stays as you left it in that tab. It isn't saved,
+  is no step for Undo, and doesn't change the festival. Ticking or clearing it keeps the sheet's
+  picture, and the door that you're reading.
 
 ## How lanterns move
 
