@@ -71,6 +71,21 @@ pub fn Sheet.count_of(self, paper: Color?) -> Int {
   @doors.sum(door => door.lanterns.count(lantern => lantern.paper() == paper))
 }
 
+// The beat of the door's first line.
+pub fn Door.opening(self) -> Int? { @lanterns.first()?.beat }
+
+pub fn Door.lists(self, beat: Int) -> Bool { @lanterns.any(lantern => lantern.beat == beat) }
+
+// Whether a beat is unlisted after the door's first line, in a show that ends on `last_beat`.
+pub fn Door.must_wait(self, last_beat: Int) -> Bool {
+  opening = @opening() else return false
+  for beat in opening..=last_beat {
+    if not @lists(beat) { return true }
+  }
+
+  false
+}
+
 pub fn Door.lines(self) -> List<Line> {
   // The lines spell out the door's lanterns, each exactly once, and no two could be joined.
   claim result.flat_map(spelled_out) == @lanterns.map(lantern => (lantern.beat, lantern.paper()))

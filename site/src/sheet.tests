@@ -99,6 +99,16 @@ test "a beat on which a door waits for a merge ends a run" {
   expect words_of(sheet.doors[1])[..2] == ["Beats 1–3: 3 spare", "Beat 5: 1 spare"]
 }
 
+fn door_listing(beats: [Int]) -> Door {
+  Door { number: 1, column: 0, name: "", lanterns: beats.map(beat => Lantern { beat, goal: none }) }
+}
+
+test "a door must wait if a beat is unlisted between its first line and the end" {
+  expect door_listing([1, 2, 3]).must_wait(4) and door_listing([1, 3, 4]).must_wait(4)
+  expect not door_listing([1, 2, 3, 4]).must_wait(4) and not door_listing([3, 4]).must_wait(4)
+  expect not door_listing([]).must_wait(4)
+}
+
 // Plays the rules from an empty city, with no rehearsal, and with doorkeepers who have only their
 // lines. They pick their spares at random.
 fn staged(sheet: Sheet, routes: Routes, edit rng: random.Rng) -> Lanterns {
@@ -165,7 +175,7 @@ test "they do on the opening design too, and on a route that's too long to fill"
   expect_to_form(endless, motley(), edit rng)
 }
 
-// README.md's open question.
+// This is why a doorkeeper with nothing to put in has to wait.
 test "a full loop keeps its picture only while its door is waiting" {
   var rng = random.new(1), routes = Routes()
   routes.add_chain([at(0, 0), at(0, 1), at(1, 0), at(0, 0)])

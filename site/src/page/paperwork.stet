@@ -44,7 +44,9 @@ pub view LoadingSheet() {
       </div>
       <div class="pages" role="region" aria-label="Summary and doors" tabindex="0">
         <Summary shown={shown}/>
-        for door in shown.doors { <DoorPage door={door} caption={shown.caption()}/> }
+        for door in shown.doors {
+          <DoorPage door={door} caption={shown.caption()} last_beat={shown.beat}/>
+        }
       </div>
     }
   </dialog.Dialog>
@@ -105,19 +107,26 @@ view Summary(shown: Sheet) {
       "picture forms, and may be of any paper."
     </p>
     <p class="muted">
-      "On a beat that isn't listed, a doorkeeper puts nothing in, but waits at the door as if with "
-      "a lantern. The offices take their turns by who is waiting."
+      "On each unlisted beat after a door's first line, its keeper puts nothing in, but waits at "
+      "the door as if with a lantern. The offices take their turns by who is waiting."
     </p>
   </section>
 }
 
-view DoorPage(door: Door, caption: Str) {
+// A doorkeeper gets only their own printed page, so it repeats what they need from the summary.
+view DoorPage(door: Door, caption: Str, last_beat: Int) {
   <section class="door" id="door-{door.number}" aria-label={door.name} tabindex="-1">
     <div class="caption">{caption}</div>
     <header class="row">
       <h3>{door.name}</h3>
       <p class="muted">{door.lanterns.size.with_noun("lantern")}</p>
     </header>
+    if door.must_wait(last_beat) {
+      <p class="reminder">
+        "After the first line, wait at the door on each beat that isn't listed, up to beat "
+        "{last_beat}. Put nothing in, but stand as if with a lantern."
+      </p>
+    }
     <ul>
       for line in door.lines() {
         <li>"{line.beats()}: " <Lot count={line.count()} paper={line.paper}/></li>

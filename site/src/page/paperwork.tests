@@ -20,6 +20,21 @@ fn door_page(tab: BrowserTab, number: Int) -> List<Text> {
   tab.texts(css("#door-{number} :is(h3, p, li)"))
 }
 
+// What a door's printed page has, apart from what's on the screen.
+fn printed_notes(tab: BrowserTab, number: Int) -> List<Text> {
+  tab.set_printing(true)
+  wait(500ms)
+  notes = tab.texts(css("#door-{number} :is(.caption, .reminder)"))
+  tab.set_printing(false)
+  wait(500ms)
+  notes
+}
+
+fn wait_until(beat: Int) -> Text {
+  "After the first line, wait at the door on each beat that isn't listed, up to beat {beat}. "
+    + "Put nothing in, but stand as if with a lantern."
+}
+
 fn go_to_door(tab: BrowserTab, number: Int) {
   tab.type("Go to door", "{number}")
   tab.press("enter")
@@ -112,6 +127,7 @@ test "the sheet for no doors, and then for a route that stops" {
       + "4 midnight | 1 red | 1,789 windows out of reach"
   expect door_page(tab, 1)
     == ["Door 1, in column 3", "5 lanterns", "Beat 1: 1 red", "Beats 2–5: 4 midnight"]
+  expect printed_notes(tab, 1) == ["Your Picture, beat 21", wait_until(21)]
 
   for label in ["Close", "Watch"] { tab.click(label) }
   point_at(tab, street_door(2))
@@ -290,6 +306,7 @@ test "the printout has the summary and every door, and nothing else" {
   expect summary(tab) == figures and tab.texts(css(".door li")) == lines
   expect tab.texts(css(".door h3")) == List.filled_by(72, k => "Door {k + 1}, in column {k + 1}")
   expect tab.texts(css(".caption")) == List.filled(72, "Your Picture, beat 49")
+  expect tab.count(css(".reminder")) == 0
   expect not tab.is_visible(css("canvas, h1, h2, .toolbar, .hint, button, input"))
 
   // No box that scrolls has cut the last door off.
