@@ -22,7 +22,7 @@ pub data Line { key first: Int, last: Int, paper: Color? }
 pub data Door { key number: Int, column: Column, name: Text, lanterns: List<Lantern> }
 
 // The picture forms on `beat`.
-pub data Sheet { title: Text, beat: Int, doors: List<Door>, out_of_reach: Int }
+pub data Sheet { title: Text, routes: Routes, beat: Int, doors: List<Door>, out_of_reach: Int }
 
 pub fn Sheet.new(title: Str, routes: Routes, picture: Picture) -> Sheet {
   claim terminates
@@ -45,7 +45,7 @@ pub fn Sheet.new(title: Str, routes: Routes, picture: Picture) -> Sheet {
     doors.push(Door { number, column, name, lanterns: lanterns_at(show, column) })
   }
 
-  Sheet { title, beat: show.announced_beat(), doors, out_of_reach: show.out_of_reach() }
+  Sheet { title, routes, beat: show.announced_beat(), doors, out_of_reach: show.out_of_reach() }
 }
 
 fn lanterns_at(show: Show, door: Column) -> List<Lantern> {
