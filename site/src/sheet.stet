@@ -21,8 +21,8 @@ pub data Line { key first: Int, last: Int, paper: Color? }
 
 pub data Door { key number: Int, column: Column, name: Text, lanterns: List<Lantern> }
 
-// The picture forms on `beat`.
-pub data Sheet { title: Text, routes: Routes, beat: Int, doors: List<Door>, out_of_reach: Int }
+// The picture forms on `beat`. `left_out` counts spares, and is none unless fewer were asked for.
+pub data Sheet { title: Text, routes: Routes, beat: Int, doors: List<Door>, out_of_reach: Int, left_out: Int? = none }
 
 pub fn Sheet.new(title: Str, routes: Routes, picture: Picture) -> Sheet {
   claim terminates
@@ -75,6 +75,23 @@ pub fn Sheet.count_of(self, paper: Color?) -> Int {
 pub fn Door.opening(self) -> Int? { @lanterns.first()?.beat }
 
 pub fn Door.lists(self, beat: Int) -> Bool { @lanterns.any(lantern => lantern.beat == beat) }
+
+// The spares that go in before the door's first lantern of the picture.
+pub fn Door.early_spares(self) -> [Lantern] {
+  @lanterns[..(@lanterns.find_where(lantern => lantern.goal is not none) else @lanterns.size)]
+}
+
+// Each door loses the early spares that go in up to its beat in `cuts`.
+pub fn Sheet.without_early_spares(self, cuts: [Int]) -> Sheet {
+  require cuts.size == @doors.size
+
+  doors = List.filled_by(@doors.size, k => {
+    gone = @doors[k].early_spares().count(spare => spare.beat <= cuts[k])
+    Door { ..@doors[k], lanterns: @doors[k].lanterns[gone..] }
+  })
+
+  Sheet { ..self, doors, left_out: @lantern_count() - doors.sum(door => door.lanterns.size) }
+}
 
 // Whether a beat is unlisted after the door's first line, in a show that ends on `last_beat`.
 pub fn Door.must_wait(self, last_beat: Int) -> Bool {

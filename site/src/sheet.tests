@@ -7,6 +7,7 @@ import ./journey
 import ./rules/helpers { all_in, at, motley, shafts, snake, tangle }
 import ./rules/passing { Load, Passing }
 import ./rules/turns { Traffic }
+import ./spares
 
 fn words_of(door: Door) -> List<Text> {
   door.lines().map(line => "{line.beats()}: {line.count()} {name_of(line.paper)}")
@@ -109,13 +110,25 @@ test "a door must wait if a beat is unlisted between its first line and the end"
   expect not door_listing([]).must_wait(4)
 }
 
+test "all of a door's spares are early if it has no lantern of the picture" {
+  doors = [door_listing([1, 2, 5])]
+  sheet = Sheet { title: "", routes: Routes(), beat: 30, doors, out_of_reach: 0 }
+  expect sheet.without_early_spares([4]).doors == [door_listing([5])]
+  expect sheet.without_early_spares([5]).doors[0].opening() is none
+}
+
 // Plays the rules from an empty city, with no rehearsal, and with doorkeepers who have only their
-// lines. They pick their spares at random.
+// lines. They stay away until the first, and pick their spares at random.
 fn staged(sheet: Sheet, routes: Routes, edit rng: random.Rng) -> Lanterns {
   lines = sheet.doors.map(door => door.lines())
   var traffic = Traffic.empty(), city: Lanterns = List.filled(skyline.grid_size, none)
   for beat in 1..=sheet.beat {
-    passing = Passing(routes, traffic)
+    var attended = copy routes
+    for k, door in sheet.doors {
+      attended.set_street_door(door.column, lines[k].any(line => line.first <= beat))
+    }
+
+    passing = Passing(attended, traffic)
     var load: Load = List.filled_by(column_count, _ => Color.all[rng.below(Color.all.size)])
     var listed = List<Column>()
     for k, door in sheet.doors {
@@ -133,7 +146,13 @@ fn staged(sheet: Sheet, routes: Routes, edit rng: random.Rng) -> Lanterns {
 }
 
 fn expect_to_form(routes: Routes, picture: Picture, edit rng: random.Rng) {
-  sheet = Sheet("", routes, picture)
+  whole = Sheet("", routes, picture)
+  for sheet in [whole, spares.leave_out(whole)] {
+    expect_sheet_to_form(sheet, routes, picture, edit rng)
+  }
+}
+
+fn expect_sheet_to_form(sheet: Sheet, routes: Routes, picture: Picture, edit rng: random.Rng) {
   city = staged(sheet, routes, edit rng)
   lit = skyline.windows.filter(window => city[window] is not none)
   expect lit.all(window => city[window] == picture[window])

@@ -15,6 +15,12 @@ pub fn Staging.new() -> Staging { Staging { passings: [], traffic: [Traffic.empt
 
 pub fn Staging.length(self) -> Size { @passings.size }
 
+// Goes back to try another sheet, which has to agree with the last one for this many beats.
+pub fn Staging.rewind(edit self, beats: Size) {
+  @passings.truncate(beats)
+  @traffic.truncate(beats + 1)
+}
+
 // Plays on to the sheet's beat, or up to the first on which the wrong lanterns would get in.
 // Returns whether it got there, with each lantern in its window and every spare flown.
 pub fn Staging.bears_out(edit self, sheet: Sheet) -> Bool {
