@@ -22,7 +22,14 @@ pub data Line { key first: Int, last: Int, paper: Color? }
 pub data Door { key number: Int, column: Column, name: Text, lanterns: List<Lantern> }
 
 // The picture forms on `beat`. `left_out` counts spares, and is none unless fewer were asked for.
-pub data Sheet { title: Text, routes: Routes, beat: Int, doors: List<Door>, out_of_reach: Int, left_out: Int? = none }
+pub data Sheet {
+  title: Text,
+  routes: Routes,
+  beat: Int,
+  doors: List<Door>,
+  out_of_reach: Int,
+  left_out: Int? = none,
+}
 
 pub fn Sheet.new(title: Str, routes: Routes, picture: Picture) -> Sheet {
   claim terminates
@@ -138,7 +145,9 @@ pub fn Line.beats(self) -> Text {
 
 pub fn name_of(paper: Color?) -> Str { paper?.name else "spare" }
 
-pub fn Sheet.caption(self) -> Text { "{@title}, beat {@beat}" }
+pub fn Sheet.caption(self) -> Text {
+  "{@title}, beat {@beat}" + (if @left_out is none { "" } else { ", fewer spares" })
+}
 
 // Columns and floors count from 1 here. No cell is text that a person wrote.
 pub fn Sheet.to_csv(self) -> Text {

@@ -5,9 +5,11 @@ import widgets/combobox
 import widgets/dialog
 import ../rules/color { Color }
 import ../sheet { Door, Sheet }
+import ../spares
 import ./studio
 
 pub var is_open = false
+var wants_fewer_spares = false
 
 pub fn open() { @is_open = true }
 fn close() { @is_open = false }
@@ -18,13 +20,14 @@ fn download(shown: Sheet) {
 
 // This is only drawn while the sheet is open, so a closed sheet costs nothing.
 pub view LoadingSheet() {
-  var shown: Sheet? = none
+  var whole: Sheet? = none
+  live shown = if @wants_fewer_spares { @whole.map(spares.leave_out) } else { @whole }
 
   // The sheet follows the design, but keeps its picture while the gallery moves on.
   task plan {
     restart on studio.running.design
 
-    @shown = Sheet(studio.running.title(), studio.running.design.routes, studio.running.picture())
+    @whole = Sheet(studio.running.title(), studio.running.design.routes, studio.running.picture())
   }
 
   <dialog.Dialog class="loading-sheet" aria-label="Loading sheet" on.close={close()}>
@@ -35,6 +38,7 @@ pub view LoadingSheet() {
     if @shown is some(shown) {
       <div class="row actions">
         if not shown.doors.is_empty() { <DoorFinder doors={shown.doors}/> }
+        <label><input type="checkbox" checked={edit @wants_fewer_spares}/>"Fewer spares"</label>
         <button class="primary end" disabled={shown.doors.is_empty()} on.click={download(shown)}>
           <Icon name={icons.download}/> "Download"
         </button>
@@ -44,9 +48,7 @@ pub view LoadingSheet() {
       </div>
       <div class="pages" role="region" aria-label="Summary and doors" tabindex="0">
         <Summary shown={shown}/>
-        for door in shown.doors {
-          <DoorPage door={door} caption={shown.caption()} last_beat={shown.beat}/>
-        }
+        for door in shown.doors { <DoorPage door={door} shown={shown}/> }
       </div>
     }
   </dialog.Dialog>
@@ -87,6 +89,7 @@ view Summary(shown: Sheet) {
       <li>{shown.doors.size.with_noun("door")}</li>
       <li>{shown.lantern_count().with_noun("lantern")}</li>
       <li>{shown.count_of(none).with_noun("spare")}</li>
+      if shown.left_out is some(count) { <li>"{count.with_noun("spare")} left out"</li> }
     </ul>
     if shown.doors.is_empty() {
       <p>"No doors are open."</p>
@@ -110,21 +113,32 @@ view Summary(shown: Sheet) {
       "On each unlisted beat after a door's first line, its keeper puts nothing in, but waits at "
       "the door as if with a lantern. The offices take their turns by who is waiting."
     </p>
+    if shown.left_out is not none {
+      <p class="muted">
+        "A door stays shut until its first line, and nobody waits there before then. A door may "
+        "still begin with spares, if other lanterns need them to keep their beats and windows."
+      </p>
+    }
   </section>
 }
 
 // A doorkeeper gets only their own printed page, so it repeats what they need from the summary.
-view DoorPage(door: Door, caption: Str, last_beat: Int) {
+view DoorPage(door: Door, shown: Sheet) {
   <section class="door" id="door-{door.number}" aria-label={door.name} tabindex="-1">
-    <div class="caption">{caption}</div>
+    <div class="caption">{shown.caption()}</div>
     <header class="row">
       <h3>{door.name}</h3>
       <p class="muted">{door.lanterns.size.with_noun("lantern")}</p>
     </header>
-    if door.must_wait(last_beat) {
+    match door.opening() {
+      none => <p class="reminder">"Keep the door shut."</p>
+      some(1) => {}
+      some(beat) => <p class="reminder">"Keep the door shut until beat {beat}."</p>
+    }
+    if door.must_wait(shown.beat) {
       <p class="reminder">
         "After the first line, wait at the door on each beat that isn't listed, up to beat "
-        "{last_beat}. Put nothing in, but stand as if with a lantern."
+        "{shown.beat}. Put nothing in, but stand as if with a lantern."
       </p>
     }
     <ul>

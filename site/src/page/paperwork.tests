@@ -129,6 +129,13 @@ test "the sheet for no doors, and then for a route that stops" {
     == ["Door 1, in column 3", "5 lanterns", "Beat 1: 1 red", "Beats 2–5: 4 midnight"]
   expect printed_notes(tab, 1) == ["Your Picture, beat 21", wait_until(21)]
 
+  tab.click("Fewer spares")
+  expect summary(tab)
+    == "Your Picture | Forms on beat 21 | 1 door | 5 lanterns | 0 spares | 0 spares left out | "
+      + "4 midnight | 1 red | 1,789 windows out of reach"
+  expect door_page(tab, 1)[2..] == ["Beat 1: 1 red", "Beats 2–5: 4 midnight"]
+  expect printed_notes(tab, 1) == ["Your Picture, beat 21, fewer spares", wait_until(21)]
+
   for label in ["Close", "Watch"] { tab.click(label) }
   point_at(tab, street_door(2))
   expect tab.texts(css(".hint")) == ["Door 1, in column 3"]
@@ -316,4 +323,78 @@ test "the printout has the summary and every door, and nothing else" {
   tab.set_printing(false)
   wait(500ms)
   expect is_in_view(tab, 31) and tab.is_visible(css(".toolbar"))
+}
+
+test "the gold line with fewer spares, on the screen, in print and as a file" {
+  set_time_limit(12m)
+  tab = open_gold_line()
+  expect not tab.has_text(css(".summary"), "stays shut")
+  tab.click("Fewer spares")
+  expect summary(tab)
+    == "Your Picture | Forms on beat 49 | 72 doors | 1,794 lanterns | 0 spares | "
+      + "1,734 spares left out | 1,778 midnight | 16 gold"
+  expect tab.has_text(css(".summary"), "A door stays shut until its first line")
+  expect door_page(tab, 31) == [
+    "Door 31, in column 31",
+    "29 lanterns",
+    "Beats 21–38: 18 midnight",
+    "Beat 39: 1 gold",
+    "Beats 40–49: 10 midnight",
+  ]
+
+  expect printed_notes(tab, 31)
+    == ["Your Picture, beat 49, fewer spares", "Keep the door shut until beat 21."]
+
+  fewer = downloaded(tab)
+  rows = fewer.text().lines()
+  expect fewer.name == "Your Picture, beat 49, fewer spares.csv"
+  expect rows.size == 1795 and not fewer.text().contains("spare")
+  expect rows[1] == "1,1,36,midnight,1,14" and rows[1794] == "72,72,49,midnight,72,1"
+
+  tab.click("Fewer spares")
+  whole = downloaded(tab)
+  expect whole.name == "Your Picture, beat 49.csv"
+  expect whole.text().lines().size == 3529 and whole.text().lines()[1] == "1,1,1,spare,,"
+}
+
+test "the koi with fewer spares" {
+  set_time_limit(5m)
+  tab = open_city()
+  tab.press("l")
+  tab.click("Fewer spares")
+  expect summary(tab).starts_with(
+    "The Koi | Forms on beat 137 | 27 doors | 2,041 lanterns | 247 spares | 1,658 spares left out"
+  )
+  expect door_page(tab, 1)[1..4] == ["51 lanterns", "Beat 87: 1 midnight", "Beat 88: 1 spare"]
+  expect door_page(tab, 2)[1..3] == ["46 lanterns", "Beat 92: 1 midnight"]
+}
+
+test "the box stays ticked through a change of design, and each tab has its own" {
+  set_time_limit(5m)
+  first = open_city()
+  choose(first, "Picture", "Blank canvas")
+  first.press("l")
+  first.click("Fewer spares")
+
+  second = open_city()
+  choose(second, "Chains", "Straight up")
+  expect summary(first).starts_with(
+    "Your Picture | Forms on beat 49 | 72 doors | 1,794 lanterns | 0 spares | 1,734 spares left out"
+  )
+  second.press("l")
+  expect first.is_checked("Fewer spares") and not second.is_checked("Fewer spares")
+  expect summary(second).starts_with("Your Picture | Forms on beat 49 | 72 doors | 3,528 lanterns")
+}
+
+test "fewer spares on a phone, by the keys alone" {
+  set_time_limit(5m)
+  tab = open_city()
+  tab.resize(390, 800)
+  for key in ["l", "tab", "tab", "space", "tab", "enter"] {
+    tab.press(key)
+    expect fits_the_phone(tab)
+  }
+
+  expect tab.downloads().map(file => (file.name, file.text().lines().size))
+    == [("The Koi, beat 137, fewer spares.csv", 2042)]
 }
