@@ -129,7 +129,7 @@ h1 { top: 1.25rem; left: 1.5rem; max-width: 40vw; font: italic 1.15rem/1.3 var(-
 
   .loading-sheet > * { margin: 0; }
   .loading-sheet :is(.caption, .reminder) { display: none; }
-  .loading-sheet .actions input { flex: 1 1 6rem; width: 6rem; max-width: 14rem; }
+  .loading-sheet .actions [role="combobox"] { flex: 1 1 6rem; width: 6rem; max-width: 14rem; }
   .loading-sheet .pages { flex: 1; min-height: 0; overflow-y: auto; }
   .loading-sheet .pages, .door { border-top: 1px solid var(--edge); }
   .loading-sheet h3 { color: var(--gold); }

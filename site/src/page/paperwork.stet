@@ -39,12 +39,14 @@ pub view LoadingSheet() {
       <div class="row actions">
         if not shown.doors.is_empty() { <DoorFinder doors={shown.doors}/> }
         <label><input type="checkbox" checked={edit @wants_fewer_spares}/>"Fewer spares"</label>
-        <button class="primary end" disabled={shown.doors.is_empty()} on.click={download(shown)}>
-          <Icon name={icons.download}/> "Download"
-        </button>
-        <button disabled={shown.doors.is_empty()} on.click={Window.print()}>
-          <Icon name={icons.printer}/> "Print"
-        </button>
+        <div class="row end">
+          <button class="primary" disabled={shown.doors.is_empty()} on.click={download(shown)}>
+            <Icon name={icons.download}/> "Download"
+          </button>
+          <button disabled={shown.doors.is_empty()} on.click={Window.print()}>
+            <Icon name={icons.printer}/> "Print"
+          </button>
+        </div>
       </div>
       <div class="pages" role="region" aria-label="Summary and doors" tabindex="0">
         <Summary shown={shown}/>
