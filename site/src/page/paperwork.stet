@@ -1,6 +1,7 @@
 // The loading sheet, as a person sees it.
 import browser
 import icons { Icon }
+import page { Rect }
 import widgets/combobox
 import widgets/dialog
 import ../rules/color { Color }
@@ -8,14 +9,63 @@ import ../sheet { Door, Sheet }
 import ../spares
 import ./studio
 
+// A door's heading still shows if the door begins this many pixels above the pages' frame.
+const heading_depth = 32.0
+
 pub var is_open = false
 var wants_fewer_spares = false
+
+// The door that was last gone to or kept in view. One of the last few may not reach the top.
+var marked_door: Int? = none
 
 pub fn open() { @is_open = true }
 fn close() { @is_open = false }
 
 fn download(shown: Sheet) {
   Files.download(File([shown.to_csv()], "{shown.caption()}.csv", type: "text/csv"))
+}
+
+// The doors change length, so the pages are scrolled to keep the one that's being read.
+action set_fewer_spares(is_wanted: Bool, door_count: Int) {
+  restart if running
+
+  pages = document.query_selector(".pages") else return
+  reading = if pages.scroll_top > 0.0 { door_being_read(door_count) } else { none }
+  (@wants_fewer_spares, @marked_door) = (is_wanted, reading?.0)
+  (number, was) = reading else return
+  await next_draw()
+
+  // The heading stays where it was. If it was out of sight, the last lines do, as far as they can.
+  now = place_of(number) else return
+  wanted = if is_past_heading(was) { min(was.y + was.height - now.height, 0.0) } else { was.y }
+  pages.scroll_top += now.y - wanted
+}
+
+// A door's box, measured from the top of the pages' frame.
+fn place_of(door: Int) -> Rect? {
+  box = try page.rect("#door-{door}")
+  Rect { ..box, y: box.y - (try page.rect(".pages")).y }
+}
+
+fn is_past_heading(door: Rect) -> Bool { door.y <= -heading_depth }
+
+// It's the marked door if that begins in view, or else the first that does or that reaches the
+// middle.
+fn door_being_read(door_count: Int) -> (Int, Rect)? {
+  height = (try page.rect(".pages")).height
+  if @marked_door is some(door)
+      and place_of(door) is some(box)
+      and not is_past_heading(box)
+      and box.y < height {
+    return (door, box)
+  }
+
+  for door in 1..=door_count {
+    box = try place_of(door)
+    if not is_past_heading(box) or box.y + box.height > height / 2.0 { return (door, box) }
+  }
+
+  none
 }
 
 // This is only drawn while the sheet is open, so a closed sheet costs nothing.
@@ -38,7 +88,14 @@ pub view LoadingSheet() {
     if @shown is some(shown) {
       <div class="row actions">
         if not shown.doors.is_empty() { <DoorFinder doors={shown.doors}/> }
-        <label><input type="checkbox" checked={edit @wants_fewer_spares}/>"Fewer spares"</label>
+        <label>
+          <input
+            type="checkbox"
+            checked={@wants_fewer_spares}
+            on.change={set_fewer_spares(checked, shown.doors.size)}
+          />
+          "Fewer spares"
+        </label>
         <div class="row end">
           <button class="primary" disabled={shown.doors.is_empty()} on.click={download(shown)}>
             <Icon name={icons.download}/> "Download"
@@ -63,7 +120,7 @@ view DoorFinder(doors: [Door]) {
   })
 
   fn go_to(number: Int) {
-    @typed = ""
+    (@typed, @marked_door) = ("", number)
     Window.focus("door-{number}")
     Window.scroll_to("door-{number}")
   }

@@ -398,3 +398,65 @@ test "fewer spares on a phone, by the keys alone" {
   expect tab.downloads().map(file => (file.name, file.text().lines().size))
     == [("The Koi, beat 137, fewer spares.csv", 2042)]
 }
+
+test "ticking the box keeps the picture and the door, and lasts until a reload" {
+  set_time_limit(5m)
+  tab = open_city()
+  tab.press("l")
+  go_to_door(tab, 20)
+  expect becomes_true(30s, () => tab.has_text(css(".announcement"), "The Butterfly"))
+  tab.click("Fewer spares")
+  expect summary(tab).starts_with("The Koi | Forms on beat 137 | 27 doors | 2,041 lanterns")
+  expect is_in_view(tab, 20) and tab.is_focused("Fewer spares")
+
+  tab.press("escape")
+  expect tab.is_disabled("Undo") and tab.stored(:local, "design") is none
+  tab.press("l")
+  expect summary(tab).starts_with("The Butterfly | Forms on beat 137 | 27 doors | 2,041 lanterns")
+  expect tab.is_checked("Fewer spares")
+
+  tab.reload()
+  tab.set_gpu_drawing(false)
+  tab.press("l")
+  expect not tab.is_checked("Fewer spares") and summary(tab).contains("3,699 lanterns")
+}
+
+// How far a door's top and bottom are below the top of the pages' frame.
+fn edges_of(tab: BrowserTab, number: Int) -> (F64, F64) {
+  (pages, door) = (tab.bounding_box(css(".pages")), tab.bounding_box(css("#door-{number}")))
+  (door.y - pages.y, door.y + door.height - pages.y)
+}
+
+test "the box keeps the summary, a door that was scrolled to, or the last door" {
+  set_time_limit(5m)
+  tab = open_city()
+  tab.resize(390, 800)
+  tab.press("l")
+  top = tab.bounding_box(css(".summary h3"))
+  tab.click("Fewer spares")
+  expect tab.bounding_box(css(".summary h3")) == top
+
+  // Door 14's heading is a little below the end of door 13.
+  go_to_door(tab, 2)
+  tab.scroll_by(css(".pages"), 0.0, edges_of(tab, 14).0 - 60.0)
+  for _ in 0..2 {
+    tab.click("Fewer spares")
+    expect (edges_of(tab, 14).0 - 60.0).abs() <= 1.0
+  }
+
+  // Door 12's last lines fill the frame.
+  tab.scroll_by(css(".pages"), 0.0, edges_of(tab, 12).1 - 500.0)
+  for _ in 0..2 {
+    tab.click("Fewer spares")
+    expect edges_of(tab, 12).0 < 0.0 and (edges_of(tab, 12).1 - 500.0).abs() <= 1.0
+  }
+
+  tab.press("escape")
+  choose(tab, "Chains", "Straight up")
+  tab.press("l")
+  go_to_door(tab, 72)
+  for _ in 0..3 {
+    tab.click("Fewer spares")
+    expect is_in_view(tab, 72)
+  }
+}
