@@ -18,8 +18,8 @@ pub fn leave_out(whole: Sheet, beats: Int = most_beats) -> Sheet {
   groups = groups_of(whole)
 
   // The large savings are quick to find, so they come first.
-  search.drop_all(groups)
-  for group in groups { search.drop_all(group.map(door => [door])) }
+  search.drop_all(untroubled_doors(whole, groups))
+  for group in groups { search.drop_all(group) }
   for group in groups { search.pare(group) }
 
   // The search reuses beats from one trial to the next, so its answer is played from the start.
@@ -29,14 +29,19 @@ pub fn leave_out(whole: Sheet, beats: Int = most_beats) -> Sheet {
   shorter
 }
 
+// The doors of the groups that need no early spares. One trial tells for them all.
+fn untroubled_doors(whole: Sheet, groups: [Doors]) -> Doors {
+  is_right = staging.verdicts(whole.without_early_spares(whole.doors.map(_ => whole.beat)))
+  groups.filter(group => group.all(door => is_right[door])).flat_map(group => group)
+}
+
 // Leaves out every early spare of these doors, or failing that, tries each half of them.
-fn Search.drop_all(edit self, parts: [Doors]) {
+fn Search.drop_all(edit self, doors: [Size]) {
   var staging = Staging()
-  doors = parts.flat_map(part => part)
   last = @spare_beats(doors).max() else return
-  if @try_cut(edit staging, doors, last) or parts.size < 2 { return }
-  @drop_all(parts[..parts.size / 2])
-  @drop_all(parts[parts.size / 2..])
+  if @try_cut(edit staging, doors, last) or doors.size < 2 { return }
+  @drop_all(doors[..doors.size / 2])
+  @drop_all(doors[doors.size / 2..])
 }
 
 // Goes round until no door of the group can open any later, alone or with all the others.
@@ -58,7 +63,7 @@ fn Search.drop_most(edit self, doors: Doors) -> Bool {
     if @try_cut(edit staging, doors, last) { return true }
 
     // A spare is no help if it goes in after the beat that went wrong.
-    put_back = beats.filter(beat => beat <= staging.length() + 1).max() else break
+    put_back = beats.filter(beat => beat <= staging.length()).max() else break
     beats.retain(beat => beat < put_back)
     staging.rewind(put_back - 1)
   }
@@ -67,20 +72,20 @@ fn Search.drop_most(edit self, doors: Doors) -> Bool {
 }
 
 // Leaves out these doors' early spares up to the beat `last`, if the sheet then comes true.
-fn Search.try_cut(edit self, edit staging: Staging, doors: Doors, last: Int) -> Bool {
+fn Search.try_cut(edit self, edit staging: Staging, doors: [Size], last: Int) -> Bool {
   if @beats_left <= 0 { return false }
   var cuts = copy @cuts
   for door in doors { cuts[door] = max(cuts[door], last) }
 
   start = staging.length()
   comes_true = staging.bears_out(@whole.without_early_spares(cuts))
-  @beats_left -= staging.length() - start + 1
+  @beats_left -= staging.length() - start
   if comes_true { @cuts = cuts }
   comes_true
 }
 
 // The beats of these doors' early spares that are still listed.
-fn Search.spare_beats(self, doors: Doors) -> List<Int> {
+fn Search.spare_beats(self, doors: [Size]) -> List<Int> {
   doors.flat_map(door => {
     @whole.doors[door].early_spares().map(spare => spare.beat).filter(beat => beat > @cuts[door])
   })

@@ -133,3 +133,10 @@ test "a search that's cut short keeps more spares, and its sheet still comes tru
   savings = [0, 300, 900].map(beats => checked(design.routes, beats: beats).left_out else 0)
   expect 0 == savings[0] < savings[1] < savings[2] < 1241
 }
+
+test "even the shortest search frees the doors whose routes meet no trouble" {
+  var routes = shafts(List.filled_by(12, column => column))
+  for column in [0, 3, 6, 9] { routes.lead(at(column + 1, 11), :to(at(column, 12))) }
+  expect kept_by(checked(routes, beats: 1)).map(count => count == 0)
+    == List.filled_by(12, column => column % 3 == 2)
+}

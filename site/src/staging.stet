@@ -6,8 +6,7 @@ import ./rules/skyline { Column, WindowId }
 import ./rules/turns { Traffic }
 import ./sheet { Door, Sheet }
 
-// The beats that have gone as the sheet says. `traffic` is how things stand before each of them,
-// and after the last.
+// The beats so far. `traffic` is how things stand before each of them, and after the last.
 pub type Staging { passings: List<Passing>, traffic: List<Traffic> }
   claim @traffic.size == @passings.size + 1
 
@@ -21,23 +20,43 @@ pub fn Staging.rewind(edit self, beats: Size) {
   @traffic.truncate(beats + 1)
 }
 
-// Plays on to the sheet's beat, or up to the first on which the wrong lanterns would get in.
-// Returns whether it got there, with each lantern in its window and every spare flown.
+// Plays on to the sheet's beat, and returns whether it came true. It gives up after the first beat
+// on which the wrong lanterns get in.
 pub fn Staging.bears_out(edit self, sheet: Sheet) -> Bool {
   while @length() < sheet.beat {
-    (beat, before) = (@length() + 1, @traffic[@length()])
-    next = Passing(routes_on(sheet, beat), before)
-    if sheet.doors.any(door => door.lists(beat) != (next.sources[door.column] == :street)) {
-      return false
-    }
-
-    @traffic.push(next.traffic_after(before))
-    @passings.push(next)
+    @add_beat(sheet)
+    beat = @length()
+    if sheet.doors.any(door => door.lists(beat) != @takes_in(door.column, beat)) { return false }
   }
 
-  sheet.doors.all(door => door.lanterns.all(lantern => {
-    @last_place_of(door.column, lantern.beat) == lantern.goal?.window
-  }))
+  sheet.doors.all(door => @agrees_with(door))
+}
+
+// For each door, whether its part of the sheet comes true, whatever happens at the others.
+pub fn verdicts(sheet: Sheet) -> List<Bool> {
+  var staging = Staging()
+  while staging.length() < sheet.beat { staging.add_beat(sheet) }
+  sheet.doors.map(door => staging.agrees_with(door))
+}
+
+fn Staging.add_beat(edit self, sheet: Sheet) {
+  before = @traffic[@length()]
+  next = Passing(routes_on(sheet, @length() + 1), before)
+  @traffic.push(next.traffic_after(before))
+  @passings.push(next)
+}
+
+fn Staging.takes_in(self, door: Column, beat: Int) -> Bool {
+  @passings[beat - 1].sources[door] == :street
+}
+
+// Just the door's listed lanterns got in, and each is in its window, or has flown if it's a spare.
+fn Staging.agrees_with(self, door: Door) -> Bool {
+  for beat in 1..=@length() {
+    if door.lists(beat) != @takes_in(door.column, beat) { return false }
+  }
+
+  door.lanterns.all(lantern => @last_place_of(door.column, lantern.beat) == lantern.goal?.window)
 }
 
 // The routes without the street doors that are still shut on this beat.

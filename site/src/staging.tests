@@ -27,7 +27,7 @@ test "a door that opens late before a merge has room on a beat that it doesn't l
   expect not staging.bears_out(shortened(routes, [0, 1]))
 
   // The second door lists beats 2, 3 and 5, but its line hasn't reached the merge by beat 4.
-  expect staging.length() == 3
+  expect staging.length() == 4
 }
 
 test "a fork that misses a spare sends the picture's lanterns the wrong way" {
