@@ -4,7 +4,7 @@ import csv
 import ./rules/color { Color }
 import ./rules/loading { Picture }
 import ./rules/passing { Lanterns }
-import ./rules/rehearsal { Entry, Rehearsal, trace_back_is_exact }
+import ./rules/rehearsal { Entry, Rehearsal, stays_indoors_until, trace_back_is_exact }
 import ./rules/routes { Routes }
 import ./rules/show { Show }
 import ./rules/skyline { Column, WindowId, column_count }
@@ -91,6 +91,7 @@ pub fn Door.early_spares(self) -> [Lantern] {
 // Each door loses the early spares that go in up to its beat in `cuts`.
 pub fn Sheet.without_early_spares(self, cuts: [Int]) -> Sheet {
   require cuts.size == @doors.size
+  claim result.lacks_only_early_spares_of(self)
 
   doors = List.filled_by(@doors.size, k => {
     gone = @doors[k].early_spares().count(spare => spare.beat <= cuts[k])
@@ -167,8 +168,9 @@ pub fn Sheet.to_csv(self) -> Text {
 }
 
 // It has each street door once, from the left, with that door's lanterns.
-spec fn Sheet.is_for(self, show: Show) -> Bool {
+pub spec fn Sheet.is_for(self, show: Show) -> Bool {
   @beat == show.announced_beat()
+    and identical(@routes, show.rehearsal.routes)
     and (every column in 0..column_count {
       show.rehearsal.routes.offices[column].has_street_door
         == any door in @doors { door.column == column }
@@ -206,6 +208,51 @@ spec fn Lantern.is_real(self, show: Show, door: Column) -> Bool {
     and @goal?.window
       == show.rehearsal.place_of(Entry { door, beat: @beat - 1 }, show.rehearsal.length())
     and if @goal is some(goal) { goal.paper == show.picture[goal.window] }
+}
+
+// Each door has lost some spares from the start of its list, and `left_out` counts them. Nothing
+// else differs.
+pub spec fn Sheet.lacks_only_early_spares_of(self, whole: Sheet) -> Bool {
+  identical(self, Sheet { ..whole, doors: @doors, left_out: @left_out })
+    and @left_out is some(count)
+    and count + @doors.sum(door => door.lanterns.size)
+      == whole.doors.sum(door => door.lanterns.size)
+    and @doors.size == whole.doors.size
+    and every k, door in @doors {
+      was = whole.doors[k]
+      gone = was.lanterns.size - door.lanterns.size
+      (door.number, door.column, door.name) == (was.number, was.column, was.name)
+        and gone >= 0
+        and door.lanterns == was.lanterns[gone..]
+        and every spare in was.lanterns[..gone] { spare.goal is none }
+    }
+}
+
+// Leaving out early spares takes no window's lantern off the sheet.
+pub proof fn reachable_windows_stay_listed(
+  fewer: Sheet,
+  whole: Sheet,
+  show: Show,
+  window: WindowId,
+) {
+  require show.first_beat == 0 and whole.is_for(show) and fewer.lacks_only_early_spares_of(whole)
+  require show.is_reachable[window]
+  claim any door in fewer.doors {
+    any lantern in door.lanterns { lantern.goal == Goal { window, paper: show.picture[window] } }
+  }
+
+  entry = show.rehearsal.trace_back(window, whole.beat) else return
+  trace_back_is_exact(show.rehearsal, window, entry, whole.beat)
+  stays_indoors_until(show.rehearsal, entry, whole.beat)
+  prove show.rehearsal.place_of(entry, entry.beat + 1) is not none
+  prove show.rehearsal.passings[entry.beat].sources[entry.door] == :street
+  prove show.rehearsal.routes.offices[entry.door].has_street_door
+  k = whole.doors.find_where(door => door.column == entry.door) else return
+  (was, door) = (whole.doors[k], fewer.doors[k])
+  prove are_taken_in(show, was.column, was.lanterns, whole.beat)
+  at = was.lanterns.find_where(lantern => lantern.beat == entry.beat + 1) else return
+  prove was.lanterns[at].goal == Goal { window, paper: show.picture[window] }
+  prove door.lanterns[at - (was.lanterns.size - door.lanterns.size)] == was.lanterns[at]
 }
 
 // The sheet's promise. `cities` has what the windows hold at the start and after each beat. The

@@ -14,6 +14,12 @@ type Doors = List<Size>
 type Search { whole: Sheet, cuts: List<Int>, beats_left: Int }
 
 pub fn leave_out(whole: Sheet, beats: Int = most_beats) -> Sheet {
+  claim terminates
+  claim result.lacks_only_early_spares_of(whole)
+
+  // This holds because of the check at the end. That the check passes is only tested.
+  claim any played: Staging { played.shows_to_be_true(result) }
+
   var search = Search { whole, cuts: List.filled(whole.doors.size, 0), beats_left: beats }
   groups = groups_of(whole)
 
@@ -26,6 +32,7 @@ pub fn leave_out(whole: Sheet, beats: Int = most_beats) -> Sheet {
   shorter = whole.without_early_spares(search.cuts)
   var staging = Staging()
   if not staging.bears_out(shorter) { panic("the sheet with fewer spares doesn't come true") }
+  prove staging.shows_to_be_true(shorter)
   shorter
 }
 
@@ -50,6 +57,8 @@ fn Search.pare(edit self, group: Doors) {
   if group.size > 1 { parts.push(group) }
   var settled = 0, turn = 0
   while settled < parts.size and @beats_left > 0 {
+    decreases (max(@beats_left, 0), parts.size - settled)
+
     settled = if @drop_most(parts[turn]) { 1 } else { settled + 1 }
     turn = (turn + 1) % parts.size
   }
@@ -79,7 +88,9 @@ fn Search.try_cut(edit self, edit staging: Staging, doors: [Size], last: Int) ->
 
   start = staging.length()
   comes_true = staging.bears_out(@whole.without_early_spares(cuts))
-  @beats_left -= staging.length() - start
+
+  // Making the trial's sheet counts as a beat too.
+  @beats_left -= staging.length() - start + 1
   if comes_true { @cuts = cuts }
   comes_true
 }
