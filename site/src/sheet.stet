@@ -41,6 +41,21 @@ pub fn Sheet.new(title: Str, routes: Routes, picture: Picture) -> Sheet {
   for column in 0..column_count {
     invariant doors.size == routes.offices[..column].count(office => office.has_street_door)
 
+    // They're the street doors so far, from the left.
+    invariant every door in doors {
+      door.column < column and routes.offices[door.column].has_street_door
+    }
+
+    invariant every left in 0..column {
+      if routes.offices[left].has_street_door {
+        any door in doors { door.column == left }
+      }
+    }
+
+    invariant every later in 0..doors.size {
+      every earlier in 0..later { doors[earlier].column < doors[later].column }
+    }
+
     // The doors so far are numbered in order, and each has its own lanterns.
     invariant every k, door in doors {
       door.number == k + 1
