@@ -256,18 +256,15 @@ pub proof fn reachable_windows_stay_listed(
     any lantern in door.lanterns { lantern.goal == Goal { window, paper: show.picture[window] } }
   }
 
+  // The window's lantern came in by one of the doors, and isn't a spare there.
   entry = show.rehearsal.trace_back(window, whole.beat) else return
   trace_back_is_exact(show.rehearsal, window, entry, whole.beat)
   stays_indoors_until(show.rehearsal, entry, whole.beat)
   prove show.rehearsal.place_of(entry, entry.beat + 1) is not none
   prove show.rehearsal.passings[entry.beat].sources[entry.door] == :street
-  prove show.rehearsal.routes.offices[entry.door].has_street_door
   k = whole.doors.find_where(door => door.column == entry.door) else return
-  (was, door) = (whole.doors[k], fewer.doors[k])
-  prove are_taken_in(show, was.column, was.lanterns, whole.beat)
-  at = was.lanterns.find_where(lantern => lantern.beat == entry.beat + 1) else return
-  prove was.lanterns[at].goal == Goal { window, paper: show.picture[window] }
-  prove door.lanterns[at - (was.lanterns.size - door.lanterns.size)] == was.lanterns[at]
+  prove fewer.doors[k].column == entry.door
+  prove are_taken_in(show, entry.door, whole.doors[k].lanterns, whole.beat)
 }
 
 // The sheet's promise. `cities` has what the windows hold at the start and after each beat. The

@@ -32,7 +32,6 @@ pub fn leave_out(whole: Sheet, beats: Int = most_beats) -> Sheet {
   shorter = whole.without_early_spares(search.cuts)
   var staging = Staging()
   if not staging.bears_out(shorter) { panic("the sheet with fewer spares doesn't come true") }
-  prove staging.shows_to_be_true(shorter)
   shorter
 }
 

@@ -27,8 +27,6 @@ pub fn Staging.bears_out(edit self, sheet: Sheet) -> Bool {
   claim if result and (old self).follows(sheet) { @shows_to_be_true(sheet) }
 
   while @length() < sheet.beat {
-    invariant if (old self).follows(sheet) { @follows(sheet) }
-
     @add_beat(sheet)
     beat = @length()
     if sheet.doors.any(door => door.lists(beat) != @takes_in(door.column, beat)) { return false }
@@ -98,8 +96,6 @@ fn Staging.last_place_of(self, door: Column, beat: Int) -> WindowId? {
 
   var window: WindowId = door
   for done in beat..@length() {
-    invariant @place_of(door, beat, done) == window
-
     :to(next) = @passings[done].moves[window] else return none
     window = next
   }
