@@ -22,6 +22,15 @@ reload or change the design in another tab. Press `?` for the keys.
     stet prove    # proves the rules
     stet test     # runs the tests, which need Chromium
 
+## An open question
+
+**How long may Fewer spares spend looking for spares to leave out?** Where routes merge or fork, it
+has to play the show to see whether a spare is needed, and the page stands still meanwhile. So it
+stops looking after 20,000 beats of trials, and keeps the spares that it hasn't ruled out. The sheet
+is still right. The opening design takes about 0.2 seconds, a storm up to 2 or 3, and the slowest
+that's known, with 40 forks added at random, about 7. Some designs with five added forks reach the
+limit, and one of them kept 173 spares that a longer search would have left out.
+
 ## Your paintings
 
 The Picture menu keeps two paintings, above the gallery's pictures. Each is listed only if there is
@@ -68,8 +77,8 @@ paper.
   that's under way when you press L is left off the sheet, and is still under way when it closes.
 - The sheet keeps its picture, and your place in it, while the gallery moves on. If the design
   changes, it becomes the sheet for the new design and the picture then on show.
-- A sheet is only planned when it's opened, or when the design changes under it. The page stands
-  still meanwhile, as it does for any show.
+- A sheet is only planned when it's opened, when the design changes under it, or when Fewer spares is
+  ticked. The page stands still meanwhile, as it does for any show.
 
 ### Fewer spares
 
@@ -83,8 +92,13 @@ until its first line.
 - **You can do without spares if the rest of the sheet still comes true:** just the listed lanterns
   get in, on their beats, and each ends in its window or has flown. So some early spares may stay,
   since they take turns at a merge, set a fork's turn or fill a line that others wait in.
+- If you can do without all the early spares, they all go. Otherwise it looks until no door could
+  open any later, alone or with all the doors whose routes meet its own, or until it reaches the
+  limit above. It doesn't try every combination of doors.
+- If a door has no lantern of the picture, all its spares are early. If they all go, it stays shut.
 - The counts are of the lanterns listed, and the summary adds how many spares are left out. The
-  file's name and each printed door's caption read like "The Koi, beat 137, fewer spares".
+  file's name and each printed door's caption read like "The Koi, beat 137, fewer spares". A
+  door that opens late says on its printed page when to open it.
 - The box is clear when the page loads, and then stays as you left it in that tab. It isn't saved,
   is no step for Undo, and doesn't change the festival. Ticking or clearing it keeps the sheet's
   picture, and the door that you're reading.
@@ -158,13 +172,19 @@ These hold for any picture and any routes, even if they're redrawn in the middle
 - Forks and merges keep their turns through a new announcement.
 - **A traced journey is the one that its lantern really takes,** beat by beat and in its color.
   Every reachable window has one.
-- **The loading sheet lists just the lanterns that get in** during the evening's first show, each
-  once, at its door and on its beat. It has every street door, numbered from the left. A lantern is
-  a spare just when it has flown by the sheet's beat, and any other has the window that it's in
-  then, and that window's color.
+- **With its box clear, the loading sheet lists just the lanterns that get in** during the evening's
+  first show, each once, at its door and on its beat. It has every street door, numbered from the
+  left. A lantern is a spare just when it has flown by the sheet's beat, and any other has the window
+  that it's in then, and that window's color.
 - **If the listed papers go in, every reachable window holds its color on the sheet's beat,**
   whatever the spares are. That's with the offices passing as they do in the festival, where a door
   that must wait still counts as waiting.
+- **Fewer spares only takes early spares off the sheet,** and counts them. The beat, the doors, the
+  count out of reach and every other lantern stay as they were. Its search always ends.
+- **A sheet with fewer spares is checked every time that it's made,** by playing it with each door
+  shut until its first line and waiting from then on. It's proved that if the check passes, just the
+  listed lanterns get in, every spare flies, and the listed papers put every reachable window's color
+  in it. One that failed would not be shown. That none fails is only tested.
 - A door's lines cover each of its lanterns exactly once, and no two in a row could be joined.
 - **The forks always settle.** Planning a show, listing its lanterns for the sheet, running the clock
   and tracing a journey always end, and never panic.
@@ -176,7 +196,8 @@ These hold for any picture and any routes, even if they're redrawn in the middle
 - Nothing bounds how long planning takes, though test/planning-work.sh limits the work of the
   slowest beats that are known. Running out of memory or stack isn't covered, nor is a festival of
   2^56 beats. A trace goes at most 600 calls deep, which a test tries.
-- The tools, the views and most of the drawing aren't proved free of panics.
+- The tools, the views, the search for fewer spares and most of the drawing aren't proved free of
+  panics.
 - The towers' heights, and each window's column and floor, are taken from skyline.stet, and are
   only tested.
 - A saved design is checked at run time, as it's loaded, and is ignored if a way or a door in it is
@@ -198,7 +219,10 @@ These hold for any picture and any routes, even if they're redrawn in the middle
 - The loading sheet's totals, its count of windows out of reach, its words and its file, and that
   the page gives it the right picture and routes, and saves nothing. Doorkeepers who have only their
   lines are played through on tangled routes, and on a sheet of 18,000 lines.
-- That the printout has the summary and every line, and none of the controls.
+- That Fewer spares leaves out as many as it can. On tangled routes and after a storm, a plain model
+  finds that no door could open later. The box, and keeping your place, are only tested too.
+- That the printout has the summary and every line, and none of the controls, and which doors' pages
+  say to wait or to stay shut.
 - The clock's pace, undo and saving, and that one tab doesn't erase another's work. If two tabs save
   within a few milliseconds, or one saves while the other is waking and planning a show that it had
   missed, one change may be lost.
@@ -220,6 +244,8 @@ It's in site/src.
 | festival.stet | The clock that plays one show after another, with its claims |
 | journey.stet | The journey of one lantern, with its claims |
 | sheet.stet | The loading sheet and its file, with their claims |
+| spares.stet | The search for early spares to leave out |
+| staging.stet | Plays a sheet with doors that open late, with the claims that it forms the picture |
 | scene/ | The shaders, starting from scene.stet |
 | page/ | The tools, the keys, the controls and the words. paperwork.stet shows the loading sheet |
 

@@ -31,6 +31,7 @@ test "the help opens and closes" {
     "a third drops the earlier one, and only Undo brings that back",
   )
   expect tab.has_text(role(:dialog), "The Loading sheet plans one performance")
+  expect tab.has_text(role(:dialog), "Tick Fewer spares on the sheet to open doors late")
   expect tab.has_text(css(".shortcuts"), "Loading sheet")
   tab.click("Close")
   expect tab.count(role(:dialog)) == 0

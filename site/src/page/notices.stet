@@ -82,6 +82,11 @@ pub view Help() {
           "sheet as a file, or print it with a new page for each door. To see a door's number, "
           "point the Watch tool at it."
         </p>
+        <p>
+          "Tick Fewer spares on the sheet to open doors late. It leaves out the spares that go in "
+          "before a door's first lantern of the picture, unless other lanterns need them to keep "
+          "their beats and windows. Each door then stays shut until its first line."
+        </p>
         <p>"To use a tool by the keys, Tab to the city. {keyboard.hint} Escape drops one."</p>
         <shortcuts.Sheet commands={commands.all}/>
       </div>

@@ -159,6 +159,12 @@ test "the sheet for two routes that merge" {
       + List.filled_by(8, k => "Beat {16 + 2 * k}: 1 midnight")
   expect door_page(tab, 2)[..4]
     == ["Door 2, in column 2", "16 lanterns", "Beats 1–3: 3 spare", "Beat 5: 1 spare"]
+
+  // Both doors need all their spares, to fill their lines to the merge.
+  pages = [1, 2].map(door => door_page(tab, door))
+  tab.click("Fewer spares")
+  expect summary(tab).contains("33 lanterns | 16 spares | 0 spares left out")
+  expect [1, 2].map(door => door_page(tab, door)) == pages
 }
 
 test "opening the sheet doesn't end a stroke of the keys, which goes on afterward" {
