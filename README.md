@@ -219,7 +219,7 @@ These hold for any picture and any routes, even if they're redrawn in the middle
 - The loading sheet's totals, its count of windows out of reach, its words and its file, and that
   the page gives it the right picture and routes, and saves nothing. Doorkeepers who have only their
   lines are played through on tangled routes, and on a sheet of 18,000 lines.
-- That Fewer spares leaves out as many as it can. On tangled routes and after a storm, a plain model
+- How many early spares Fewer spares leaves out. On tangled routes and after a storm, a plain model
   finds that no door could open later. The box, and keeping your place, are only tested too.
 - That the printout has the summary and every line, and none of the controls, and which doors' pages
   say to wait or to stay shut.
