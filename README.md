@@ -160,31 +160,35 @@ These hold for any picture and any routes, even if they're redrawn in the middle
 - **No lantern changes color** between those doors.
 - No lantern waits, indoors or at a door, while the window that it's offered to is left empty. A
   full loop turns on each beat on which nobody outside offers it a lantern.
-- **A fork never sends two lanterns in a row the same way while both branches have room.** If it
-  does, its other branch had no room on some beat after the first, up to that of the second.
-- A pair goes by the beat instead, unless that beat's branch has been without room since the fork's
-  last lantern. Every pair is recognized, and nothing else is taken for one.
-- If the branch whose turn it is has no room and the other has, any fork offers its lantern to the
-  other, unless the branch has had room on every beat until now since the fork's last lantern.
+- **A fork never sends two lanterns in a row the same way,** unless its other branch has been
+  without room since the first, or the fork is one of a pair that trades by the beat.
+- A pair trades by the beat just when its two forks were drawn on opposite beats. Each then offers
+  its lantern to that beat's branch, unless the branch has been without room since the fork's last
+  lantern. A pair that was drawn on the same beats goes by turns, like any other fork.
+- If the branch whose turn it is has no room and the other has, a fork offers its lantern to the
+  other. It may hold off for one beat, the first since its last lantern on which that branch has no
+  room. That the lantern then gets away is only tested.
 - **A merge that has room serves the giver that it has gone longest without,** of those that offer a
   lantern. So it never serves one giver twice while another waits. A way that's redrawn keeps the
   old way's place in line.
 - Forks and merges keep their turns through a new announcement.
 - **A traced journey is the one that its lantern really takes,** beat by beat and in its color.
-  Every reachable window has one.
+  Every reachable window has one. The door number and beat that the Watch tool gives for it are only
+  tested.
 - **With its box clear, the loading sheet lists just the lanterns that get in** during the evening's
   first show, each once, at its door and on its beat. It has every street door, numbered from the
   left. A lantern is a spare just when it has flown by the sheet's beat, and any other has the window
   that it's in then, and that window's color.
 - **If the listed papers go in, every reachable window holds its color on the sheet's beat,**
-  whatever the spares are. That's with the offices passing as they do in the festival, where a door
-  that must wait still counts as waiting.
+  whatever the spares are. The doorkeepers must wait on their unlisted beats, and the offices must
+  take the same turns as in the festival. The sheet doesn't list those turns.
 - **Fewer spares only takes early spares off the sheet,** and counts them. The beat, the doors, the
-  count out of reach and every other lantern stay as they were. Its search always ends.
+  count out of reach and every other lantern stay as they were. Its search always ends, but may keep
+  spares that you could do without.
 - **A sheet with fewer spares is checked every time that it's made,** by playing it with each door
-  shut until its first line and waiting from then on. It's proved that if the check passes, just the
-  listed lanterns get in, every spare flies, and the listed papers put every reachable window's color
-  in it. One that failed would not be shown. That none fails is only tested.
+  shut until its first line. If it passes, just the listed lanterns get in, every spare flies, and
+  every reachable window gets its color. A sheet that failed would not be shown. That none fails is
+  only tested.
 - A door's lines cover each of its lanterns exactly once, and no two in a row could be joined.
 - **The forks always settle.** Planning a show, listing its lanterns for the sheet, running the clock
   and tracing a journey always end, and never panic.
