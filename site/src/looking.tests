@@ -1,6 +1,6 @@
 // Helpers for tests that open the page with a GPU and look at what it draws.
 import json
-import shading { Vec2 }
+import shading { Vec2, vec2 }
 import test_tabs { BrowserTab, TestColor, css, open_blank_tab, role, wait }
 import ./design/design { Design }
 import ./layout
@@ -14,10 +14,11 @@ const width = 960
 const height = 640
 
 // A software GPU is slow, so frames are few, and are only drawn when a test calls `draw`.
-pub fn open_city() -> BrowserTab {
+pub fn open_city(size: (Int, Int) = (width, height), has_touch: Bool = false) -> BrowserTab {
   tab = open_blank_tab()
   tab.add_gpu()
-  tab.resize(width, height)
+  if has_touch { tab.add_touch_screen() }
+  tab.resize(size.0, size.1)
   tab.set_frame_rate(4)
   tab.visit("/")
   tab.set_gpu_drawing(false)
@@ -31,14 +32,26 @@ pub fn draw(tab: BrowserTab) {
   tab.set_gpu_drawing(false)
 }
 
-fn pixel_of(point: Vec2) -> (F64, F64) {
-  camera = Viewpoint(width, height).camera()
-  share = (point - camera.top_left) / camera.size
-  (F64(share.x) * width, F64(share.y) * height)
+pub fn reload(tab: BrowserTab) {
+  tab.reload()
+  tab.set_gpu_drawing(false)
 }
 
+// How a tab shows the city, until it's zoomed.
+pub fn outlook_of(tab: BrowserTab) -> Viewpoint {
+  canvas = tab.bounding_box(css("canvas"))
+  Viewpoint(canvas.width.to_int_clamped(0, 9999), canvas.height.to_int_clamped(0, 9999))
+}
+
+pub fn pixel_of(outlook: Viewpoint, point: Vec2) -> (F64, F64) {
+  corner = outlook.point_under(Vec2.zero())
+  pixel = (point - corner) / (outlook.point_under(vec2(1000, 1000)) - corner) * 1000
+  (F64(pixel.x), F64(pixel.y))
+}
+
+// Tests read thousands of pixels, so this doesn't measure the tab, which has to be the usual size.
 pub fn color_at(tab: BrowserTab, point: Vec2) -> TestColor {
-  (x, y) = pixel_of(point)
+  (x, y) = pixel_of(Viewpoint(width, height), point)
   tab.color_at(css("canvas"), x, y)
 }
 
@@ -66,8 +79,14 @@ pub fn papers_in(tab: BrowserTab, windows: [WindowId]) -> List<Color> {
 pub fn sample_windows() -> List<WindowId> { skyline.windows.filter(window => window % 41 == 0) }
 
 pub fn point_at(tab: BrowserTab, point: Vec2) {
-  (x, y) = pixel_of(point)
+  (x, y) = pixel_of(outlook_of(tab), point)
   tab.point_at(css("canvas"), x, y)
+}
+
+pub fn click_on(tab: BrowserTab, window: WindowId) {
+  point_at(tab, layout.center_of(window))
+  tab.pointer_down()
+  tab.pointer_up()
 }
 
 pub fn drag(tab: BrowserTab, from: WindowId, to: WindowId) {
@@ -108,4 +127,9 @@ pub fn paint_line(tab: BrowserTab, paper: Color, from: WindowId, to: WindowId) -
 
 pub fn paint_gold_line(tab: BrowserTab) -> Picture {
   paint_line(tab, :gold, at(30, 10), at(45, 10))
+}
+
+// A blank canvas with these windows painted.
+pub fn painting_of(paper: Color, windows: [WindowId]) -> Picture {
+  List.filled_by(skyline.grid_size, window => if windows.has(window) { paper } else { :midnight })
 }

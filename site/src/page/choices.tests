@@ -1,5 +1,11 @@
+import shading { vec2 }
 import test_tabs { css, open_tab, wait }
-import ../looking { drag, open_city }
+import ../design/weaving
+import ../layout
+import ../looking {
+  choose, click_on, open_city, outlook_of, painting_of, point_at, reload, saved_design,
+}
+import ../rules/helpers { at }
 
 with test_tabs
 
@@ -41,4 +47,52 @@ test "choosing from the gallery doesn't lose a painting for good" {
   expect tab.texts(css("h2")) == ["The Owl"]
   tab.click("Undo")
   expect tab.texts(css("h2")) == ["Your Picture"]
+}
+
+test "a double-click on a gallery picture keeps both paintings" {
+  set_time_limit(5m)
+  tab = open_city(size: (1280, 800))
+  for (paper, window) in [("red", at(2, 4)), ("gold", at(30, 10))] {
+    choose(tab, "Picture", "Blank canvas")
+    wait(1s)
+    tab.type("Brush size", "1")
+    tab.click(paper)
+    click_on(tab, window)
+  }
+
+  tab.click("Picture")
+  tab.double_click("The Koi")
+  expect tab.texts(css("h2")) == ["The Koi"]
+  reload(tab)
+  kept = saved_design(tab)
+  expect kept.painting == painting_of(:gold, [at(30, 10)])
+  expect kept.earlier == painting_of(:red, [at(2, 4)])
+}
+
+test "a double-click in a menu cuts nothing, but later clicks and clicks elsewhere are strokes" {
+  set_time_limit(5m)
+  tab = open_city(size: (1280, 800))
+  tab.click("Paint")
+  tab.type("Brush size", "1")
+  for label in ["Chains", "Straight up", "Cut", "Picture"] { tab.click(label) }
+  owl = tab.bounding_box("The Owl")
+  tab.double_click("The Owl")
+  expect tab.texts(css("h2")) == ["The Owl"] and saved_design(tab).routes == weaving.straight()
+
+  wait(2s)
+  spot = outlook_of(tab).point_under(vec2(F32(owl.x + owl.width / 2), F32(owl.y + owl.height / 2)))
+  point_at(tab, spot)
+  tab.pointer_down()
+  tab.pointer_up()
+  var cut = weaving.straight()
+  cut.lead(layout.spot_at(spot)?.window() else panic("the menu covered no window"), :nowhere)
+  expect saved_design(tab).routes == cut
+
+  choose(tab, "Picture", "Blank canvas")
+  dabs = [at(2, 4), at(3, 4)]
+  for window in dabs { click_on(tab, window) }
+  for left in [2, 1, 0] {
+    expect saved_design(tab).painting == painting_of(:gold, dabs[..left])
+    tab.click("Undo")
+  }
 }

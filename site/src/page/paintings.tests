@@ -5,7 +5,7 @@ import ../design/design { Design }
 import ../design/gallery { Subject }
 import ../design/weaving
 import ../looking {
-  choose, drag, draw, items_of, open_city, paint_gold_line, paint_line, papers_in, sample_windows,
+  choose, drag, draw, items_of, open_city, paint_gold_line, paint_line, papers_in, reload, sample_windows,
   saved_design,
 }
 import ../rules/color { Color }
@@ -23,11 +23,6 @@ fn title(tab: BrowserTab) -> Text { tab.texts(css("h2")).join("") }
 fn listed(tab: BrowserTab) -> List<Text> {
   items = items_of(tab, "Picture")
   items[..items.find("The Koi") else panic("the gallery isn't listed")]
-}
-
-fn reload(tab: BrowserTab) {
-  tab.reload()
-  tab.set_gpu_drawing(false)
 }
 
 // The colors that are drawn in these windows on the announced beat.
