@@ -1,0 +1,108 @@
+// A menu or a dialog goes at the first half of a double-click, and uncovers whatever was under it.
+import test_tabs { BrowserTab, css, role, wait }
+import ../design/design { Design }
+import ../layout
+import ../looking { choose, click_on, items_of, open_city, outlook_of, pixel_of, saved_design }
+import ../rules/helpers { at }
+
+with test_tabs
+
+type Hand = mouse | finger
+
+// Clicks the middle of a control, and returns where that was.
+fn Hand.click(self, tab: BrowserTab, control: Str) -> (F64, F64) {
+  box = tab.bounding_box(control)
+  if self == :mouse { tab.click(control) } else { tab.tap(control) }
+  (box.x + box.width / 2, box.y + box.height / 2)
+}
+
+fn Hand.click_at(self, tab: BrowserTab, x: F64, y: F64) {
+  match self {
+    :mouse => {
+      tab.point_at(css("body"), x, y)
+      tab.pointer_down()
+      tab.pointer_up()
+    }
+    :finger => {
+      tab.finger_down(css("body"), x, y)
+      tab.finger_up()
+    }
+  }
+}
+
+// The design, the tool, paper and brush, and whether anything is open.
+fn state_of(tab: BrowserTab) -> (Design, Text, Int) {
+  controls = tab.screen().lines().filter(line => line.contains("[") or line.contains("<"))
+  (saved_design(tab), controls.join("\n"), tab.count(css("[role=menu], dialog")))
+}
+
+test "whatever a click closes, the other half of a double-click does nothing" {
+  set_time_limit(12m)
+  hand = each(Hand.mouse, Hand.finger)
+
+  // On a phone, the menus lie over the toolbar as well as the city.
+  tab = if hand == :mouse { open_city() } else { open_city(size: (390, 800), has_touch: true) }
+  tab.click("Pause or play")
+  choose(tab, "Chains", "Straight up")
+  for paper in ["red", "gold"] {
+    choose(tab, "Picture", "Blank canvas")
+    wait(1s)
+    tab.click(paper)
+    click_on(tab, at(2, 4))
+  }
+
+  var closers: List<(Text, Text)> = [("How it works", "Close"), ("Loading sheet", "Close")]
+  for menu in ["Picture", "Chains"] {
+    for item in items_of(tab, menu) { closers.push((menu, item)) }
+  }
+
+  var spoilers = List<Text>()
+  for k, (opener, closer) in closers {
+    tab.press(["p", "c"][k % 2])
+    tab.click(opener)
+    (x, y) = hand.click(tab, closer)
+    once = state_of(tab)
+
+    // Some are slow, and no hand is quite steady.
+    wait([0ms, 150ms, 450ms][k % 3])
+    hand.click_at(tab, x + (if hand == :mouse { 4.0 } else { 20.0 }), y)
+    if state_of(tab) != once { spoilers.push("{opener}: {closer}") }
+    tab.press("escape")
+    wait(1s)
+  }
+
+  expect spoilers.join(", ") == ""
+}
+
+test "a double-click outside a dialog only closes it" {
+  set_time_limit(5m)
+  tab = open_city()
+  for label in ["Cut", "How it works"] { tab.click(label) }
+  help = tab.bounding_box(css("dialog"))
+  (x, y) = pixel_of(outlook_of(tab), layout.center_of(at(2, 4)))
+  tab.point_at(css("dialog"), x - help.x, y - help.y)
+  tab.pointer_down()
+  tab.pointer_up()
+  Hand.mouse.click_at(tab, x, y)
+  expect tab.count(css("dialog")) == 0 and saved_design(tab) == Design()
+}
+
+test "a press that's later or farther off than a double-click is a stroke" {
+  set_time_limit(5m)
+  tab = open_city()
+  tab.click("Cut")
+  for (hand, pause, distance) in [
+    (Hand.mouse, 550ms, 0.0),
+    (Hand.mouse, 0ms, 10.0),
+    (Hand.finger, 550ms, 0.0),
+    (Hand.finger, 0ms, 36.0),
+  ] {
+    tab.click("Picture")
+    (x, y) = hand.click(tab, "Sunrise")
+    wait(pause)
+    hand.click_at(tab, x + distance, y)
+    expect saved_design(tab) != Design()
+    tab.click("Undo")
+    expect saved_design(tab) == Design()
+  }
+}
