@@ -31,6 +31,15 @@ is still right. The opening design takes about 0.2 seconds, a storm up to 2 or 3
 that's known, with 40 forks added at random, about 7. Some designs with five added forks reach the
 limit, and one of them kept 173 spares that a longer search would have left out.
 
+## Clicks and strokes
+
+Your design changes only by the choices that you make and the strokes that you draw.
+
+- **A double-click in a menu chooses once, and draws nothing.** The rule is that when a click closes
+  a menu or a dialog, a press in the same place within half a second does nothing. The same place is
+  within 8 pixels for a mouse, or 32 for a finger or a pen. Any other press on the city begins a
+  stroke, however soon it comes.
+
 ## Your paintings
 
 The Picture menu keeps two paintings, above the gallery's pictures. Each is listed only if there is
@@ -256,6 +265,7 @@ It's in site/src.
 The controls use Stet's look, icons, menus, dialog, combobox, tooltips, shortcuts, undo and gestures.
 extra/data_table was left out, since a door's lines are short sentences in one fixed order, with no
 columns to sort or filter, and all of them have to be printed.
+The `Taps` of extra/gestures was left out, since it misses a double-click that takes 0.4 seconds.
 extra/zoomable was left out, since it magnifies markup and takes drags for panning, where this
 canvas has to be redrawn sharply and needs drags for its tools. There are no toasts, since each
 message describes a lasting state.

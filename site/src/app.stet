@@ -6,6 +6,7 @@ import widgets/shortcuts
 import widgets/tooltips
 import ./page/commands
 import ./page/controls
+import ./page/double_clicks
 import ./page/keyboard
 import ./page/notices
 import ./page/overlay
@@ -58,6 +59,9 @@ view Page() {
   <main
     class="dark"
     class.zoomed={pointer.outlook.zoom > 1}
+    on.mount={double_clicks.guard_controls()}
+    on.pointerdown={double_clicks.hear_press(event)}
+    on.pointerup={double_clicks.hear_lift(event)}
     on.keydown={if @listener.press(event, commands.all) is some(command) { commands.run(command) }}
   >
     <canvas
@@ -68,7 +72,7 @@ view Page() {
       class={pointer.tool.name}
       on.keydown={keyboard.press(event)}
       on.blur={if not paperwork.is_open { pointer.leave_keys() }}
-      on.pointerdown={pointer.press(event)}
+      on.pointerdown={if not double_clicks.is_second_half(event) { pointer.press(event) }}
       on.pointermove={pointer.move(event)}
       on.pointerup={pointer.lift(event)}
       on.pointerleave={pointer.leave(event)}

@@ -5,6 +5,7 @@ import ../design/gallery { Subject }
 import ../design/weaving
 import ../rules/color { Color }
 import ../rules/routes { Routes }
+import ./double_clicks
 import ./pointer
 import ./studio
 
@@ -30,6 +31,7 @@ pub view Paintbox() {
       max="5"
       value={pointer.brush_size}
       on.input={pointer.resize_brush(value)}
+      on.touchstart={if double_clicks.is_in_second_half { event.prevent_default() }}
     />
   </div>
 }

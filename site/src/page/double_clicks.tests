@@ -74,6 +74,24 @@ test "whatever a click closes, the other half of a double-click does nothing" {
   expect spoilers.join(", ") == ""
 }
 
+test "a double-click on an item over the brush's slider leaves the brush alone" {
+  set_time_limit(5m)
+  tab = open_city(size: (800, 700), has_touch: true)
+  tab.click("Paint")
+  slider = tab.bounding_box("Brush size")
+  (x, y) = (slider.x + slider.width - 8, slider.y + slider.height / 2)
+  for hand in Hand.all {
+    tab.click("Picture")
+    expect tab.bounding_box("Blank canvas").overlaps(slider)
+    for _ in 0..2 { hand.click_at(tab, x, y) }
+    expect tab.value("Brush size") == "2"
+    wait(1s)
+  }
+
+  Hand.finger.click_at(tab, x, y)
+  expect tab.value("Brush size") == "5"
+}
+
 test "a double-click outside a dialog only closes it" {
   set_time_limit(5m)
   tab = open_city()
