@@ -3,7 +3,10 @@ import shading { vec2 }
 import test_tabs { BrowserTab, becomes_true, css, wait }
 import ../design/weaving
 import ../layout { center_of, street_door }
-import ../looking { color_at, drag, draw, open_city, paper_at, papers_in, point_at, saved_design }
+import ../looking {
+  choose, color_at, drag, draw, open_city, outlook_of, painting_of, paper_at, papers_in, pixel_of,
+  point_at, reload, saved_design,
+}
 import ../rules/helpers { at, shafts }
 import ../rules/skyline { WindowId }
 import ./commands { Command }
@@ -182,4 +185,39 @@ test "whichever key is pressed during a stroke, lifting the pointer adds just th
   }
 
   expect spoilers == []
+}
+
+fn touch(tab: BrowserTab, window: WindowId) {
+  (x, y) = pixel_of(outlook_of(tab), center_of(window))
+  tab.finger_down(css("canvas"), x, y)
+}
+
+fn slide(tab: BrowserTab, window: WindowId) {
+  (x, y) = pixel_of(outlook_of(tab), center_of(window))
+  tab.finger_move(css("canvas"), x, y)
+}
+
+test "a jog of the mouse doesn't drag a finger's stroke" {
+  set_time_limit(5m)
+  tab = open_city(has_touch: true)
+  (x, y) = pixel_of(outlook_of(tab), center_of(at(59, 9)))
+  for label in ["Chains", "Straight up", "Cut"] { tab.click(label) }
+  tab.point_at(css("canvas"), x, y)
+  touch(tab, at(9, 4))
+  tab.point_at(css("canvas"), x + 1, y)
+  tab.finger_up()
+  var cut = weaving.straight()
+  cut.lead(at(9, 4), :nowhere)
+  expect saved_design(tab).routes == cut
+  reload(tab)
+  expect tab.is_visible("17 windows out of reach")
+
+  choose(tab, "Picture", "Blank canvas")
+  tab.type("Brush size", "1")
+  tab.point_at(css("canvas"), x, y)
+  touch(tab, at(9, 4))
+  slide(tab, at(11, 4))
+  tab.point_at(css("canvas"), x + 1, y)
+  tab.finger_up()
+  expect saved_design(tab).painting == painting_of(:gold, [at(9, 4), at(10, 4), at(11, 4)])
 }
