@@ -221,3 +221,82 @@ test "a jog of the mouse doesn't drag a finger's stroke" {
   tab.finger_up()
   expect saved_design(tab).painting == painting_of(:gold, [at(9, 4), at(10, 4), at(11, 4)])
 }
+
+type Hand = finger | mouse | keys
+
+fn Hand.begin(self, tab: BrowserTab, window: WindowId) {
+  if self == :finger { return touch(tab, window) }
+  point_at(tab, center_of(window))
+  if self == :mouse { tab.pointer_down() } else { tab.press_in(css("canvas"), "space") }
+}
+
+// `window` is the one above where the stroke began.
+fn Hand.end(self, tab: BrowserTab, window: WindowId) {
+  match self {
+    :finger => {
+      slide(tab, window)
+      tab.finger_up()
+    }
+    :mouse => {
+      point_at(tab, center_of(window))
+      tab.pointer_up()
+    }
+    :keys => for key in ["up", "space"] { tab.press(key) }
+  }
+}
+
+// Whatever another hand can do, short of pressing on the city.
+table Meddling | hand: Hand {
+  hovers       | :mouse
+  leaves       | :mouse
+  lets_go      | :mouse
+  taps_toolbar | :finger
+  is_cut_off   | :finger
+  types        | :keys
+}
+
+fn Meddling.happen(self, tab: BrowserTab) {
+  match self {
+    :hovers => point_at(tab, center_of(at(59, 9)))
+    :leaves => tab.hover("Cut")
+    :lets_go => {
+      tab.hover("Cut")
+      tab.pointer_down()
+      point_at(tab, center_of(at(59, 9)))
+      tab.pointer_up()
+    }
+    :taps_toolbar => tab.tap("Chimes")
+    :is_cut_off => {
+      tab.finger_down("Chimes", 5.0, 5.0)
+      tab.cancel_touch()
+    }
+    :types => for key in ["left", "space"] { tab.press_in(css("canvas"), key) }
+  }
+}
+
+test "only the hand that began a stroke can extend it or end it" {
+  set_time_limit(12m)
+  tab = open_city(has_touch: true)
+  for label in ["Pause or play", "Chains", "Straight up", "Cut"] { tab.click(label) }
+
+  var spoilers = List<Text>(), column = 0
+  for hand in Hand.all {
+    for meddling in Meddling.all.filter(meddling => meddling.hand != hand) {
+      // A control that's pressed takes the focus, which ends a stroke of the keys.
+      if hand == :keys and meddling is :lets_go | :taps_toolbar { continue }
+      var expected = saved_design(tab)
+      hand.begin(tab, at(column, 4))
+      meddling.happen(tab)
+      is_unfinished = saved_design(tab) == expected
+      hand.end(tab, at(column, 5))
+      for floor in [4, 5] { expected.routes.lead(at(column, floor), :nowhere) }
+      if not is_unfinished or saved_design(tab) != expected {
+        spoilers.push("{hand.name}: the {meddling.hand.name} {meddling.name}")
+      }
+
+      column += 1
+    }
+  }
+
+  expect spoilers.join(", ") == ""
+}
