@@ -39,6 +39,8 @@ Your design changes only by the choices that you make and the strokes that you d
   a menu or a dialog, a press in the same place within half a second does nothing. The same place is
   within 8 pixels for a mouse, or 32 for a finger or a pen. Any other press on the city begins a
   stroke, however soon it comes.
+- **A stroke follows only the finger, pen or mouse that began it,** or the keys if they did. A second
+  press on the city, as by another finger, drops a pointer's stroke and moves the view.
 
 ## Your paintings
 

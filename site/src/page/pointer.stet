@@ -24,6 +24,10 @@ pub var draft: Draft? = none
 pub var outlook = Viewpoint(1, 1)
 var pressed = gestures.Pointers()
 
+// The finger, pen or mouse that was pressed last. Any draft is its stroke, unless the keys began
+// it.
+var last_pressed: Int? = none
+
 // Where the pointer is in the scene, and whether it was the keys that put it there.
 pub var at: Vec2? = none
 pub var is_keyed = false
@@ -58,6 +62,7 @@ fn point_of(event: PointerEvent) -> Vec2 { @outlook.point_under(place(event.x, e
 pub fn press(event: PointerEvent) {
   leave_keys()
   @pressed.press(event)
+  @last_pressed = event.id
   @draft = if event.button == 0 and @pressed.count() == 1 {
     new_draft(point_of(event))
   } else {
@@ -80,9 +85,13 @@ pub fn drafted_design() -> Design {
   }
 }
 
+// Whether a stroke is under way that this pointer didn't begin, and so can't extend or end.
+fn is_bystander(event: PointerEvent) -> Bool {
+  @draft is not none and (@is_keyed or @last_pressed != event.id)
+}
+
 pub fn move(event: PointerEvent) {
-  // While the keys are drawing, a jog of the mouse shouldn't drag their stroke across the city.
-  if @is_keyed and @draft is not none { return }
+  if is_bystander(event) { return }
   if @pressed.move(event) is some(motion) and @draft is none { move_view(motion) }
   go_to(point_of(event))
   @is_keyed = false
@@ -95,7 +104,7 @@ fn go_to(point: Vec2) {
 
 pub fn lift(event: PointerEvent) {
   @pressed.lift(event)
-  end_stroke()
+  if not is_bystander(event) { end_stroke() }
 }
 
 fn end_stroke() {
@@ -105,12 +114,12 @@ fn end_stroke() {
 
 pub fn cancel(event: PointerEvent) {
   @pressed.cancel(event)
-  @draft = none
+  if not is_bystander(event) { drop_stroke() }
 }
 
 // A finger leaves as soon as it's lifted, but still counts as pointing at what it touched.
 pub fn leave(event: PointerEvent) {
-  if not event.touch and not @is_keyed { @at = none }
+  if not event.touch and not @is_keyed and not is_bystander(event) { @at = none }
 }
 
 pub fn is_down() -> Bool { @pressed.count() > 0 }
