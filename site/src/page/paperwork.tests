@@ -466,3 +466,73 @@ test "the box keeps the summary, a door that was scrolled to, or the last door" 
     expect is_in_view(tab, 72)
   }
 }
+
+// The room on an upright sheet of Letter and of A4, in pixels, inside margins of half an inch.
+const papers = [(720, 960), (698, 1026)]
+
+// What's printed from one caption to the next. A test's tab isn't split into sheets of paper, but a
+// page that's too tall for one would run onto another, which would have no caption.
+data Printed { head: List<Text>, lines: List<Text>, height: F64 }
+
+fn printed_pages(tab: BrowserTab, paper: (Int, Int)) -> List<Printed> {
+  tab.resize(paper.0, paper.1)
+  tab.set_printing(true)
+  wait(500ms)
+  parts = css(".door :is(.caption, h3, .page-number, li)")
+  (texts, boxes) = (tab.texts(parts), tab.bounding_boxes(parts))
+  tops = tab.bounding_boxes(css(".caption")).map(box => box.y)
+  expect not tab.overflows_horizontally(css("html, .door, .door li"))
+  tab.set_printing(false)
+  wait(500ms)
+
+  var pages = List.filled(tops.size, Printed { head: [], lines: [], height: 0.0 })
+  for k, box in boxes {
+    number = tops.find_last_where(top => top <= box.y) else panic("this is above every caption")
+    edit printed = pages[number]
+    edit list = if texts[k].starts_with("Beat") { printed.lines } else { printed.head }
+    list.push(texts[k])
+
+    // The last page has the most padding.
+    printed.height = max(printed.height, box.y + box.height - tops[number] + 56.0)
+  }
+
+  pages
+}
+
+test "a long door's pages each say whose they are, and which they are" {
+  set_time_limit(5m)
+  tab = open_city()
+  choose(tab, "Chains", "Remove them all")
+  turns = [(0, 1), (71, 1), (71, 2), (0, 2), (0, 3), (71, 3), (71, 4), (0, 4), (0, 5), (71, 5)]
+  stops = [at(0, 0)] + turns.map(((column, floor)) => at(column, floor)) + [at(71, 12)]
+  route_from_the_street(tab, stops, leaves: true)
+  route_from_the_street(tab, [at(1, 0), at(1, 1)])
+  tab.press("l")
+  on_screen = door_page(tab, 1)
+  expect on_screen.size == 2 + 191 and door_page(tab, 2).size == 2 + 191
+
+  for paper in papers {
+    pages = printed_pages(tab, paper)
+    expect pages.map(printed => printed.head.join(" | ")) == [
+      "The Koi, beat 383 | Door 1, in column 1 | Page 1 of 2",
+      "The Koi, beat 383 | Door 1, in column 1 | Page 2 of 2",
+      "The Koi, beat 383 | Door 2, in column 2 | Page 1 of 2",
+      "The Koi, beat 383 | Door 2, in column 2 | Page 2 of 2",
+    ]
+    expect pages[0].lines + pages[1].lines == on_screen[2..]
+    expect pages[0].lines.first() == "Beats 1–3: 3 spare"
+    expect pages[1].lines.last() == "Beat 383: 1 midnight"
+    expect pages.all(printed => printed.height <= F64(paper.1))
+  }
+}
+
+test "each of the koi's doors takes one page, which has no number" {
+  set_time_limit(5m)
+  tab = open_city()
+  tab.press("l")
+  for paper in papers {
+    pages = printed_pages(tab, paper)
+    expect pages.size == 27 and pages.map(printed => printed.lines.size).max() == 100
+    expect pages.all(printed => printed.head.size == 2 and printed.height <= F64(paper.1))
+  }
+}
