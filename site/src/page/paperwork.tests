@@ -5,7 +5,8 @@ import ../design/design { Design }
 import ../design/weaving
 import ../layout { center_of, street_door }
 import ../looking { choose, drag, open_city, point_at, sample_windows, saved_design }
-import ../rules/helpers { at }
+import ../rules/helpers { at, motley }
+import ../rules/routes { Routes }
 import ../rules/skyline { WindowId }
 
 with test_tabs
@@ -534,5 +535,48 @@ test "each of the koi's doors takes one page, which has no number" {
     pages = printed_pages(tab, paper)
     expect pages.size == 27 and pages.map(printed => printed.lines.size).max() == 100
     expect pages.all(printed => printed.head.size == 2 and printed.height <= F64(paper.1))
+  }
+}
+
+// A chain that goes to and fro up a block nine windows wide. Its door has a line for each window.
+fn zigzag(left: Int, length: Int) -> List<WindowId> {
+  List.filled_by(length, k => at(left + (if k / 9 % 2 == 0 { k % 9 } else { 8 - k % 9 }), k / 9))
+}
+
+test "each line of any door is printed once, on a page that fits the paper and names the door" {
+  set_time_limit(12m)
+  tab = open_city(has_touch: true)
+  for lengths in [[1, 108, 109, 261], [120, 216, 217, 261]] {
+    // Two doors share the first chain, so they wait, and with fewer spares they also open late.
+    var routes = Routes()
+    routes.add_chain(zigzag(21, 243))
+    routes.set_street_door(at(22, 0), true)
+    for k, length in lengths {
+      chain = zigzag([0, 12, 42, 30][k], length)
+      routes.set_street_door(chain[0], true)
+      routes.lead_along(chain)
+    }
+
+    tab.store(:local, "design", json.encode(Design { routes, painting: motley() }))
+    tab.press("l")
+    for paper in papers {
+      tab.click("Fewer spares")
+      doors = List.filled_by(6, k => door_page(tab, k + 1))
+      pages = printed_pages(tab, paper)
+      expect pages.all(printed => printed.height <= F64(paper.1))
+      expect pages.flat_map(printed => printed.lines.map(line => (printed.head[1], line)))
+        == doors.flat_map(door => door[2..].map(line => (door[0], line)))
+
+      for door in doors {
+        own = pages.filter(printed => printed.head[1] == door[0])
+        for k, printed in own {
+          expect printed.head[0] == pages[0].head[0] and not printed.lines.is_empty()
+          expect printed.head.get(2)
+            == (if own.size > 1 { "Page {k + 1} of {own.size}" } else { none })
+        }
+      }
+    }
+
+    tab.click("Close")
   }
 }
