@@ -82,8 +82,11 @@ paper.
   door's printed page tells its keeper to wait, if the door has such a beat.
 - **Download** saves a file such as "The Owl, beat 137.csv", with a row for each lantern, by door and
   then by beat: `door,column,beat,paper,window_column,window_floor`. A spare has no window.
-- **Print** gives the summary, and then each door on a new page, under the title and the beat. With
-  no doors, there's nothing to download or print.
+- **Print** gives the summary, and then starts each door on a new page. With no doors, there's nothing
+  to download or print.
+- **Each of a door's lines is printed exactly once, on a page that names the door.** A page holds 108
+  lines, and has the title, the beat, the door's heading and its reminders. If a door takes several,
+  each says which it is, like "Page 1 of 2". They fit upright Letter and A4.
 - The festival plays on behind the sheet, which changes and saves nothing. A stroke of the keys
   that's under way when you press L is left off the sheet, and is still under way when it closes.
 - The sheet keeps its picture, and your place in it, while the gallery moves on. If the design
@@ -201,6 +204,8 @@ These hold for any picture and any routes, even if they're redrawn in the middle
   every reachable window gets its color. A sheet that failed would not be shown. That none fails is
   only tested.
 - A door's lines cover each of its lanterns exactly once, and no two in a row could be joined.
+  They're shared out in order among as few pages as will hold them, with none lost or repeated. That
+  a page fits the paper and names its door is only tested.
 - **The forks always settle.** Planning a show, listing its lanterns for the sheet, running the clock
   and tracing a journey always end, and never panic.
 
@@ -237,7 +242,7 @@ These hold for any picture and any routes, even if they're redrawn in the middle
 - How many early spares Fewer spares leaves out. On tangled routes and after a storm, a plain model
   finds that no door could open later. The box, and keeping your place, are only tested too.
 - That the printout has the summary and every line, and none of the controls, and which doors' pages
-  say to wait or to stay shut.
+  say to wait or to stay shut. Pages are measured against Letter and A4, with margins of half an inch.
 - The clock's pace, undo and saving, and that one tab doesn't erase another's work. If two tabs save
   within a few milliseconds, or one saves while the other is waking and planning a show that it had
   missed, one change may be lost.

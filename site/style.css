@@ -109,9 +109,8 @@ h1 { top: 1.25rem; left: 1.5rem; max-width: 40vw; font: italic 1.15rem/1.3 var(-
 .loading-sheet ul { margin: 0; padding: 0; list-style: none; }
 .loading-sheet .figures { display: flex; flex-wrap: wrap; gap: 0.2rem 1.2rem; }
 .loading-sheet .summary h3 { font-size: 1.6rem; }
-.loading-sheet .summary, .door { padding-block: 1rem; }
-.door > header { margin-bottom: 0.5rem; align-items: baseline; }
-.door ul { columns: 13rem; line-height: 1.7; }
+.loading-sheet .summary { padding-block: 1rem; }
+.door header { margin-bottom: 0.5rem; align-items: baseline; }
 .door li { break-inside: avoid; }
 
 /* The sheet's controls stay put, while its pages scroll. */
@@ -128,7 +127,10 @@ h1 { top: 1.25rem; left: 1.5rem; max-width: 40vw; font: italic 1.15rem/1.3 var(-
   }
 
   .loading-sheet > * { margin: 0; }
-  .loading-sheet :is(.caption, .reminder) { display: none; }
+  .loading-sheet :is(.caption, .reminder, .page-number), .page + .page header { display: none; }
+  .door { padding-block: 1rem; columns: 13rem; }
+  .door header { column-span: all; }
+  .door ul { line-height: 1.7; }
   .loading-sheet .actions [role="combobox"] { flex: 1 1 6rem; width: 6rem; max-width: 14rem; }
   .loading-sheet .pages { flex: 1; min-height: 0; overflow-y: auto; }
   .loading-sheet .pages, .door { border-top: 1px solid var(--edge); }
@@ -136,7 +138,7 @@ h1 { top: 1.25rem; left: 1.5rem; max-width: 40vw; font: italic 1.15rem/1.3 var(-
   .door:focus h3 { text-decoration: underline; text-underline-offset: 0.2em; }
 }
 
-/* An open sheet is printed in place of the city, and each door is a page to hand out. */
+/* An open sheet is printed in place of the city, and each door has pages to hand out. */
 @media print {
   html:has(.loading-sheet), body:has(.loading-sheet) {
     height: auto;
@@ -148,9 +150,13 @@ h1 { top: 1.25rem; left: 1.5rem; max-width: 40vw; font: italic 1.15rem/1.3 var(-
   .loading-sheet, .loading-sheet * { color: black; outline: none; }
   .loading-sheet { background: white; animation: none; transition: none; }
   main:has(.loading-sheet) > :not(.loading-sheet), .loading-sheet > :not(.pages) { display: none; }
-  .door { break-before: page; }
   .reminder { margin-bottom: 0.5rem; font-weight: bold; }
+  .page-number { margin-inline-start: auto; font-weight: bold; }
   .sample { print-color-adjust: exact; }
+
+  /* These sizes are fixed, since sheet.stet counts on them to fit its lines on a page. */
+  .page { break-before: page; padding-top: 1rem; font-size: 14px; }
+  .page ul { columns: 3; line-height: 1.4; white-space: nowrap; }
 }
 
 /* With this label, a narrower toolbar would need another row. */

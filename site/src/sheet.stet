@@ -10,6 +10,9 @@ import ./rules/show { Show }
 import ./rules/skyline { Column, WindowId, column_count }
 import ./rules/turns
 
+// This many lines fit upright Letter or A4 in three columns, under a heading and every reminder.
+const lines_per_page = 108
+
 // A lantern's place in the formed picture.
 pub data Goal { window: WindowId, paper: Color }
 
@@ -147,6 +150,22 @@ pub fn Door.lines(self) -> List<Line> {
   }
 
   lines
+}
+
+// Shares a door's lines out among its printed pages. A door that stays shut has a page to say so.
+pub fn pages_of(lines: [Line]) -> List<List<Line>> {
+  claim result.flat_map(page => page) == lines
+  claim every page in result { page.size <= lines_per_page }
+  claim result.size == max(lines.size.ceil_div(lines_per_page), 1)
+
+  var pages = List<List<Line>>(), done = 0
+  while lines.size - done > lines_per_page {
+    pages.push(lines[done..done + lines_per_page])
+    done += lines_per_page
+  }
+
+  pages.push(lines[done..])
+  pages
 }
 
 spec fn spelled_out(line: Line) -> [(Int, Color?)] {

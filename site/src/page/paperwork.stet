@@ -107,7 +107,7 @@ pub view LoadingSheet() {
       </div>
       <div class="pages" role="region" aria-label="Summary and doors" tabindex="0">
         <Summary shown={shown}/>
-        for door in shown.doors { <DoorPage door={door} shown={shown}/> }
+        for door in shown.doors { <DoorPages door={door} shown={shown}/> }
       </div>
     }
   </dialog.Dialog>
@@ -181,31 +181,46 @@ view Summary(shown: Sheet) {
   </section>
 }
 
-// A doorkeeper gets only their own printed page, so it repeats what they need from the summary.
-view DoorPage(door: Door, shown: Sheet) {
+// On the screen, a door's pages run together under the first one's heading.
+view DoorPages(door: Door, shown: Sheet) {
+  pages = sheet.pages_of(door.lines())
+
   <section class="door" id="door-{door.number}" aria-label={door.name} tabindex="-1">
-    <div class="caption">{shown.caption()}</div>
-    <header class="row">
-      <h3>{door.name}</h3>
-      <p class="muted">{door.lanterns.size.with_noun("lantern")}</p>
-    </header>
-    match door.opening() {
-      none => <p class="reminder">"Keep the door shut."</p>
-      some(1) => {}
-      some(beat) => <p class="reminder">"Keep the door shut until beat {beat}."</p>
+    for k, lines in pages key k {
+      <div class="page">
+        <PageHead door={door} shown={shown} number={k + 1} count={pages.size}/>
+        <ul>
+          for line in lines {
+            <li>"{line.beats()}: " <Lot count={line.count()} paper={line.paper}/></li>
+          }
+        </ul>
+      </div>
     }
-    if door.must_wait(shown.beat) {
-      <p class="reminder">
-        "After the first line, wait at the door on each beat that isn't listed, up to beat "
-        "{shown.beat}. Put nothing in, but stand as if with a lantern."
-      </p>
-    }
-    <ul>
-      for line in door.lines() {
-        <li>"{line.beats()}: " <Lot count={line.count()} paper={line.paper}/></li>
-      }
-    </ul>
   </section>
+}
+
+// A doorkeeper gets only their own printed pages, so each repeats what they need from the summary.
+view PageHead(door: Door, shown: Sheet, number: Int, count: Int) {
+  <div class="caption">{shown.caption()}</div>
+  <header class="row">
+    <h3>{door.name}</h3>
+    <p class="muted">{door.lanterns.size.with_noun("lantern")}</p>
+    if count > 1 { <p class="page-number">"Page {number} of {count}"</p> }
+  </header>
+  if count > 1 {
+    <p class="reminder">"This door's list takes {count} pages. Follow them in order."</p>
+  }
+  match door.opening() {
+    none => <p class="reminder">"Keep the door shut."</p>
+    some(1) => {}
+    some(beat) => <p class="reminder">"Keep the door shut until beat {beat}."</p>
+  }
+  if door.must_wait(shown.beat) {
+    <p class="reminder">
+      "After the first line, wait at the door on each beat that isn't listed, up to beat "
+      "{shown.beat}. Put nothing in, but stand as if with a lantern."
+    </p>
+  }
 }
 
 // Some lanterns of one paper, with its swatch, or else some spares.

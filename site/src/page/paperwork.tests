@@ -547,7 +547,7 @@ test "each line of any door is printed once, on a page that fits the paper and n
   set_time_limit(12m)
   tab = open_city(has_touch: true)
   for lengths in [[1, 108, 109, 261], [120, 216, 217, 261]] {
-    // Two doors share the first chain, so they wait, and with fewer spares they also open late.
+    // Two doors share the first chain, so they wait, and with fewer spares one also opens late.
     var routes = Routes()
     routes.add_chain(zigzag(21, 243))
     routes.set_street_door(at(22, 0), true)
@@ -579,4 +579,15 @@ test "each line of any door is printed once, on a page that fits the paper and n
 
     tab.click("Close")
   }
+
+  // One of those doors had every reminder, above a full page.
+  tab.press("l")
+  tab.click("Fewer spares")
+  expect door_page(tab, 4).size == 2 + 138
+  expect printed_notes(tab, 4)[..4] == [
+    "Your Picture, beat 277, fewer spares",
+    "This door's list takes 2 pages. Follow them in order.",
+    "Keep the door shut until beat 3.",
+    wait_until(277),
+  ]
 }
