@@ -591,3 +591,37 @@ test "each line of any door is printed once, on a page that fits the paper and n
     wait_until(277),
   ]
 }
+
+fn scroll_to_top(tab: BrowserTab, number: Int) {
+  tab.scroll_by(css(".pages"), 0.0, edges_of(tab, number).0)
+}
+
+// With fewer spares, these doors have one line each, so that several are in view at once.
+fn open_short_doors() -> BrowserTab {
+  tab = open_city(size: (390, 800))
+  choose(tab, "Chains", "Straight up")
+  choose(tab, "Picture", "Blank canvas")
+  tab.press("l")
+  tab.click("Fewer spares")
+  tab
+}
+
+test "the box keeps the door that was scrolled to, and not one that was gone to before" {
+  set_time_limit(5m)
+  tab = open_short_doors()
+  for is_reopened in [true, false] {
+    go_to_door(tab, 20)
+    if is_reopened {
+      for key in ["escape", "l"] { tab.press(key) }
+    }
+
+    scroll_to_top(tab, 14)
+    tab.click("Fewer spares")
+    expect edges_of(tab, 14).0.abs() <= 1.0
+    if is_reopened { tab.click("Fewer spares") }
+  }
+
+  go_to_door(tab, 72)
+  tab.click("Fewer spares")
+  expect is_in_view(tab, 72)
+}
