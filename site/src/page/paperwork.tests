@@ -625,3 +625,37 @@ test "the box keeps the door that was scrolled to, and not one that was gone to 
   tab.click("Fewer spares")
   expect is_in_view(tab, 72)
 }
+
+// How a door came to be the one that was being read.
+type Past = went_to | kept | closed_on
+
+test "after a scroll, the box keeps the top door, whichever was being read before" {
+  set_time_limit(12m)
+  tab = open_short_doors()
+  var spoilers = List<Text>()
+  for past in Past.all {
+    // The last doors can't reach the top, so there the pages are scrolled away and back again.
+    for (before, goal) in [(13, 14), (15, 14), (19, 14), (72, 72)] {
+      if past == :kept {
+        scroll_to_top(tab, before)
+        for _ in 0..2 { tab.click("Fewer spares") }
+      } else {
+        go_to_door(tab, before)
+      }
+
+      if past == :closed_on {
+        for key in ["escape", "l"] { tab.press(key) }
+      }
+
+      for door in [14, goal] { scroll_to_top(tab, door) }
+      frame = tab.bounding_box(css(".pages"))
+      top = tab.bounding_boxes(css(".door h3")).count(box => box.y + box.height / 2 < frame.y) + 1
+      was = edges_of(tab, top).0
+      tab.click("Fewer spares")
+      if (edges_of(tab, top).0 - was).abs() > 1.0 { spoilers.push("{past.name} {before}") }
+      tab.click("Fewer spares")
+    }
+  }
+
+  expect spoilers.join(", ") == ""
+}
