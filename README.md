@@ -115,7 +115,8 @@ until its first line.
   door that opens late says on its printed page when to open it.
 - The box is clear when the page loads, and then stays as you left it in that tab. It isn't saved,
   is no step for Undo, and doesn't change the festival. Ticking or clearing it keeps the sheet's
-  picture, and the door that you're reading.
+  picture, and the door that you're reading. That's the one at the top, or the one that you went to
+  if you haven't scrolled or closed the sheet since.
 
 ## How lanterns move
 

@@ -15,11 +15,35 @@ const heading_depth = 32.0
 pub var is_open = false
 var wants_fewer_spares = false
 
-// The door that was last gone to or kept in view. One of the last few may not reach the top.
-var marked_door: Int? = none
+// A door that was gone to or kept in view, and how far that scrolled the pages. One of the last few
+// may not reach the top.
+data Bookmark { door: Int, scroll_top: F64 }
+
+// This lasts until the person scrolls, or closes the sheet.
+var bookmark: Bookmark? = none
 
 pub fn open() { @is_open = true }
-fn close() { @is_open = false }
+fn close() { (@is_open, @bookmark) = (false, none) }
+
+fn scroll_top() -> F64? { document.query_selector(".pages")?.scroll_top }
+
+fn mark(door: Int) {
+  @bookmark = scroll_top().map(top => Bookmark { door, scroll_top: top })
+}
+
+// The pages report the sheet's own scrolling too, but that ends at the bookmark.
+fn hear_scroll() {
+  if @bookmark?.scroll_top != scroll_top() { @bookmark = none }
+}
+
+action go_to(door: Int) {
+  restart if running
+
+  Window.focus("door-{door}")
+  Window.scroll_to("door-{door}")
+  await next_draw()
+  mark(door)
+}
 
 fn download(shown: Sheet) {
   Files.download(File([shown.to_csv()], "{shown.caption()}.csv", type: "text/csv"))
@@ -31,7 +55,7 @@ action set_fewer_spares(is_wanted: Bool, door_count: Int) {
 
   pages = document.query_selector(".pages") else return
   reading = if pages.scroll_top > 0.0 { door_being_read(door_count) } else { none }
-  (@wants_fewer_spares, @marked_door) = (is_wanted, reading?.0)
+  @wants_fewer_spares = is_wanted
   (number, was) = reading else return
   await next_draw()
 
@@ -39,6 +63,7 @@ action set_fewer_spares(is_wanted: Bool, door_count: Int) {
   now = place_of(number) else return
   wanted = if is_past_heading(was) { min(was.y + was.height - now.height, 0.0) } else { was.y }
   pages.scroll_top += now.y - wanted
+  mark(number)
 }
 
 // A door's box, measured from the top of the pages' frame.
@@ -49,11 +74,11 @@ fn place_of(door: Int) -> Rect? {
 
 fn is_past_heading(door: Rect) -> Bool { door.y <= -heading_depth }
 
-// It's the marked door if that begins in view, or else the first that does or that reaches the
+// It's the bookmark's door if that begins in view, or else the first that does or that reaches the
 // middle.
 fn door_being_read(door_count: Int) -> (Int, Rect)? {
   height = (try page.rect(".pages")).height
-  if @marked_door is some(door)
+  if @bookmark?.door is some(door)
       and place_of(door) is some(box)
       and not is_past_heading(box)
       and box.y < height {
@@ -105,7 +130,13 @@ pub view LoadingSheet() {
           </button>
         </div>
       </div>
-      <div class="pages" role="region" aria-label="Summary and doors" tabindex="0">
+      <div
+        class="pages"
+        role="region"
+        aria-label="Summary and doors"
+        tabindex="0"
+        on.scroll={hear_scroll()}
+      >
         <Summary shown={shown}/>
         for door in shown.doors { <DoorPages door={door} shown={shown}/> }
       </div>
@@ -119,10 +150,9 @@ view DoorFinder(doors: [Door]) {
     if "{door.number}".starts_with(@typed.trim()) { (door.number, door.name) } else { none }
   })
 
-  fn go_to(number: Int) {
-    (@typed, @marked_door) = ("", number)
-    Window.focus("door-{number}")
-    Window.scroll_to("door-{number}")
+  fn pick(number: Int) {
+    @typed = ""
+    go_to(number)
   }
 
   <combobox.Combobox
@@ -134,7 +164,7 @@ view DoorFinder(doors: [Door]) {
     text={@typed}
     options={@matches}
     on.input={@typed = value}
-    on.pick={go_to(value.0)}
+    on.pick={pick(value.0)}
   >
     view row(door) { {door.1} }
   </combobox.Combobox>

@@ -621,9 +621,13 @@ test "the box keeps the door that was scrolled to, and not one that was gone to 
     if is_reopened { tab.click("Fewer spares") }
   }
 
-  go_to_door(tab, 72)
-  tab.click("Fewer spares")
-  expect is_in_view(tab, 72)
+  // The second time, the doors above it grow, and only the bookmark keeps it in view.
+  for _ in 0..2 {
+    go_to_door(tab, 72)
+    wait(1s)
+    tab.click("Fewer spares")
+    expect is_in_view(tab, 72)
+  }
 }
 
 // How a door came to be the one that was being read.
