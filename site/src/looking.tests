@@ -83,6 +83,16 @@ pub fn point_at(tab: BrowserTab, point: Vec2) {
   tab.point_at(css("canvas"), x, y)
 }
 
+pub fn touch(tab: BrowserTab, point: Vec2) {
+  (x, y) = pixel_of(outlook_of(tab), point)
+  tab.finger_down(css("canvas"), x, y)
+}
+
+pub fn slide(tab: BrowserTab, point: Vec2) {
+  (x, y) = pixel_of(outlook_of(tab), point)
+  tab.finger_move(css("canvas"), x, y)
+}
+
 pub fn click_on(tab: BrowserTab, window: WindowId) {
   point_at(tab, layout.center_of(window))
   tab.pointer_down()

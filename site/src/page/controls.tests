@@ -1,5 +1,11 @@
-import test_tabs { css, role, wait }
-import ../looking { open_city }
+import shading { vec2 }
+import test_tabs { BoundingBox, BrowserTab, css, role, wait }
+import ../layout { roof_door, street_door }
+import ../looking { choose, open_city, outlook_of, pixel_of, slide, touch }
+import ../rules/helpers { at }
+import ../rules/skyline { Column }
+import ../viewpoint { Viewpoint }
+import ./pointer { Tool }
 
 with test_tabs
 
@@ -35,4 +41,49 @@ test "the help opens and closes" {
   expect tab.has_text(css(".shortcuts"), "Loading sheet")
   tab.click("Close")
   expect tab.count(role(:dialog)) == 0
+}
+
+fn roof_door_of(column: Column) -> shading.Vec2 {
+  roof_door(at(column, skyline.height_of(column) - 1))
+}
+
+// Each column's windows and doors, on the screen.
+fn columns_in(outlook: Viewpoint) -> List<BoundingBox> {
+  List.filled_by(skyline.column_count, column => {
+    (left, top) = pixel_of(outlook, roof_door_of(column) - vec2(0.5, 0.55))
+    (right, bottom) = pixel_of(outlook, street_door(column) + vec2(0.5, 0.6))
+    BoundingBox { x: left, y: top, width: right - left, height: bottom - top }
+  })
+}
+
+// Whether the city and these parts of the page are all on the screen, with none over the city.
+fn is_city_clear_of(tab: BrowserTab, parts: Str) -> Bool {
+  screen = tab.bounding_box(css("canvas"))
+  (columns, boxes) = (columns_in(outlook_of(tab)), tab.bounding_boxes(css(parts)))
+  (columns + boxes).all(box => {
+    0.0 <= box.x <= screen.width - box.width and 0.0 <= box.y <= screen.height - box.height
+  }) and boxes.all(box => not columns.any(column => column.overlaps(box)))
+}
+
+const controls = ".toolbar, .hint, button, input"
+
+test "on a small phone, the whole city can be seen and drawn on" {
+  set_time_limit(12m)
+  size = each((844, 390), (915, 412), (667, 375), (320, 568))
+  tab = open_city(size: size, has_touch: true)
+  outlook = outlook_of(tab)
+  for tool in ["Watch", "Paint", "Route", "Fork", "Cut"] {
+    tab.tap(tool)
+    expect is_city_clear_of(tab, controls) and outlook_of(tab) == outlook
+  }
+
+  choose(tab, "Chains", "Remove them all")
+  wait(1s)
+  expect is_city_clear_of(tab, "h1, .announcement > *")
+  touch(tab, street_door(35))
+  slide(tab, roof_door_of(35))
+  tab.finger_up()
+  tab.tap("Loading sheet")
+  expect tab.texts(css(".door h3")) == ["Door 1, in column 36"]
+  expect tab.has_text(css(".summary"), "1,761 windows out of reach")
 }

@@ -5,7 +5,7 @@ import ../design/weaving
 import ../layout { center_of, street_door }
 import ../looking {
   choose, color_at, drag, draw, open_city, outlook_of, painting_of, paper_at, papers_in, pixel_of,
-  point_at, reload, saved_design,
+  point_at, reload, saved_design, slide, touch,
 }
 import ../rules/helpers { at, shafts }
 import ../rules/skyline { WindowId }
@@ -187,23 +187,13 @@ test "whichever key is pressed during a stroke, lifting the pointer adds just th
   expect spoilers == []
 }
 
-fn touch(tab: BrowserTab, window: WindowId) {
-  (x, y) = pixel_of(outlook_of(tab), center_of(window))
-  tab.finger_down(css("canvas"), x, y)
-}
-
-fn slide(tab: BrowserTab, window: WindowId) {
-  (x, y) = pixel_of(outlook_of(tab), center_of(window))
-  tab.finger_move(css("canvas"), x, y)
-}
-
 test "a jog of the mouse doesn't drag a finger's stroke" {
   set_time_limit(5m)
   tab = open_city(has_touch: true)
   (x, y) = pixel_of(outlook_of(tab), center_of(at(59, 9)))
   for label in ["Chains", "Straight up", "Cut"] { tab.click(label) }
   tab.point_at(css("canvas"), x, y)
-  touch(tab, at(9, 4))
+  touch(tab, center_of(at(9, 4)))
   tab.point_at(css("canvas"), x + 1, y)
   tab.finger_up()
   var cut = weaving.straight()
@@ -215,8 +205,8 @@ test "a jog of the mouse doesn't drag a finger's stroke" {
   choose(tab, "Picture", "Blank canvas")
   tab.type("Brush size", "1")
   tab.point_at(css("canvas"), x, y)
-  touch(tab, at(9, 4))
-  slide(tab, at(11, 4))
+  touch(tab, center_of(at(9, 4)))
+  slide(tab, center_of(at(11, 4)))
   tab.point_at(css("canvas"), x + 1, y)
   tab.finger_up()
   expect saved_design(tab).painting == painting_of(:gold, [at(9, 4), at(10, 4), at(11, 4)])
@@ -225,7 +215,7 @@ test "a jog of the mouse doesn't drag a finger's stroke" {
 type Hand = finger | mouse | keys
 
 fn Hand.begin(self, tab: BrowserTab, window: WindowId) {
-  if self == :finger { return touch(tab, window) }
+  if self == :finger { return touch(tab, center_of(window)) }
   point_at(tab, center_of(window))
   if self == :mouse { tab.pointer_down() } else { tab.press_in(css("canvas"), "space") }
 }
@@ -234,7 +224,7 @@ fn Hand.begin(self, tab: BrowserTab, window: WindowId) {
 fn Hand.end(self, tab: BrowserTab, window: WindowId) {
   match self {
     :finger => {
-      slide(tab, window)
+      slide(tab, center_of(window))
       tab.finger_up()
     }
     :mouse => {
