@@ -87,3 +87,39 @@ test "on a small phone, the whole city can be seen and drawn on" {
   expect tab.texts(css(".door h3")) == ["Door 1, in column 36"]
   expect tab.has_text(css(".summary"), "1,761 windows out of reach")
 }
+
+test "on any screen, no tool's controls or hints cover the city or move it" {
+  set_time_limit(12m)
+  tab = open_city(has_touch: each(true, false))
+  tab.click("Pause or play")
+  sideways = [(667, 375), (667, 481), (740, 601), (844, 481), (1024, 375), (1024, 601), (1366, 721)]
+  upright = [(320, 568), (320, 721), (360, 601), (568, 568), (641, 721), (768, 1024)]
+
+  var spoilers = Set<Text>()
+  for (width, height) in sideways[..] + upright {
+    tab.resize(width, height)
+    outlook = outlook_of(tab)
+
+    // The keys have a hint of their own, which shows while the city has the focus.
+    for focused in ["Chimes", css("canvas")] {
+      for tool in Tool.all {
+        tab.press_in(focused, tool.name.first_bytes(1))
+        if not is_city_clear_of(tab, controls) or outlook_of(tab) != outlook {
+          spoilers.add("{width} by {height}")
+        }
+      }
+    }
+  }
+
+  expect spoilers == Set()
+}
+
+test "a screen with room to spare keeps the city in the middle, with its sky and its river" {
+  set_time_limit(5m)
+  tab = open_city(has_touch: each(true, false))
+  for (width, height, scale) in [(390, 800, 390.0 / 82), (1280, 800, 800.0 / 55)] {
+    tab.resize(width, height)
+    (x, y) = pixel_of(outlook_of(tab), vec2(10, 0))
+    expect (x - F64(width) / 2 - 10 * scale).abs() < 0.01 and (y - 400 - 14.5 * scale).abs() < 0.01
+  }
+}
