@@ -42,6 +42,15 @@ Your design changes only by the choices that you make and the strokes that you d
 - **A stroke follows only the finger, pen or mouse that began it,** or the keys if they did. A second
   press on the city, as by another finger, drops a pointer's stroke and moves the view.
 
+## Small screens
+
+- **Until you zoom in, the controls and the hints cover no window and no door,** and every control is
+  on the screen. That holds from 667 by 375 sideways, and from 320 by 568 upright.
+- The city moves up to clear them, and shrinks only if it has to. On a short screen it's enlarged,
+  at the cost of the sky and the river. Room is kept for every tool, so it doesn't shift when you
+  point at it or change tools.
+- On a short or narrow screen, the hint for the keys takes the place of Paint's while it shows.
+
 ## Your paintings
 
 The Picture menu keeps two paintings, above the gallery's pictures. Each is listed only if there is

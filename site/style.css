@@ -8,13 +8,14 @@
   --mist: #c3bede;
   --glass: rgb(12 11 28 / 0.85);
   --edge: rgb(255 255 255 / 0.13);
+  --shade: 0.35rem;
 }
 
 html, body { height: 100%; margin: 0; overflow: hidden; background: #0c0b1c; }
 canvas { position: fixed; inset: 0; width: 100%; height: 100%; touch-action: none; }
 canvas:not(.watch) { cursor: crosshair; }
 canvas:focus-visible { outline: 2px solid var(--gold); outline-offset: -2px; }
-main:not(:has(canvas:focus-visible)) .for-keys { display: none; }
+main:not(:has(canvas:focus-visible)) .for-keys { visibility: hidden; }
 
 /* Words float over the scene, and let the pointer through to it. */
 h1, .announcement, .controls, .no-gpu {
@@ -43,13 +44,11 @@ h1 { top: 1.25rem; left: 1.5rem; max-width: 40vw; font: italic 1.15rem/1.3 var(-
 .announcement.now h2 { color: var(--gold); text-shadow: 0 0 18px #ff9a30; }
 .unreachable { color: #ff8fbd; }
 
-.controls {
-  inset: auto 0.5rem 0.6rem;
-  display: grid;
-  gap: 0.4rem;
-  justify-items: center;
-  text-align: center;
-}
+/* The city is fitted above this box, which has room for any tool's tray and its hint's shadow. */
+.controls { inset: auto 0.5rem 0.6rem; padding-top: var(--shade); text-align: center; }
+.controls, .tray { display: grid; gap: 0.4rem; justify-items: center; }
+.tray { grid-area: 1 / 1; align-self: end; align-items: end; }
+.tray.put-away { visibility: hidden; }
 
 /* Words that may lie over something bright bring their own darkness. */
 .zoomed h1 { opacity: 0; }
@@ -57,7 +56,7 @@ h1 { top: 1.25rem; left: 1.5rem; max-width: 40vw; font: italic 1.15rem/1.3 var(-
 .zoomed .announcement, .hint {
   border-radius: 2px;
   background: var(--glass);
-  box-shadow: 0 0 0 0.35rem var(--glass);
+  box-shadow: 0 0 0 var(--shade) var(--glass);
 }
 
 .toolbar {
@@ -167,4 +166,34 @@ h1 { top: 1.25rem; left: 1.5rem; max-width: 40vw; font: italic 1.15rem/1.3 var(-
   h1 { left: 1rem; font-size: 0.95rem; }
   .announcement { right: 1rem; }
   .announcement h2 { font-size: 1.3rem; }
+}
+
+/* With no room above the paintbox for two hints, the one for the keys takes the other's place. */
+@media (max-height: 720px), (max-width: 640px) and (pointer: coarse) {
+  .tray:has(.toolbar) .hint { grid-area: 1 / 1; }
+  main:has(canvas:focus-visible) .tray:has(.toolbar) .hint:not(.for-keys) { visibility: hidden; }
+}
+
+/* On the smallest screens, everything makes way for the city. */
+@media (max-width: 359px), (max-height: 480px),
+    (max-height: 600px) and ((max-width: 1023px) or (pointer: coarse)) {
+  :root { --shade: 0.125rem; }
+  h1 { top: 0.25rem; left: 0.5rem; font-size: 0.8rem; }
+  .hint, .announcement { font-size: 0.75rem; line-height: 1.15; }
+  .announcement { top: 0.25rem; right: 0.5rem; gap: 0.125rem; }
+  .announcement h2 { font-size: 1.1rem; }
+  .announcement progress { width: 9rem; }
+  .controls { bottom: 0.25rem; }
+  .controls, .tray { gap: 0.25rem; }
+  .controls .wide-only, .widest-only { display: none; }
+  .toolbar { padding: 0.1rem; }
+  .tray .toolbar { padding: 0.25rem; }
+  [role="menuitem"] { min-height: 2.5rem; }
+  .swatch { width: 1.5rem; height: 1.5rem; margin-inline: 0; }
+
+  /* Sideways, the paintbox goes beside its hint, and the long menu takes two columns. */
+  @media (min-width: 560px) {
+    .tray:has(.toolbar) { grid-template-columns: auto max-content; align-items: center; }
+    [role="menu"]:has(> :nth-child(7)) { grid: repeat(6, auto) / auto-flow auto; }
+  }
 }

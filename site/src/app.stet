@@ -43,7 +43,7 @@ task play {
     studio.advance(min((now - last_frame) / 1000.0, longest_frame_seconds))
     last_frame = now
     graphics.resize_to_display(canvas)
-    pointer.resize(canvas.client_width, canvas.client_height)
+    pointer.resize(canvas.client_width, canvas.client_height, controls.top())
     scene.draw(
       canvas,
       pointer.outlook.camera(),

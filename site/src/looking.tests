@@ -40,7 +40,11 @@ pub fn reload(tab: BrowserTab) {
 // How a tab shows the city, until it's zoomed.
 pub fn outlook_of(tab: BrowserTab) -> Viewpoint {
   canvas = tab.bounding_box(css("canvas"))
-  Viewpoint(canvas.width.to_int_clamped(0, 9999), canvas.height.to_int_clamped(0, 9999))
+  Viewpoint(
+    canvas.width.to_int_clamped(0, 9999),
+    canvas.height.to_int_clamped(0, 9999),
+    controls_top: tab.bounding_box(css(".controls")).y,
+  )
 }
 
 pub fn pixel_of(outlook: Viewpoint, point: Vec2) -> (F64, F64) {

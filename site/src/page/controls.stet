@@ -1,5 +1,6 @@
 // The toolbar.
 import icons { Icon }
+import page
 import ./chimes
 import ./choices
 import ./commands { Command }
@@ -7,12 +8,20 @@ import ./notices
 import ./pointer { Tool }
 import ./studio
 
+// How far down the window the controls begin.
+pub fn top() -> F64? { page.rect(".controls")?.y }
+
 pub view Controls() {
   live is_paused = studio.running.pace == :paused
 
   <footer class="controls">
-    <notices.Hint/>
-    if pointer.tool == :paint { <choices.Paintbox/> }
+    // The trays that are put away still take up room, so a change of tool doesn't move the city.
+    for tool in Tool.all {
+      <div class="tray" class.put-away={tool != pointer.tool}>
+        <notices.Hint tool={tool}/>
+        if tool == :paint { <choices.Paintbox/> }
+      </div>
+    }
     <div class="toolbar">
       <div role="group" aria-label="Tools">
         <ToolButton command={:watch} tool={:watch}><Icon name={icons.eye}/></ToolButton>

@@ -1,7 +1,7 @@
-import shading { vec2 }
+import shading { Vec2, vec2 }
 import test_tabs { BoundingBox, BrowserTab, css, role, wait }
 import ../layout { roof_door, street_door }
-import ../looking { choose, open_city, outlook_of, pixel_of, slide, touch }
+import ../looking { choose, open_city, outlook_of, pixel_of, point_at, slide, touch }
 import ../rules/helpers { at }
 import ../rules/skyline { Column }
 import ../viewpoint { Viewpoint }
@@ -43,9 +43,7 @@ test "the help opens and closes" {
   expect tab.count(role(:dialog)) == 0
 }
 
-fn roof_door_of(column: Column) -> shading.Vec2 {
-  roof_door(at(column, skyline.height_of(column) - 1))
-}
+fn roof_door_of(column: Column) -> Vec2 { roof_door(at(column, skyline.height_of(column) - 1)) }
 
 // Each column's windows and doors, on the screen.
 fn columns_in(outlook: Viewpoint) -> List<BoundingBox> {
@@ -74,8 +72,15 @@ test "on a small phone, the whole city can be seen and drawn on" {
   outlook = outlook_of(tab)
   for tool in ["Watch", "Paint", "Route", "Fork", "Cut"] {
     tab.tap(tool)
+    point_at(tab, layout.center_of(at(35, 10)))
     expect is_city_clear_of(tab, controls) and outlook_of(tab) == outlook
   }
+
+  tab.tap("Picture")
+  menu = tab.bounding_box(role(:menu))
+  expect tab.bounding_boxes(role(:menuitem)).all(item => item.overlaps(menu))
+  expect 0.0 <= menu.y and menu.y + menu.height <= tab.bounding_box("Picture").y
+  tab.press("escape")
 
   choose(tab, "Chains", "Remove them all")
   wait(1s)

@@ -4,7 +4,7 @@ import widgets/shortcuts
 import ../journey
 import ./commands
 import ./keyboard
-import ./pointer
+import ./pointer { Tool }
 import ./studio
 
 pub view Announcement() {
@@ -26,17 +26,19 @@ pub view Announcement() {
   </section>
 }
 
-pub view Hint() {
+pub view Hint(tool: Tool) {
+  live is_watching = tool == :watch and pointer.tool == :watch
+
   <p class="hint for-keys">{keyboard.hint}</p>
   <p class="hint">
-    if pointer.tool == :watch and pointer.window is some(window) {
+    if @is_watching and pointer.window is some(window) {
       {journey.describe(studio.running.show, window)}
-    } else if pointer.tool == :watch
+    } else if @is_watching
         and pointer.doorway is some(column)
         and studio.running.design.routes.offices[column].has_street_door {
       {studio.running.design.routes.door_name(column)}
     } else {
-      {pointer.tool.hint}
+      {tool.hint}
     }
   </p>
 }

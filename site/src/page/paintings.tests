@@ -5,8 +5,8 @@ import ../design/design { Design }
 import ../design/gallery { Subject }
 import ../design/weaving
 import ../looking {
-  choose, drag, draw, items_of, open_city, paint_gold_line, paint_line, papers_in, reload, sample_windows,
-  saved_design,
+  choose, drag, draw, items_of, open_city, paint_gold_line, paint_line, papers_in, reload,
+  sample_windows, saved_design,
 }
 import ../rules/color { Color }
 import ../rules/helpers { all_in, at, motley, shafts }

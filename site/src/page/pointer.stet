@@ -146,7 +146,9 @@ pub fn leave_keys() {
   @is_keyed = false
 }
 
-pub fn resize(width: Int, height: Int) { @outlook.resize(width, height) }
+pub fn resize(width: Int, height: Int, controls_top: F64?) {
+  @outlook.resize(width, height, controls_top)
+}
 
 pub fn zoom_by(scale: F32) {
   @outlook.zoom_by(scale)
