@@ -15,21 +15,12 @@ next of eight is on its way.
 - **By keyboard,** Tab to the city. The arrows move, Home, End, Page Up and Page Down go diagonally,
   Space begins and ends a stroke, and Escape drops it.
 
-Your design is kept in the browser, and is the same in every tab. Changes can be undone, until you
-reload or change the design in another tab. Press `?` for the keys.
+Your design is kept in the browser, and is the same in every tab. The last 100 changes can be
+undone, until you reload or change the design in another tab. Press `?` for the keys.
 
     stet run      # serves it, for a browser that has WebGPU
     stet prove    # proves the rules
     stet test     # runs the tests, which need Chromium
-
-## An open question
-
-**How long may Fewer spares spend looking for spares to leave out?** Where routes merge or fork, it
-has to play the show to see whether a spare is needed, and the page stands still meanwhile. So it
-stops looking after 20,000 beats of trials, and keeps the spares that it hasn't ruled out. The sheet
-is still right. The opening design takes about 0.2 seconds, a storm up to 2 or 3, and the slowest
-that's known, with 40 forks added at random, about 7. Some designs with five added forks reach the
-limit, and one of them kept 173 spares that a longer search would have left out.
 
 ## Clicks and strokes
 
@@ -116,8 +107,14 @@ until its first line.
   get in, on their beats, and each ends in its window or has flown. So some early spares may stay,
   since they take turns at a merge, set a fork's turn or fill a line that others wait in.
 - If you can do without all the early spares, they all go. Otherwise it looks until no door could
-  open any later, alone or with all the doors whose routes meet its own, or until it reaches the
-  limit above. It doesn't try every combination of doors.
+  open any later, alone or with all the doors whose routes meet its own, or until it reaches its
+  limit. It doesn't try every combination of doors.
+- **The search is limited to 20,000 beats of trials.** Where routes merge or fork, it has to play the
+  show to see whether a spare is needed, and the page stands still meanwhile. The opening design
+  takes about 0.2 seconds, and a storm up to 2 or 3. The slowest that's known takes about 11 in
+  Chromium, and is Straight up with every window forked up and to the right. As few as three added
+  forks can reach the limit. The spares that haven't been ruled out then stay, and the sheet is still
+  right.
 - If a door has no lantern of the picture, all its spares are early. If they all go, it stays shut.
 - The counts are of the lanterns listed, and the summary adds how many spares are left out. The
   file's name and each printed door's caption read like "The Koi, beat 137, fewer spares". A
@@ -215,7 +212,7 @@ These hold for any picture and any routes, even if they're redrawn in the middle
   only tested.
 - A door's lines cover each of its lanterns exactly once, and no two in a row could be joined.
   They're shared out in order among as few pages as will hold them, with none lost or repeated. That
-  a page fits the paper and names its door is only tested.
+  those pages are printed, fit the paper and name their door is only tested.
 - **The forks always settle.** Planning a show, listing its lanterns for the sheet, running the clock
   and tracing a journey always end, and never panic.
 
@@ -243,7 +240,9 @@ These hold for any picture and any routes, even if they're redrawn in the middle
 - Pairs leave no gaps.
 - The ready-made chains reach every window by the announced beat. That's tried on a few weaves.
 - The tools, by pointer and by keyboard, and that the page hands the festival the design that you
-  drew.
+  drew. That covers double-clicks, and which pointer a stroke follows, with a mouse and with emulated
+  fingers.
+- That the controls leave the city clear, which is tried on fifteen sizes of screen.
 - That the menus and the brush ask for the right change to the paintings, that new chains leave them
   alone, and which paintings count as all midnight.
 - The loading sheet's totals, its count of windows out of reach, its words and its file, and that
@@ -277,6 +276,7 @@ It's in site/src.
 | spares.stet | The search for early spares to leave out |
 | staging.stet | Plays a sheet with doors that open late, with the claims that it forms the picture |
 | scene/ | The shaders, starting from scene.stet |
+| viewpoint.stet | Fits the city to the screen, and zooms it |
 | page/ | The tools, the keys, the controls and the words. paperwork.stet shows the loading sheet |
 
 The controls use Stet's look, icons, menus, dialog, combobox, tooltips, shortcuts, undo and gestures.
