@@ -51,6 +51,8 @@ test "whatever a click closes, the other half of a double-click does nothing" {
     click_on(tab, at(2, 4))
   }
 
+  // Up close, there are windows under all that opens.
+  for _ in 0..3 { tab.press("i") }
   var closers: List<(Text, Text)> = [("How it works", "Close"), ("Loading sheet", "Close")]
   for menu in ["Picture", "Chains"] {
     for item in items_of(tab, menu) { closers.push((menu, item)) }
@@ -103,6 +105,17 @@ test "a double-click outside a dialog only closes it" {
   tab.pointer_up()
   Hand.mouse.click_at(tab, x, y)
   expect tab.count(css("dialog")) == 0 and saved_design(tab) == Design()
+}
+
+test "a dialog that's opened by a key after a double-click still takes clicks" {
+  set_time_limit(5m)
+  tab = open_city()
+  tab.click("Picture")
+  tab.double_click("The Owl")
+  wait(1s)
+  tab.press("l")
+  tab.click("Close")
+  expect tab.count(css("dialog")) == 0
 }
 
 test "a press that's later or farther off than a double-click is a stroke" {
