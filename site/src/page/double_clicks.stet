@@ -39,6 +39,8 @@ pub fn hear_press(press: PointerEvent) {
 
 // The second half's click is stopped on its way down to a control. A key's click has no count.
 pub fn guard_controls() {
+  // Every press starts afresh, even one in a dialog, which never reaches `hear_press`.
+  document.on_pointerdown(_ => @is_in_second_half = false, capture: true)
   document.on_click(
     click => if @is_in_second_half and click.detail > 0 { click.stop_propagation() },
     capture: true,
