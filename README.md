@@ -26,10 +26,10 @@ undone, until you reload or change the design in another tab. Press `?` for the 
 
 Your design changes only by the choices that you make and the strokes that you draw.
 
-- **A double-click in a menu chooses once, and draws nothing.** The rule is that when a click closes
-  a menu or a dialog, a press in the same place within half a second does nothing. The same place is
-  within 8 pixels for a mouse, or 32 for a finger or a pen. Any other press on the city begins a
-  stroke, however soon it comes.
+- **A double-click in a menu chooses once, and draws nothing.** After a click that chooses from a
+  menu or closes a dialog, a press in the same place within half a second does nothing. The same
+  place is within 8 pixels for a mouse, or 32 for a finger or a pen.
+- A click outside an open menu only closes it. The next press is a stroke, however soon it comes.
 - **A stroke follows only the finger, pen or mouse that began it,** or the keys if they did. A second
   press on the city, as by another finger, drops a pointer's stroke and moves the view.
 
@@ -57,7 +57,8 @@ one.
 - A stroke is drawn on the design that it ends on. So if the gallery comes on show in the middle of
   a brush stroke, that stroke starts a new Your Picture.
 - A painting whose windows are all midnight never becomes the earlier one. It's dropped instead.
-- **Two is the limit, so starting a third drops the earlier one, and only Undo brings that back.**
+- **Two is the limit, so starting a third drops the earlier one, and only Undo brings that back,**
+  for as long as the change is among the last 100.
 - Each of these changes is one step for Undo and Redo, which put back both paintings, and whether
   the gallery was on show. Going from one gallery picture to another is no step.
 - Both paintings, and whether the gallery is on show, outlast a reload and are the same in every
@@ -114,7 +115,8 @@ until its first line.
   takes about 0.2 seconds, and a storm up to 2 or 3. The slowest that's known takes about 11 in
   Chromium, and is Straight up with every window forked up and to the right. As few as three added
   forks can reach the limit. The spares that haven't been ruled out then stay, and the sheet is still
-  right.
+  right, but it doesn't say that its search was cut short. Nothing shows that the page is working,
+  and while the box is ticked, the search runs again whenever the sheet is opened.
 - If a door has no lantern of the picture, all its spares are early. If they all go, it stays shut.
 - The counts are of the lanterns listed, and the summary adds how many spares are left out. The
   file's name and each printed door's caption read like "The Koi, beat 137, fewer spares". A
@@ -147,12 +149,14 @@ until its first line.
 - A lantern waits if it's someone else's turn or its route stops, and so does the line behind it.
 - A window is reachable if, on the announced beat, it holds a lantern that came in after the
   announcement. That beat is 16 after new lanterns last gained ground, and at most 600 away. It
-  waits no longer, so a very slow route may be outlined though it isn't broken.
+  waits no longer, so a very slow route may be outlined though it isn't broken. A few merges in a
+  row are enough for that, even if the evening's first show reached every window.
 - A fork has two branches, so forking it again replaces one. Routing through it leaves one way.
 - A change of design makes a new announcement. Lanterns that are indoors carry on as they are, and
   the lines on the river are replaced. A reload starts the evening again. The page stands still
   while a show is planned, so a huge design may stall it. The slowest that's known, a route of 936
-  windows that are each forked backward, takes about 8 seconds in native code.
+  windows that are each forked backward, takes about 8 seconds in native code, though a review that
+  tried such routes saw under a second.
 
 ## What's proved
 
@@ -253,14 +257,15 @@ These hold for any picture and any routes, even if they're redrawn in the middle
 - That the printout has the summary and every line, and none of the controls, and which doors' pages
   say to wait or to stay shut. Pages are measured against Letter and A4, with margins of half an inch.
 - The clock's pace, undo and saving, and that one tab doesn't erase another's work. If two tabs save
-  within a few milliseconds, or one saves while the other is waking and planning a show that it had
-  missed, one change may be lost.
+  at nearly the same time, or one saves while the other is waking and planning a show that it had
+  missed, one change may be lost. That was seen with 20 milliseconds between them, and not with 100.
 - What's drawn. Tests read pixels from the lanterns indoors, afloat and aloft, and from the rooms,
   street doors, reflection, outlines, route marks and traced journey. They read the page's words too.
 
 The walls, the crowd and the clouds have only been looked at. The chimes' notes are tested, but
 nobody has listened to them. The Print button, and the printout's page breaks and colors, were
-checked by hand in Chromium, with PDFs of up to 183 pages.
+checked by hand in Chromium, with PDFs of up to 183 pages. Other browsers, a real GPU and a real
+touch screen haven't been tried.
 
 ## The code
 
