@@ -3,8 +3,9 @@ import test_tabs { open_tab, wait }
 import ./design/gallery { Subject }
 import ./design/weaving
 import ./layout
-import ./looking { brightness_at, color_at, draw, open_city, paper_at, papers_in, sample_windows }
 import ./rules/helpers { at }
+import ./testing/looking { brightness_at, color_at, draw, paper_at, papers_in, sample_windows }
+import ./testing/visiting { open_city }
 
 with test_tabs
 

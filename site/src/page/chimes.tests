@@ -1,6 +1,6 @@
 import test_tabs { wait }
-import ../looking { open_city }
 import ../rules/helpers { all_in, shafts }
+import ../testing/visiting { open_city }
 
 test "the bell climbs through the last beats, and ends on a chord" {
   var show = Show(shafts([0]), all_in(:red)), tune = List<F64>()

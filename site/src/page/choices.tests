@@ -2,10 +2,11 @@ import shading { vec2 }
 import test_tabs { css, open_tab, wait }
 import ../design/weaving
 import ../layout
-import ../looking {
-  choose, click_on, open_city, outlook_of, painting_of, point_at, reload, saved_design,
-}
-import ../rules/helpers { at }
+import ../rules/helpers { at, painting_of }
+import ../testing/hands { click_on, point_at }
+import ../testing/looking { viewpoint_of }
+import ../testing/storing { saved_design }
+import ../testing/visiting { choose, open_city, reload }
 
 with test_tabs
 
@@ -80,7 +81,8 @@ test "a double-click in a menu cuts nothing, but later clicks and clicks elsewhe
   expect tab.texts(css("h2")) == ["The Owl"] and saved_design(tab).routes == weaving.straight()
 
   wait(2s)
-  spot = outlook_of(tab).point_under(vec2(F32(owl.x + owl.width / 2), F32(owl.y + owl.height / 2)))
+  spot =
+    viewpoint_of(tab).point_under(vec2(F32(owl.x + owl.width / 2), F32(owl.y + owl.height / 2)))
   point_at(tab, spot)
   tab.pointer_down()
   tab.pointer_up()

@@ -1,9 +1,11 @@
 import shading { Vec2, vec2 }
 import test_tabs { BoundingBox, BrowserTab, css, role, wait }
 import ../layout { roof_door, street_door }
-import ../looking { choose, open_city, outlook_of, pixel_of, point_at, slide, touch }
 import ../rules/helpers { at }
 import ../rules/skyline { Column }
+import ../testing/hands { point_at, slide, touch }
+import ../testing/looking { pixel_of, viewpoint_of }
+import ../testing/visiting { choose, open_city }
 import ../viewpoint { Viewpoint }
 import ./pointer { Tool }
 
@@ -46,10 +48,10 @@ test "the help opens and closes" {
 fn roof_door_of(column: Column) -> Vec2 { roof_door(at(column, skyline.height_of(column) - 1)) }
 
 // Each column's windows and doors, on the screen.
-fn columns_in(outlook: Viewpoint) -> List<BoundingBox> {
+fn columns_in(fitted: Viewpoint) -> List<BoundingBox> {
   List.filled_by(skyline.column_count, column => {
-    (left, top) = pixel_of(outlook, roof_door_of(column) - vec2(0.5, 0.55))
-    (right, bottom) = pixel_of(outlook, street_door(column) + vec2(0.5, 0.6))
+    (left, top) = pixel_of(fitted, roof_door_of(column) - vec2(0.5, 0.55))
+    (right, bottom) = pixel_of(fitted, street_door(column) + vec2(0.5, 0.6))
     BoundingBox { x: left, y: top, width: right - left, height: bottom - top }
   })
 }
@@ -57,7 +59,7 @@ fn columns_in(outlook: Viewpoint) -> List<BoundingBox> {
 // Whether the city and these parts of the page are all on the screen, with none over the city.
 fn is_city_clear_of(tab: BrowserTab, parts: Str) -> Bool {
   screen = tab.bounding_box(css("canvas"))
-  (columns, boxes) = (columns_in(outlook_of(tab)), tab.bounding_boxes(css(parts)))
+  (columns, boxes) = (columns_in(viewpoint_of(tab)), tab.bounding_boxes(css(parts)))
   (columns + boxes).all(box => {
     0.0 <= box.x <= screen.width - box.width and 0.0 <= box.y <= screen.height - box.height
   }) and boxes.all(box => not columns.any(column => column.overlaps(box)))
@@ -69,11 +71,11 @@ test "on a small phone, the whole city can be seen and drawn on" {
   set_time_limit(12m)
   size = each((844, 390), (915, 412), (667, 375), (320, 568))
   tab = open_city(size: size, has_touch: true)
-  outlook = outlook_of(tab)
+  fitted = viewpoint_of(tab)
   for tool in ["Watch", "Paint", "Route", "Fork", "Cut"] {
     tab.tap(tool)
     point_at(tab, layout.center_of(at(35, 10)))
-    expect is_city_clear_of(tab, controls) and outlook_of(tab) == outlook
+    expect is_city_clear_of(tab, controls) and viewpoint_of(tab) == fitted
   }
 
   tab.tap("Picture")
@@ -103,13 +105,13 @@ test "on any screen, no tool's controls or hints cover the city or move it" {
   var spoilers = Set<Text>()
   for (width, height) in sideways[..] + upright {
     tab.resize(width, height)
-    outlook = outlook_of(tab)
+    fitted = viewpoint_of(tab)
 
     // The keys have a hint of their own, which shows while the city has the focus.
     for focused in ["Chimes", css("canvas")] {
       for tool in Tool.all {
         tab.press_in(focused, tool.name.first_bytes(1))
-        if not is_city_clear_of(tab, controls) or outlook_of(tab) != outlook {
+        if not is_city_clear_of(tab, controls) or viewpoint_of(tab) != fitted {
           spoilers.add("{width} by {height}")
         }
       }
@@ -124,7 +126,7 @@ test "a screen with room to spare keeps the city in the middle, with its sky and
   tab = open_city(has_touch: each(true, false))
   for (width, height, scale) in [(390, 800, 390.0 / 82), (1280, 800, 800.0 / 55)] {
     tab.resize(width, height)
-    (x, y) = pixel_of(outlook_of(tab), vec2(10, 0))
+    (x, y) = pixel_of(viewpoint_of(tab), vec2(10, 0))
     expect (x - F64(width) / 2 - 10 * scale).abs() < 0.01 and (y - 400 - 14.5 * scale).abs() < 0.01
   }
 }

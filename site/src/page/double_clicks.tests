@@ -2,8 +2,11 @@
 import test_tabs { BrowserTab, css, role, wait }
 import ../design/design { Design }
 import ../layout
-import ../looking { choose, click_on, items_of, open_city, outlook_of, pixel_of, saved_design }
 import ../rules/helpers { at }
+import ../testing/hands { click_on }
+import ../testing/looking { pixel_of, viewpoint_of }
+import ../testing/storing { saved_design }
+import ../testing/visiting { choose, items_of, open_city }
 
 with test_tabs
 
@@ -99,7 +102,7 @@ test "a double-click outside a dialog only closes it" {
   tab = open_city()
   for label in ["Cut", "How it works"] { tab.click(label) }
   help = tab.bounding_box(css("dialog"))
-  (x, y) = pixel_of(outlook_of(tab), layout.center_of(at(2, 4)))
+  (x, y) = pixel_of(viewpoint_of(tab), layout.center_of(at(2, 4)))
   tab.point_at(css("dialog"), x - help.x, y - help.y)
   tab.pointer_down()
   tab.pointer_up()

@@ -1,8 +1,11 @@
 import test_tabs { css, wait }
 import ../design/weaving
 import ../layout { Spot, center_of }
-import ../looking { draw, open_city, point_at, saved_design }
 import ../rules/helpers { at }
+import ../testing/hands { point_at }
+import ../testing/looking { draw }
+import ../testing/storing { saved_design }
+import ../testing/visiting { open_city }
 import ./pointer { Tool }
 
 with test_tabs

@@ -4,15 +4,15 @@ import test_tabs { BrowserTab, becomes_true, css, role, wait }
 import ../design/design { Design }
 import ../design/gallery { Subject }
 import ../design/weaving
-import ../looking {
-  choose, drag, draw, items_of, open_city, paint_gold_line, paint_line, papers_in, reload,
-  sample_windows, saved_design,
-}
 import ../rules/color { Color }
 import ../rules/helpers { all_in, at, motley, shafts }
 import ../rules/loading { Picture }
 import ../rules/routes { Routes }
 import ../rules/skyline { WindowId }
+import ../testing/hands { drag, paint_gold_line, paint_line }
+import ../testing/looking { draw, papers_in, sample_windows }
+import ../testing/storing { saved_design }
+import ../testing/visiting { choose, items_of, open_city, reload }
 import ./pointer { Tool }
 
 with test_tabs

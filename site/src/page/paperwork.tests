@@ -4,10 +4,13 @@ import test_tabs { BrowserTab, TestFile, becomes_true, css, role, wait }
 import ../design/design { Design }
 import ../design/weaving
 import ../layout { center_of, street_door }
-import ../looking { choose, drag, open_city, point_at, sample_windows, saved_design }
 import ../rules/helpers { at, motley }
 import ../rules/routes { Routes }
 import ../rules/skyline { WindowId }
+import ../testing/hands { drag, point_at }
+import ../testing/looking { sample_windows }
+import ../testing/storing { saved_design }
+import ../testing/visiting { choose, open_city }
 
 with test_tabs
 

@@ -3,12 +3,12 @@ import shading { vec2 }
 import test_tabs { BrowserTab, becomes_true, css, wait }
 import ../design/weaving
 import ../layout { center_of, street_door }
-import ../looking {
-  choose, color_at, drag, draw, open_city, outlook_of, painting_of, paper_at, papers_in, pixel_of,
-  point_at, reload, saved_design, slide, touch,
-}
-import ../rules/helpers { at, shafts }
+import ../rules/helpers { at, painting_of, shafts }
 import ../rules/skyline { WindowId }
+import ../testing/hands { drag, point_at, slide, touch }
+import ../testing/looking { color_at, draw, paper_at, papers_in, pixel_of, viewpoint_of }
+import ../testing/storing { saved_design }
+import ../testing/visiting { choose, open_city, reload }
 import ./commands { Command }
 
 with test_tabs
@@ -190,7 +190,7 @@ test "whichever key is pressed during a stroke, lifting the pointer adds just th
 test "a jog of the mouse doesn't drag a finger's stroke" {
   set_time_limit(5m)
   tab = open_city(has_touch: true)
-  (x, y) = pixel_of(outlook_of(tab), center_of(at(59, 9)))
+  (x, y) = pixel_of(viewpoint_of(tab), center_of(at(59, 9)))
   for label in ["Chains", "Straight up", "Cut"] { tab.click(label) }
   tab.point_at(css("canvas"), x, y)
   touch(tab, center_of(at(9, 4)))

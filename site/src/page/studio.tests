@@ -1,8 +1,11 @@
 import json
 import test_tabs { BrowserTab, becomes_true, css, wait }
 import ../design/weaving
-import ../looking { drag, draw, open_city, papers_in, sample_windows, saved_design }
 import ../rules/helpers { all_in, at, motley, shafts }
+import ../testing/hands { drag }
+import ../testing/looking { draw, papers_in, sample_windows }
+import ../testing/storing { saved_design }
+import ../testing/visiting { open_city }
 
 with test_tabs
 

@@ -51,6 +51,11 @@ pub fn tangle(edit rng: random.Rng, only_climbs: Bool = false) -> Routes {
 
 pub fn all_in(color: Color) -> Picture { List.filled(skyline.grid_size, color) }
 
+// A blank canvas with these windows painted.
+pub fn painting_of(paper: Color, windows: [WindowId]) -> Picture {
+  List.filled_by(skyline.grid_size, window => if windows.has(window) { paper } else { :midnight })
+}
+
 // A picture in which no two neighbors have the same color.
 pub fn motley() -> Picture {
   List.filled_by(skyline.grid_size, window => Color.all[window % Color.all.size])

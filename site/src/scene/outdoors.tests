@@ -1,7 +1,8 @@
 import test_tabs { BrowserTab, wait }
 import ../design/design { Design }
 import ../festival { Festival }
-import ../looking { brightness_at, draw, open_city }
+import ../testing/looking { brightness_at, draw }
+import ../testing/visiting { open_city }
 
 // How many of the points along a line are lit.
 fn count_lit(tab: BrowserTab, from: Vec2, to: Vec2) -> Int {
