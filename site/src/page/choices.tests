@@ -6,15 +6,14 @@ import ../rules/helpers { at, painting_of }
 import ../testing/hands { click_on, point_at }
 import ../testing/looking { viewpoint_of }
 import ../testing/storing { saved_design }
-import ../testing/visiting { choose, open_city, reload }
+import ../testing/visiting { choose, open_city, reload, title }
 
 with test_tabs
 
 test "removing the chains puts every window out of reach, and can be undone and redone" {
   set_time_limit(5m)
   tab = open_city()
-  tab.click("Chains")
-  tab.click("Remove them all")
+  choose(tab, "Chains", "Remove them all")
   wait(1s)
   expect tab.is_visible("1,794 windows out of reach")
   tab.click("Undo")
@@ -28,12 +27,10 @@ test "removing the chains puts every window out of reach, and can be undone and 
 test "a storm does damage, which new chains put right" {
   set_time_limit(5m)
   tab = open_city()
-  tab.click("Chains")
-  tab.click("Let a storm break some")
+  choose(tab, "Chains", "Let a storm break some")
   wait(1s)
   expect tab.has_text(css("main"), "out of reach")
-  tab.click("Chains")
-  tab.click("Weave anew")
+  choose(tab, "Chains", "Weave anew")
   wait(1s)
   expect not tab.has_text(css("main"), "out of reach")
 }
@@ -41,13 +38,11 @@ test "a storm does damage, which new chains put right" {
 test "choosing from the gallery doesn't lose a painting for good" {
   set_time_limit(5m)
   tab = open_city()
-  tab.click("Picture")
-  tab.click("Blank canvas")
-  tab.click("Picture")
-  tab.click("The Owl")
-  expect tab.texts(css("h2")) == ["The Owl"]
+  choose(tab, "Picture", "Blank canvas")
+  choose(tab, "Picture", "The Owl")
+  expect title(tab) == "The Owl"
   tab.click("Undo")
-  expect tab.texts(css("h2")) == ["Your Picture"]
+  expect title(tab) == "Your Picture"
 }
 
 test "a double-click on a gallery picture keeps both paintings" {
@@ -63,7 +58,7 @@ test "a double-click on a gallery picture keeps both paintings" {
 
   tab.click("Picture")
   tab.double_click("The Koi")
-  expect tab.texts(css("h2")) == ["The Koi"]
+  expect title(tab) == "The Koi"
   reload(tab)
   kept = saved_design(tab)
   expect kept.painting == painting_of(:gold, [at(30, 10)])
@@ -75,10 +70,12 @@ test "a double-click in a menu cuts nothing, but later clicks and clicks elsewhe
   tab = open_city(size: (1280, 800))
   tab.click("Paint")
   tab.type("Brush size", "1")
-  for label in ["Chains", "Straight up", "Cut", "Picture"] { tab.click(label) }
+  choose(tab, "Chains", "Straight up")
+  tab.click("Cut")
+  tab.click("Picture")
   owl = tab.bounding_box("The Owl")
   tab.double_click("The Owl")
-  expect tab.texts(css("h2")) == ["The Owl"] and saved_design(tab).routes == weaving.straight()
+  expect title(tab) == "The Owl" and saved_design(tab).routes == weaving.straight()
 
   wait(2s)
   spot =

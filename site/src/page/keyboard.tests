@@ -5,7 +5,7 @@ import ../rules/helpers { at }
 import ../testing/hands { point_at }
 import ../testing/looking { draw }
 import ../testing/storing { saved_design }
-import ../testing/visiting { open_city }
+import ../testing/visiting { choose, open_city }
 import ./pointer { Tool }
 
 with test_tabs
@@ -13,7 +13,7 @@ with test_tabs
 test "a window can be traced, cut off and mended with only the keyboard" {
   set_time_limit(5m)
   tab = open_city()
-  for label in ["Chains", "Straight up"] { tab.click(label) }
+  choose(tab, "Chains", "Straight up")
   tab.press_in(css("canvas"), "up")
   wait(1s)
   expect tab.has_text(css(".hint"), "in at door 36 on beat")
@@ -69,7 +69,8 @@ test "each tool does the same by the keys as by a drag, from the street to the s
 test "a stroke of the keys outlasts the mouse, the focus and the tool, but not Escape" {
   set_time_limit(5m)
   tab = open_city()
-  for label in ["Chains", "Straight up", "Cut"] { tab.click(label) }
+  choose(tab, "Chains", "Straight up")
+  tab.click("Cut")
   var expected = weaving.straight()
   for floor in [12, 13] { expected.lead(at(35, floor), :nowhere) }
 
@@ -90,7 +91,8 @@ test "a stroke of the keys outlasts the mouse, the focus and the tool, but not E
 test "a finger can draw straight after the keys" {
   set_time_limit(5m)
   tab = open_city()
-  for label in ["Chains", "Straight up", "Cut"] { tab.click(label) }
+  choose(tab, "Chains", "Straight up")
+  tab.click("Cut")
   tab.press_in(css("canvas"), "space")
   tab.finger_down(css("canvas"), 94.0, 400.0)
   tab.finger_move(css("canvas"), 94.0, 424.0)

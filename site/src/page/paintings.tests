@@ -11,13 +11,11 @@ import ../rules/routes { Routes }
 import ../rules/skyline { WindowId }
 import ../testing/hands { drag, paint_gold_line, paint_line }
 import ../testing/looking { draw, papers_in, sample_windows }
-import ../testing/storing { saved_design }
-import ../testing/visiting { choose, items_of, open_city, reload }
+import ../testing/storing { saved_design, saved_text, store_design, store_text }
+import ../testing/visiting { choose, items_of, open_city, reload, title }
 import ./pointer { Tool }
 
 with test_tabs
-
-fn title(tab: BrowserTab) -> Text { tab.texts(css("h2")).join("") }
 
 // What the Picture menu lists above the gallery.
 fn listed(tab: BrowserTab) -> List<Text> {
@@ -101,7 +99,7 @@ test "a design that was saved before paintings could be put away still opens" {
   tab = open_city()
   gold_line = paint_gold_line(tab)
   (routes, painting) = (json.encode(weaving.straight()), json.encode(gold_line))
-  tab.store(:local, "design", "\{\"routes\":{routes},\"painting\":{painting}}")
+  store_text(tab, "\{\"routes\":{routes},\"painting\":{painting}}")
   reload(tab)
   expect listed(tab) == ["Your Picture"]
   expect_on_show(tab, gold_line)
@@ -184,18 +182,18 @@ fn Deed.do(self, tab: BrowserTab) {
 }
 
 fn is_saved(tab: BrowserTab, painting: Picture) -> Bool {
-  tab.stored(:local, "design") is some(text) and text.contains(json.encode(painting))
+  saved_text(tab) is some(text) and text.contains(json.encode(painting))
 }
 
 test "nothing that a person can do loses or alters their only painting, except brushing it" {
   set_time_limit(12m)
   is_put_away = each(false, true)
   tab = open_city()
-  design = json.encode(Design { routes: shafts([2, 3]), painting: motley(), is_put_away })
-  tab.store(:local, "design", design)
+  design = Design { routes: shafts([2, 3]), painting: motley(), is_put_away }
+  store_design(tab, design)
   var spoilers = List<Deed>()
   for deed in every_deed(tab) {
-    tab.store(:local, "design", design)
+    store_design(tab, design)
     deed.do(tab)
     if not is_saved(tab, motley()) { spoilers.push(deed) }
   }
@@ -283,7 +281,7 @@ test "each change is one step for Undo and Redo, reaches the other tab and outla
   // A pause keeps the gallery from moving on in the middle of a step.
   tabs = [open_city(), open_city()]
   for tab in tabs { tab.click("Pause or play") }
-  tabs[0].store(:local, "design", json.encode(Design { routes: Routes() }))
+  store_design(tabs[0], Design { routes: Routes() })
 
   var kept = Kept {}
   for k, step in steps {

@@ -1,5 +1,4 @@
 // The loading sheet, as a person meets it. The ticket's places count from 1, and `at` from 0.
-import json
 import test_tabs { BrowserTab, TestFile, becomes_true, css, role, wait }
 import ../design/design { Design }
 import ../design/weaving
@@ -9,8 +8,8 @@ import ../rules/routes { Routes }
 import ../rules/skyline { WindowId }
 import ../testing/hands { drag, point_at }
 import ../testing/looking { sample_windows }
-import ../testing/storing { saved_design }
-import ../testing/visiting { choose, open_city }
+import ../testing/storing { saved_design, saved_text, store_design }
+import ../testing/visiting { choose, open_city, reload }
 
 with test_tabs
 
@@ -174,7 +173,8 @@ test "the sheet for two routes that merge" {
 test "opening the sheet doesn't end a stroke of the keys, which goes on afterward" {
   set_time_limit(5m)
   tab = open_city()
-  for label in ["Chains", "Straight up", "Cut"] { tab.click(label) }
+  choose(tab, "Chains", "Straight up")
+  tab.click("Cut")
   tab.press_in(css("canvas"), "space")
   tab.press("l")
   expect summary(tab).starts_with("The Koi | Forms on beat 49 | 72 doors | 3,528 lanterns")
@@ -218,7 +218,7 @@ test "the sheet keeps its picture and its place while the gallery moves on" {
 
   for key in ["escape", "l"] { tab.press(key) }
   expect summary(tab).starts_with("The Butterfly | Forms on beat 137")
-  expect tab.stored(:local, "design") is none
+  expect saved_text(tab) is none
 }
 
 test "the sheet follows a change of design in another tab" {
@@ -244,9 +244,9 @@ test "a change of design brings the sheet to the picture that's then on show" {
   tab = open_city()
   for key in ["h", "l"] { tab.press(key) }
   expect becomes_true(30s, () => tab.has_text(css(".announcement"), "The Butterfly"))
-  tab.store(:local, "design", json.encode(Design()))
+  store_design(tab, Design())
   expect summary(tab).starts_with("The Koi | Forms on beat 137")
-  tab.store(:local, "design", json.encode(Design { routes: weaving.straight() }))
+  store_design(tab, Design { routes: weaving.straight() })
   expect summary(tab).starts_with("The Butterfly | Forms on beat 49")
 }
 
@@ -264,7 +264,7 @@ test "the koi's sheet changes nothing, and is the same whatever is indoors" {
   tab.click("Close")
   wait(1s)
   expect tab.texts(role(:timer)) == countdown and tab.is_disabled("Undo")
-  expect tab.stored(:local, "design") is none
+  expect saved_text(tab) is none
 
   // sheet.tests compares every window.
   for window in sample_windows()[..8] {
@@ -420,13 +420,12 @@ test "ticking the box keeps the picture and the door, and lasts until a reload" 
   expect is_in_view(tab, 20) and tab.is_focused("Fewer spares")
 
   tab.press("escape")
-  expect tab.is_disabled("Undo") and tab.stored(:local, "design") is none
+  expect tab.is_disabled("Undo") and saved_text(tab) is none
   tab.press("l")
   expect summary(tab).starts_with("The Butterfly | Forms on beat 137 | 27 doors | 2,041 lanterns")
   expect tab.is_checked("Fewer spares")
 
-  tab.reload()
-  tab.set_gpu_drawing(false)
+  reload(tab)
   tab.press("l")
   expect not tab.is_checked("Fewer spares") and summary(tab).contains("3,699 lanterns")
 }
@@ -560,7 +559,7 @@ test "each line of any door is printed once, on a page that fits the paper and n
       routes.lead_along(chain)
     }
 
-    tab.store(:local, "design", json.encode(Design { routes, painting: motley() }))
+    store_design(tab, Design { routes, painting: motley() })
     tab.press("l")
     for paper in papers {
       tab.click("Fewer spares")

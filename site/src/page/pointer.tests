@@ -1,4 +1,3 @@
-import json
 import shading { vec2 }
 import test_tabs { BrowserTab, becomes_true, css, wait }
 import ../design/weaving
@@ -7,8 +6,8 @@ import ../rules/helpers { at, painting_of, shafts }
 import ../rules/skyline { WindowId }
 import ../testing/hands { drag, point_at, slide, touch }
 import ../testing/looking { color_at, draw, paper_at, papers_in, pixel_of, viewpoint_of }
-import ../testing/storing { saved_design }
-import ../testing/visiting { choose, open_city, reload }
+import ../testing/storing { saved_design, store_design }
+import ../testing/visiting { choose, open_city, reload, title }
 import ./commands { Command }
 
 with test_tabs
@@ -58,8 +57,7 @@ test "paint shows at once as a plan, and later in lanterns" {
   set_time_limit(12m)
   tab = open_city()
   across_stroke = [18, 19, 20, 21, 22].map(floor => at(35, floor))
-  tab.click("Picture")
-  tab.click("Blank canvas")
+  choose(tab, "Picture", "Blank canvas")
   tab.click("lime")
   drag(tab, at(30, 20), at(40, 20))
   draw(tab)
@@ -92,7 +90,7 @@ test "pointing at a window traces its lantern back to the door where it will go 
 test "the Watch tool names a street door, by the pointer or by the keys" {
   set_time_limit(5m)
   tab = open_city()
-  tab.store(:local, "design", json.encode(Design { routes: shafts([2, 6, 71]) }))
+  store_design(tab, Design { routes: shafts([2, 6, 71]) })
   point_at(tab, street_door(6))
   expect tab.texts(css(".hint")) == ["Door 2, in column 7"]
   point_at(tab, street_door(71))
@@ -133,7 +131,8 @@ test "a pinch zooms in, and neither it nor a dab at the sky paints anything" {
 test "a cut isn't lost if the brush is taken up before it's finished" {
   set_time_limit(5m)
   tab = open_city()
-  for label in ["Picture", "Blank canvas", "Cut"] { tab.click(label) }
+  choose(tab, "Picture", "Blank canvas")
+  tab.click("Cut")
   point_at(tab, center_of(at(2, 3)))
   tab.pointer_down()
   tab.press("p")
@@ -145,20 +144,22 @@ test "a cut isn't lost if the brush is taken up before it's finished" {
 test "what's undone in the middle of a stroke stays undone" {
   set_time_limit(5m)
   tab = open_city()
-  for label in ["Picture", "Blank canvas", "Cut"] { tab.click(label) }
+  choose(tab, "Picture", "Blank canvas")
+  tab.click("Cut")
   point_at(tab, center_of(at(2, 3)))
   tab.pointer_down()
   tab.press("ctrl+z")
   tab.pointer_up()
   wait(1s)
-  expect tab.texts(css("h2")) == ["The Koi"] and tab.has_text(css(".unreachable"), "out of reach")
+  expect title(tab) == "The Koi" and tab.has_text(css(".unreachable"), "out of reach")
 }
 
 test "whichever key is pressed during a stroke, lifting the pointer adds just that stroke" {
   set_time_limit(12m)
   is_painting = each(false, true)
   tab = open_city()
-  for label in ["Picture", "Blank canvas", "Chains", "Straight up"] { tab.click(label) }
+  choose(tab, "Picture", "Blank canvas")
+  choose(tab, "Chains", "Straight up")
   tab.type("Brush size", "1")
 
   // The help is left out, since it covers the city.
@@ -191,7 +192,8 @@ test "a jog of the mouse doesn't drag a finger's stroke" {
   set_time_limit(5m)
   tab = open_city(has_touch: true)
   (x, y) = pixel_of(viewpoint_of(tab), center_of(at(59, 9)))
-  for label in ["Chains", "Straight up", "Cut"] { tab.click(label) }
+  choose(tab, "Chains", "Straight up")
+  tab.click("Cut")
   tab.point_at(css("canvas"), x, y)
   touch(tab, center_of(at(9, 4)))
   tab.point_at(css("canvas"), x + 1, y)
@@ -267,7 +269,9 @@ fn Meddling.happen(self, tab: BrowserTab) {
 test "only the hand that began a stroke can extend it or end it" {
   set_time_limit(12m)
   tab = open_city(has_touch: true)
-  for label in ["Pause or play", "Chains", "Straight up", "Cut"] { tab.click(label) }
+  tab.click("Pause or play")
+  choose(tab, "Chains", "Straight up")
+  tab.click("Cut")
 
   var spoilers = List<Text>(), column = 0
   for hand in Hand.all {

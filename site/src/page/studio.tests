@@ -4,16 +4,17 @@ import ../design/weaving
 import ../rules/helpers { all_in, at, motley, shafts }
 import ../testing/hands { drag }
 import ../testing/looking { draw, papers_in, sample_windows }
-import ../testing/storing { saved_design }
-import ../testing/visiting { open_city }
+import ../testing/storing { saved_design, store_design, store_text }
+import ../testing/visiting { choose, open_city, reload }
 
 with test_tabs
 
 test "a design is still there after a reload" {
   set_time_limit(5m)
   tab = open_city()
-  for label in ["Picture", "Blank canvas", "Chains", "Remove them all"] { tab.click(label) }
-  tab.reload()
+  choose(tab, "Picture", "Blank canvas")
+  choose(tab, "Chains", "Remove them all")
+  reload(tab)
   expect tab.is_visible("Your Picture") and tab.is_visible("1,794 windows out of reach")
 }
 
@@ -21,9 +22,8 @@ test "a saved painting is the first picture that the lanterns form" {
   set_time_limit(12m)
   tab = open_city()
   painting = motley()
-  tab.store(:local, "design", json.encode(Design { routes: weaving.straight(), painting }))
-  tab.reload()
-  tab.set_gpu_drawing(false)
+  store_design(tab, Design { routes: weaving.straight(), painting })
+  reload(tab)
   tab.click("Hurry to the picture")
   expect becomes_true(8s, () => tab.is_visible("Beat 49: now!"))
   draw(tab)
@@ -34,20 +34,20 @@ test "a saved design with a street door upstairs is ignored" {
   set_time_limit(5m)
   tab = open_city()
   bare = json.encode(Design { routes: Routes() })
-  tab.store(:local, "design", bare)
-  tab.reload()
+  store_text(tab, bare)
+  reload(tab)
   expect tab.has_text(css("main"), "out of reach")
-  tab.store(:local, "design", bare.replace("false", "true"))
-  tab.reload()
+  store_text(tab, bare.replace("false", "true"))
+  reload(tab)
   expect tab.is_visible("The Koi") and not tab.has_text(css("main"), "out of reach")
 }
 
 test "a painting that's made in one tab outlasts a change of chains in another" {
   set_time_limit(5m)
   (first, second) = (open_city(), open_city())
-  for label in ["Picture", "Blank canvas"] { first.click(label) }
-  for label in ["Chains", "Remove them all"] { second.click(label) }
-  first.reload()
+  choose(first, "Picture", "Blank canvas")
+  choose(second, "Chains", "Remove them all")
+  reload(first)
   expect first.is_visible("Your Picture") and first.is_visible("1,794 windows out of reach")
 }
 
@@ -67,12 +67,12 @@ table Change   | keeps_routes: Bool | keeps_painting: Bool | keeps_earlier: Bool
 
 fn Change.make(self, tab: BrowserTab) {
   match self {
-    :gallery => for label in ["Picture", "The Owl"] { tab.click(label) }
-    :your_picture => for label in ["Picture", "Your Picture"] { tab.click(label) }
-    :swap => for label in ["Picture", "Your Earlier Picture"] { tab.click(label) }
-    :blank_canvas => for label in ["Picture", "Blank canvas"] { tab.click(label) }
-    :weave => for label in ["Chains", "Weave anew"] { tab.click(label) }
-    :storm => for label in ["Chains", "Let a storm break some"] { tab.click(label) }
+    :gallery => choose(tab, "Picture", "The Owl")
+    :your_picture => choose(tab, "Picture", "Your Picture")
+    :swap => choose(tab, "Picture", "Your Earlier Picture")
+    :blank_canvas => choose(tab, "Picture", "Blank canvas")
+    :weave => choose(tab, "Chains", "Weave anew")
+    :storm => choose(tab, "Chains", "Let a storm break some")
     :paint | :cut => {
       tab.click(if self == :paint { "Paint" } else { "Cut" })
       drag(tab, at(2, 3), at(2, 4))
@@ -91,10 +91,12 @@ test "no change erases what another tab has saved, even if this one was asleep" 
   var spoilers = List<Change>()
   for change in Change.all {
     // This tab has a design of its own, with something to undo and something to redo.
-    tab.store(:local, "design", json.encode(ours))
-    for label in ["Chains", "Straight up", "Picture", "Blank canvas", "Undo"] { tab.click(label) }
+    store_design(tab, ours)
+    choose(tab, "Chains", "Straight up")
+    choose(tab, "Picture", "Blank canvas")
+    tab.click("Undo")
     tab.hide()
-    tab.store(:local, "design", json.encode(theirs), is_heard: is_awake)
+    store_design(tab, theirs, is_heard: is_awake)
     tab.show()
     change.make(tab)
 
@@ -112,12 +114,12 @@ test "no change erases what another tab has saved, even if this one was asleep" 
 test "a tab keeps its own design if the storage is full, or is cleared" {
   set_time_limit(5m)
   tab = open_city()
-  for label in ["Chains", "Straight up"] { tab.click(label) }
+  choose(tab, "Chains", "Straight up")
   is_full = each(true, false)
   tab.set_storage_full(is_full)
-  for label in ["Picture", "Blank canvas"] { tab.click(label) }
-  if not is_full { tab.store(:local, "design", none) }
-  for label in ["Chains", "Remove them all"] { tab.click(label) }
+  choose(tab, "Picture", "Blank canvas")
+  if not is_full { store_text(tab, none) }
+  choose(tab, "Chains", "Remove them all")
   wait(1s)
   expect tab.is_visible("Your Picture") and tab.is_visible("1,794 windows out of reach")
   for _ in 0..3 { tab.click("Undo") }

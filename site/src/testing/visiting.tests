@@ -1,5 +1,5 @@
 // Helpers for opening the page with a GPU, and for using its menus.
-import test_tabs { BrowserTab, open_blank_tab, role, wait }
+import test_tabs { BrowserTab, css, open_blank_tab, role, wait }
 
 pub const usual_size = (960, 640)
 
@@ -20,6 +20,9 @@ pub fn reload(tab: BrowserTab) {
   tab.reload()
   tab.set_gpu_drawing(false)
 }
+
+// The title of the picture that's announced.
+pub fn title(tab: BrowserTab) -> Text { tab.texts(css("h2")).join("") }
 
 pub fn choose(tab: BrowserTab, menu: Str, item: Str) {
   tab.click(menu)
