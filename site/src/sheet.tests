@@ -4,7 +4,7 @@ import ./design/gallery { Subject }
 import ./design/weaving
 import ./festival { Festival }
 import ./journey
-import ./rules/helpers { all_in, at, motley, shafts, snake, tangle }
+import ./rules/helpers { at, motley, painting_of, shafts, snake, tangle }
 import ./rules/passing { Load, Passing }
 import ./rules/turns { Traffic }
 import ./spares
@@ -18,14 +18,12 @@ fn figures_of(sheet: Sheet) -> List<Int> {
   [sheet.beat, sheet.doors.size, sheet.lantern_count(), sheet.count_of(none), sheet.out_of_reach]
 }
 
-fn dabbed(paper: Color, windows: [WindowId]) -> Picture {
-  var picture = all_in(:midnight)
-  for window in windows { picture[window] = paper }
-  picture
-}
-
 fn gold_line() -> Sheet {
-  Sheet("Your Picture", weaving.straight(), dabbed(:gold, List.filled_by(16, k => at(30 + k, 10))))
+  Sheet(
+    "Your Picture",
+    weaving.straight(),
+    painting_of(:gold, List.filled_by(16, k => at(30 + k, 10))),
+  )
 }
 
 test "a gold line, on chains that go straight up" {
@@ -78,7 +76,7 @@ test "with no doors, no color is counted" {
 test "a route that stops takes only the lanterns that fill it" {
   var routes = Routes()
   routes.add_chain(List.filled_by(5, floor => at(2, floor)))
-  sheet = Sheet("", routes, dabbed(:red, [at(2, 4), at(2, 5)]))
+  sheet = Sheet("", routes, painting_of(:red, [at(2, 4), at(2, 5)]))
   expect figures_of(sheet) == [21, 1, 5, 0, 1789]
   expect sheet.count_of(:midnight) == 4 and sheet.count_of(:red) == 1
   expect sheet.doors[0].name == "Door 1, in column 3"
@@ -88,7 +86,7 @@ test "a route that stops takes only the lanterns that fill it" {
 test "a beat on which a door waits for a merge ends a run" {
   var routes = shafts([1])
   routes.add_chain([at(0, 0), at(0, 1), at(0, 2), at(1, 3)])
-  sheet = Sheet("", routes, dabbed(:red, [at(1, 13)]))
+  sheet = Sheet("", routes, painting_of(:red, [at(1, 13)]))
   expect figures_of(sheet) == [30, 2, 33, 16, 1777]
   expect sheet.count_of(:midnight) == 16 and sheet.count_of(:red) == 1
   expect sheet.doors.map(door => door.lanterns.size) == [17, 16]

@@ -47,7 +47,7 @@ fn comes_true(sheet: Sheet) -> Bool {
   city == wanted
 }
 
-// Checks the ticket's rules, and returns the sheet with fewer spares.
+// The sheet with fewer spares, once it's known to come true and to lack only early spares.
 fn checked(routes: Routes, beats: Int = most_beats) -> Sheet {
   whole = sheet_for(routes)
   fewer = leave_out(whole, beats: beats)

@@ -3,7 +3,7 @@ import test_tabs { css, open_tab, wait }
 import ../design/weaving
 import ../layout
 import ../rules/helpers { at, painting_of }
-import ../testing/hands { click_on, point_at }
+import ../testing/hands { click_at, click_on, paint_line }
 import ../testing/looking { viewpoint_of }
 import ../testing/storing { saved_design }
 import ../testing/visiting { choose, open_city, reload, title }
@@ -48,14 +48,8 @@ test "choosing from the gallery doesn't lose a painting for good" {
 test "a double-click on a gallery picture keeps both paintings" {
   set_time_limit(5m)
   tab = open_city(size: (1280, 800))
-  for (paper, window) in [("red", at(2, 4)), ("gold", at(30, 10))] {
-    choose(tab, "Picture", "Blank canvas")
-    wait(1s)
-    tab.type("Brush size", "1")
-    tab.click(paper)
-    click_on(tab, window)
-  }
-
+  paint_line(tab, :red, at(2, 4), at(2, 4), brush_size: 1)
+  paint_line(tab, :gold, at(30, 10), at(30, 10), brush_size: 1)
   tab.click("Picture")
   tab.double_click("The Koi")
   expect title(tab) == "The Koi"
@@ -80,9 +74,7 @@ test "a double-click in a menu cuts nothing, but later clicks and clicks elsewhe
   wait(2s)
   spot =
     viewpoint_of(tab).point_under(vec2(F32(owl.x + owl.width / 2), F32(owl.y + owl.height / 2)))
-  point_at(tab, spot)
-  tab.pointer_down()
-  tab.pointer_up()
+  click_at(tab, spot)
   var cut = weaving.straight()
   cut.lead(layout.spot_at(spot)?.window() else panic("the menu covered no window"), :nowhere)
   expect saved_design(tab).routes == cut

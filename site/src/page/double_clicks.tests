@@ -2,36 +2,14 @@
 import test_tabs { BrowserTab, css, role, wait }
 import ../design/design { Design }
 import ../layout
+import ../rules/color { Color }
 import ../rules/helpers { at }
-import ../testing/hands { click_on }
+import ../testing/hands { Hand, paint_line }
 import ../testing/looking { pixel_of, viewpoint_of }
 import ../testing/storing { saved_design }
 import ../testing/visiting { choose, items_of, open_city }
 
 with test_tabs
-
-type Hand = mouse | finger
-
-// Clicks the middle of a control, and returns where that was.
-fn Hand.click(self, tab: BrowserTab, control: Str) -> (F64, F64) {
-  box = tab.bounding_box(control)
-  if self == :mouse { tab.click(control) } else { tab.tap(control) }
-  (box.x + box.width / 2, box.y + box.height / 2)
-}
-
-fn Hand.click_at(self, tab: BrowserTab, x: F64, y: F64) {
-  match self {
-    :mouse => {
-      tab.point_at(css("body"), x, y)
-      tab.pointer_down()
-      tab.pointer_up()
-    }
-    :finger => {
-      tab.finger_down(css("body"), x, y)
-      tab.finger_up()
-    }
-  }
-}
 
 // The design, the tool, paper and brush, and whether anything is open.
 fn state_of(tab: BrowserTab) -> (Design, Text, Int) {
@@ -47,12 +25,7 @@ test "whatever a click closes, the other half of a double-click does nothing" {
   tab = if hand == :mouse { open_city() } else { open_city(size: (390, 800), has_touch: true) }
   tab.click("Pause or play")
   choose(tab, "Chains", "Straight up")
-  for paper in ["red", "gold"] {
-    choose(tab, "Picture", "Blank canvas")
-    wait(1s)
-    tab.click(paper)
-    click_on(tab, at(2, 4))
-  }
+  for paper in [Color.red, Color.gold] { paint_line(tab, paper, at(2, 4), at(2, 4)) }
 
   // Up close, there are windows under all that opens.
   for _ in 0..3 { tab.press("i") }
@@ -70,7 +43,7 @@ test "whatever a click closes, the other half of a double-click does nothing" {
 
     // Some are slow, and no hand is quite steady.
     wait([0ms, 150ms, 450ms][k % 3])
-    hand.click_at(tab, x + (if hand == :mouse { 4.0 } else { 20.0 }), y)
+    hand.click_pixel(tab, x + (if hand == :mouse { 4.0 } else { 20.0 }), y)
     if state_of(tab) != once { spoilers.push("{opener}: {closer}") }
     tab.press("escape")
     wait(1s)
@@ -85,15 +58,15 @@ test "a double-click on an item over the brush's slider leaves the brush alone" 
   tab.click("Paint")
   slider = tab.bounding_box("Brush size")
   (x, y) = (slider.x + slider.width - 8, slider.y + slider.height / 2)
-  for hand in Hand.all {
+  for hand in [Hand.mouse, Hand.finger] {
     tab.click("Picture")
     expect tab.bounding_box("Blank canvas").overlaps(slider)
-    for _ in 0..2 { hand.click_at(tab, x, y) }
+    for _ in 0..2 { hand.click_pixel(tab, x, y) }
     expect tab.value("Brush size") == "2"
     wait(1s)
   }
 
-  Hand.finger.click_at(tab, x, y)
+  Hand.finger.click_pixel(tab, x, y)
   expect tab.value("Brush size") == "5"
 }
 
@@ -106,7 +79,7 @@ test "a double-click outside a dialog only closes it" {
   tab.point_at(css("dialog"), x - help.x, y - help.y)
   tab.pointer_down()
   tab.pointer_up()
-  Hand.mouse.click_at(tab, x, y)
+  Hand.mouse.click_pixel(tab, x, y)
   expect tab.count(css("dialog")) == 0 and saved_design(tab) == Design()
 }
 
@@ -134,7 +107,7 @@ test "a press that's later or farther off than a double-click is a stroke" {
     tab.click("Picture")
     (x, y) = hand.click(tab, "Sunrise")
     wait(pause)
-    hand.click_at(tab, x + distance, y)
+    hand.click_pixel(tab, x + distance, y)
     expect saved_design(tab) != Design()
     tab.click("Undo")
     expect saved_design(tab) == Design()

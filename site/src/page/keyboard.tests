@@ -2,7 +2,7 @@ import test_tabs { css, wait }
 import ../design/weaving
 import ../layout { Spot, center_of }
 import ../rules/helpers { at }
-import ../testing/hands { point_at }
+import ../testing/hands { point_at, slide, touch }
 import ../testing/looking { draw }
 import ../testing/storing { saved_design }
 import ../testing/visiting { choose, open_city }
@@ -94,11 +94,11 @@ test "a finger can draw straight after the keys" {
   choose(tab, "Chains", "Straight up")
   tab.click("Cut")
   tab.press_in(css("canvas"), "space")
-  tab.finger_down(css("canvas"), 94.0, 400.0)
-  tab.finger_move(css("canvas"), 94.0, 424.0)
+  touch(tab, center_of(at(5, 6)))
+  slide(tab, center_of(at(5, 3)))
   tab.finger_up()
 
-  // The keys cut the window in the middle, and the finger goes from floor 6 to floor 3 of column 5.
+  // The keys cut the window in the middle of the view.
   var expected = weaving.straight()
   for window in [at(35, 12), at(5, 6), at(5, 5), at(5, 4), at(5, 3)] {
     expected.lead(window, :nowhere)

@@ -78,7 +78,7 @@ test "leaving a painting for the gallery is one step, however many pictures are 
 test "a painting comes back on the routes as they are now, and choosing it again does nothing" {
   set_time_limit(5m)
   tab = open_city()
-  _ = paint_gold_line(tab)
+  paint_gold_line(tab)
   choose(tab, "Picture", "The Owl")
   choose(tab, "Chains", "Remove them all")
   choose(tab, "Picture", "Your Picture")
@@ -109,7 +109,7 @@ test "a design that was saved before paintings could be put away still opens" {
 test "the brush shows the gallery's picture as its plan while the painting is put away" {
   set_time_limit(12m)
   tab = open_city()
-  _ = paint_gold_line(tab)
+  paint_gold_line(tab)
   choose(tab, "Picture", "The Owl")
   draw(tab)
   owl = Subject.owl.picture()

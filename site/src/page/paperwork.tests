@@ -1,4 +1,4 @@
-// The loading sheet, as a person meets it. The ticket's places count from 1, and `at` from 0.
+// The loading sheet, as a person meets it. Its places count from 1, and `at` from 0.
 import test_tabs { BrowserTab, TestFile, becomes_true, css, role, wait }
 import ../design/design { Design }
 import ../design/weaving
@@ -6,7 +6,7 @@ import ../layout { center_of, street_door }
 import ../rules/helpers { at, motley }
 import ../rules/routes { Routes }
 import ../rules/skyline { WindowId }
-import ../testing/hands { drag, point_at }
+import ../testing/hands { paint_gold_line, paint_line, point_at }
 import ../testing/looking { sample_windows }
 import ../testing/storing { saved_design, saved_text, store_design }
 import ../testing/visiting { choose, open_city, reload }
@@ -55,13 +55,6 @@ fn downloaded(tab: BrowserTab) -> TestFile {
   tab.downloads()[before]
 }
 
-fn paint(tab: BrowserTab, paper: Color, from: WindowId, to: WindowId) {
-  choose(tab, "Picture", "Blank canvas")
-  tab.type("Brush size", "1")
-  tab.click(paper.name)
-  drag(tab, from, to)
-}
-
 fn route_from_the_street(tab: BrowserTab, stops: [WindowId], leaves: Bool = false) {
   point_at(tab, street_door(stops[0]))
   tab.pointer_down()
@@ -73,7 +66,7 @@ fn route_from_the_street(tab: BrowserTab, stops: [WindowId], leaves: Bool = fals
 fn open_gold_line() -> BrowserTab {
   tab = open_city()
   choose(tab, "Chains", "Straight up")
-  paint(tab, :gold, at(30, 10), at(45, 10))
+  paint_gold_line(tab, brush_size: 1)
   tab.click("Loading sheet")
   tab
 }
@@ -112,7 +105,7 @@ test "the sheet for a gold line, on chains that go straight up" {
 test "the sheet for no doors, and then for a route that stops" {
   set_time_limit(5m)
   tab = open_city()
-  paint(tab, :red, at(2, 4), at(2, 4))
+  paint_line(tab, :red, at(2, 4), at(2, 4), brush_size: 1)
   choose(tab, "Chains", "Remove them all")
   tab.press("l")
   expect tab.is_visible("No doors are open.") and tab.count(css(".door")) == 0
@@ -147,7 +140,7 @@ test "the sheet for no doors, and then for a route that stops" {
 test "the sheet for two routes that merge" {
   set_time_limit(5m)
   tab = open_city()
-  paint(tab, :red, at(1, 13), at(1, 13))
+  paint_line(tab, :red, at(1, 13), at(1, 13), brush_size: 1)
   choose(tab, "Chains", "Remove them all")
   route_from_the_street(tab, [at(1, 0), at(1, 13)], leaves: true)
   route_from_the_street(tab, [at(0, 0), at(0, 2), at(1, 3)])

@@ -4,7 +4,7 @@ import ../design/weaving
 import ../layout { center_of, street_door }
 import ../rules/helpers { at, painting_of, shafts }
 import ../rules/skyline { WindowId }
-import ../testing/hands { drag, point_at, slide, touch }
+import ../testing/hands { Hand, click_at, drag, point_at, slide, touch }
 import ../testing/looking { color_at, draw, paper_at, papers_in, pixel_of, viewpoint_of }
 import ../testing/storing { saved_design, store_design }
 import ../testing/visiting { choose, open_city, reload, title }
@@ -113,14 +113,13 @@ test "a pinch zooms in, and neither it nor a dab at the sky paints anything" {
   set_time_limit(12m)
   tab = open_city()
   tab.click("Paint")
-  point_at(tab, vec2(-33, -31))
-  tab.pointer_down()
-  tab.pointer_up()
+  (moon, tower) = (vec2(-33, -31), center_of(at(5, 18)))
+  click_at(tab, moon)
 
-  // The first finger starts on a tower, and the moon ends up where there was only sky.
-  tab.finger_down(css("canvas"), 94.0, 247.0)
-  tab.finger_down(css("canvas"), 94.0, 127.0, finger: 2)
-  tab.finger_move(css("canvas"), 94.0, 487.0)
+  // The fingers end three times as far apart, and the moon then covers what was only sky.
+  touch(tab, tower)
+  touch(tab, moon, finger: 2)
+  slide(tab, moon + (tower - moon) * 3)
   tab.finger_up()
   tab.finger_up(finger: 2)
   draw(tab)
@@ -214,29 +213,6 @@ test "a jog of the mouse doesn't drag a finger's stroke" {
   expect saved_design(tab).painting == painting_of(:gold, [at(9, 4), at(10, 4), at(11, 4)])
 }
 
-type Hand = finger | mouse | keys
-
-fn Hand.begin(self, tab: BrowserTab, window: WindowId) {
-  if self == :finger { return touch(tab, center_of(window)) }
-  point_at(tab, center_of(window))
-  if self == :mouse { tab.pointer_down() } else { tab.press_in(css("canvas"), "space") }
-}
-
-// `window` is the one above where the stroke began.
-fn Hand.end(self, tab: BrowserTab, window: WindowId) {
-  match self {
-    :finger => {
-      slide(tab, center_of(window))
-      tab.finger_up()
-    }
-    :mouse => {
-      point_at(tab, center_of(window))
-      tab.pointer_up()
-    }
-    :keys => for key in ["up", "space"] { tab.press(key) }
-  }
-}
-
 // Whatever another hand can do, short of pressing on the city.
 table Meddling | hand: Hand {
   hovers       | :mouse
@@ -282,7 +258,7 @@ test "only the hand that began a stroke can extend it or end it" {
       hand.begin(tab, at(column, 4))
       meddling.happen(tab)
       is_unfinished = saved_design(tab) == expected
-      hand.end(tab, at(column, 5))
+      hand.end_above(tab, at(column, 4))
       for floor in [4, 5] { expected.routes.lead(at(column, floor), :nowhere) }
       if not is_unfinished or saved_design(tab) != expected {
         spoilers.push("{hand.name}: the {meddling.hand.name} {meddling.name}")
