@@ -1,11 +1,11 @@
 import shading { vec2 }
-import test_tabs { open_tab, wait }
+import test_tabs { becomes_true, open_tab, role, wait }
 import ./design/gallery { Subject }
 import ./design/weaving
 import ./layout
 import ./rules/helpers { at }
 import ./testing/looking { brightness_at, color_at, draw, paper_at, papers_in, sample_windows }
-import ./testing/visiting { open_city }
+import ./testing/visiting { choose, open_city, title }
 
 with test_tabs
 
@@ -22,6 +22,25 @@ test "confetti becomes the picture, and then dissolves" {
   wait(7s)
   draw(tab)
   expect papers_in(tab, sample_windows()) != intended
+}
+
+test "the gallery shows its pictures in turn, and then starts again" {
+  set_time_limit(12m)
+  tab = open_city()
+  choose(tab, "Chains", "Straight up")
+  choose(tab, "Picture", "The Flying Heart")
+  var titles = List<Text>()
+  for _ in 0..8 {
+    last = title(tab)
+    expect becomes_true(20s, () => tab.has_text(role(:timer), "now!"))
+    expect title(tab) == last and becomes_true(20s, () => title(tab) != last)
+    titles.push(title(tab))
+  }
+
+  expect titles == [
+    "The Koi", "The Butterfly", "Sunrise", "The Owl", "The Lotus", "The Dragon", "After the Rain",
+    "The Flying Heart",
+  ]
 }
 
 test "a browser with no GPU is told that it needs one" {

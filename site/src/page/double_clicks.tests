@@ -3,7 +3,7 @@ import test_tabs { BrowserTab, css, role, wait }
 import ../design/design { Design }
 import ../layout
 import ../rules/color { Color }
-import ../rules/helpers { at }
+import ../rules/helpers { all_in, at, painting_of }
 import ../testing/hands { Hand, paint_line }
 import ../testing/looking { pixel_of, viewpoint_of }
 import ../testing/storing { saved_design }
@@ -111,5 +111,27 @@ test "a press that's later or farther off than a double-click is a stroke" {
     expect saved_design(tab) != Design()
     tab.click("Undo")
     expect saved_design(tab) == Design()
+  }
+}
+
+test "a click outside an open menu only closes it, and the next is a stroke, however soon" {
+  set_time_limit(5m)
+  hand = each(Hand.mouse, Hand.finger)
+  tab = open_city(has_touch: hand == :finger)
+  choose(tab, "Chains", "Straight up")
+  choose(tab, "Picture", "Blank canvas")
+  tab.type("Brush size", "1")
+  (x, y) = pixel_of(viewpoint_of(tab), layout.center_of(at(2, 4)))
+
+  // With no pause between them, the two clicks are a double-click.
+  for pause in [1s, 0s] {
+    tab.click("Picture")
+    expect tab.count(role(:menu)) == 1
+    hand.click_pixel(tab, x, y)
+    expect tab.count(role(:menu)) == 0 and saved_design(tab).painting == all_in(:midnight)
+    wait(pause)
+    hand.click_pixel(tab, x, y)
+    expect saved_design(tab).painting == painting_of(:gold, [at(2, 4)])
+    tab.click("Undo")
   }
 }

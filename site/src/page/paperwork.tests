@@ -6,7 +6,7 @@ import ../layout { center_of, street_door }
 import ../rules/helpers { at, motley }
 import ../rules/routes { Routes }
 import ../rules/skyline { WindowId }
-import ../testing/hands { paint_gold_line, paint_line, point_at }
+import ../testing/hands { click_at, paint_gold_line, paint_line, point_at, route_from_the_street }
 import ../testing/looking { sample_windows }
 import ../testing/storing { saved_design, saved_text, store_design }
 import ../testing/visiting { choose, open_city, reload }
@@ -53,14 +53,6 @@ fn downloaded(tab: BrowserTab) -> TestFile {
   tab.click("Download")
   expect tab.downloads().size == before + 1
   tab.downloads()[before]
-}
-
-fn route_from_the_street(tab: BrowserTab, stops: [WindowId], leaves: Bool = false) {
-  point_at(tab, street_door(stops[0]))
-  tab.pointer_down()
-  for stop in stops { point_at(tab, center_of(stop)) }
-  if leaves { point_at(tab, layout.roof_door(stops[stops.size - 1])) }
-  tab.pointer_up()
 }
 
 fn open_gold_line() -> BrowserTab {
@@ -135,6 +127,21 @@ test "the sheet for no doors, and then for a route that stops" {
   for label in ["Close", "Watch"] { tab.click(label) }
   point_at(tab, street_door(2))
   expect tab.texts(css(".hint")) == ["Door 1, in column 3"]
+}
+
+test "the sheet for chains that go straight up, once a street door has been cut" {
+  set_time_limit(5m)
+  tab = open_city()
+  choose(tab, "Chains", "Straight up")
+  choose(tab, "Picture", "Blank canvas")
+  tab.click("Cut")
+  click_at(tab, street_door(2))
+  tab.click("Loading sheet")
+  expect summary(tab)
+    == "Your Picture | Forms on beat 49 | 71 doors | 3,479 lanterns | 1,699 spares | "
+      + "1,780 midnight | 14 windows out of reach"
+  expect door_page(tab, 3)
+    == ["Door 3, in column 4", "49 lanterns", "Beats 1–35: 35 spare", "Beats 36–49: 14 midnight"]
 }
 
 test "the sheet for two routes that merge" {

@@ -3,8 +3,11 @@ import test_tabs { BrowserTab, becomes_true, css, wait }
 import ../design/weaving
 import ../layout { center_of, street_door }
 import ../rules/helpers { at, painting_of, shafts }
+import ../rules/routes { Way }
 import ../rules/skyline { WindowId }
-import ../testing/hands { Hand, click_at, drag, point_at, slide, touch }
+import ../testing/hands {
+  Hand, click_at, drag, paint_line, point_at, route_from_the_street, slide, touch,
+}
 import ../testing/looking { color_at, draw, paper_at, papers_in, pixel_of, viewpoint_of }
 import ../testing/storing { saved_design, store_design }
 import ../testing/visiting { choose, open_city, reload, title }
@@ -69,6 +72,37 @@ test "paint shows at once as a plan, and later in lanterns" {
   expect becomes_true(8s, () => tab.has_text(css(".announcement"), "now!"))
   draw(tab)
   expect papers_in(tab, across_stroke) == [:midnight, :lime, :lime, :lime, :midnight]
+}
+
+test "a dab paints more windows with each size of brush" {
+  set_time_limit(5m)
+  tab = open_city()
+  counts = [1, 2, 3, 4, 5].map(size => {
+    paint_line(tab, :gold, at(35, 10), at(35, 10), brush_size: size).count(paper => paper == :gold)
+  })
+
+  expect counts == [1, 9, 21, 37, 69]
+}
+
+fn ways_from(tab: BrowserTab, window: WindowId) -> Set<Way> {
+  Set.of(saved_design(tab).routes.offices[window].ways())
+}
+
+test "forking a window again replaces the first fork, and routing through it leaves one way" {
+  set_time_limit(5m)
+  tab = open_city()
+  (from, left, above, right) = (at(2, 4), at(1, 5), at(2, 5), at(3, 5))
+  choose(tab, "Chains", "Remove them all")
+  route_from_the_street(tab, [at(2, 0), at(2, 13)], leaves: true)
+  tab.click("Fork")
+  for branch in [right, left] {
+    drag(tab, from, branch)
+    expect ways_from(tab, from) == Set.of([Way.to(above), Way.to(branch)])
+  }
+
+  tab.click("Route")
+  drag(tab, from, above)
+  expect ways_from(tab, from) == Set.of([Way.to(above)])
 }
 
 test "pointing at a window traces its lantern back to the door where it will go in" {

@@ -1,8 +1,8 @@
 import json
 import test_tabs { BrowserTab, becomes_true, css, wait }
 import ../design/weaving
-import ../rules/helpers { all_in, at, motley, shafts }
-import ../testing/hands { drag }
+import ../rules/helpers { all_in, at, motley, painting_of, shafts }
+import ../testing/hands { click_on, drag }
 import ../testing/looking { draw, papers_in, sample_windows }
 import ../testing/storing { saved_design, store_design, store_text }
 import ../testing/visiting { choose, open_city, reload }
@@ -49,6 +49,26 @@ test "a painting that's made in one tab outlasts a change of chains in another" 
   choose(second, "Chains", "Remove them all")
   reload(first)
   expect first.is_visible("Your Picture") and first.is_visible("1,794 windows out of reach")
+}
+
+test "Undo goes back 100 changes and no further, and Redo makes them all again" {
+  set_time_limit(12m)
+  tab = open_city()
+  choose(tab, "Chains", "Remove them all")
+  choose(tab, "Picture", "Blank canvas")
+  tab.type("Brush size", "1")
+  dabs = List.filled_by(101, k => at(k % 72, k / 72))
+  for window in dabs { click_on(tab, window) }
+
+  for (button, painted) in [("Undo", 1), ("Redo", 101)] {
+    for _ in 0..100 {
+      expect tab.is_enabled(button)
+      tab.click(button)
+    }
+
+    expect tab.is_disabled(button)
+    expect saved_design(tab).painting == painting_of(:gold, dabs[..painted])
+  }
 }
 
 // Each way to change the design, and what it's meant to leave alone.

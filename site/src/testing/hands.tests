@@ -41,6 +41,14 @@ pub fn drag(tab: BrowserTab, from: WindowId, to: WindowId) {
   wait(1s)
 }
 
+pub fn route_from_the_street(tab: BrowserTab, stops: [WindowId], leaves: Bool = false) {
+  point_at(tab, layout.street_door(stops[0]))
+  tab.pointer_down()
+  for stop in stops { point_at(tab, layout.center_of(stop)) }
+  if leaves { point_at(tab, layout.roof_door(stops[stops.size - 1])) }
+  tab.pointer_up()
+}
+
 // Makes a painting of one stroke on a blank canvas.
 pub fn paint_line(
   tab: BrowserTab,
