@@ -13,6 +13,8 @@ import ./page/overlay
 import ./page/paperwork
 import ./page/pointer
 import ./page/studio
+import ./page/tools
+import ./page/zoom
 import ./scene/scene
 
 // A hidden tab gets no frames, so the time between two of them is limited.
@@ -43,10 +45,10 @@ task play {
     studio.advance(min((now - last_frame) / 1000.0, longest_frame_seconds))
     last_frame = now
     graphics.resize_to_display(canvas)
-    pointer.resize(canvas.client_width, canvas.client_height, controls.top())
+    zoom.resize(canvas.client_width, canvas.client_height, controls.top())
     scene.draw(
       canvas,
-      pointer.outlook.camera(),
+      zoom.viewpoint.camera(),
       studio.running,
       stage => overlay.current_marks(stage),
     )
@@ -58,7 +60,7 @@ view Page() {
 
   <main
     class="dark"
-    class.zoomed={pointer.outlook.zoom > 1}
+    class.zoomed={zoom.viewpoint.zoom > 1}
     on.mount={double_clicks.guard_controls()}
     on.pointerdown={double_clicks.hear_press(event)}
     on.pointerup={double_clicks.hear_lift(event)}
@@ -69,9 +71,9 @@ view Page() {
       tabindex="0"
       aria-label="A skyline at night, whose lanterns pass between windows to form a picture."
       on.mount={@screen = element}
-      class={pointer.tool.name}
+      class={tools.tool.name}
       on.keydown={keyboard.press(event)}
-      on.blur={if not paperwork.is_open { pointer.leave_keys() }}
+      on.blur={if not paperwork.is_open { keyboard.leave() }}
       on.pointerdown={if not double_clicks.is_second_half(event) { pointer.press(event) }}
       on.pointermove={pointer.move(event)}
       on.pointerup={pointer.lift(event)}

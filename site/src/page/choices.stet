@@ -6,8 +6,8 @@ import ../design/weaving
 import ../rules/color { Color }
 import ../rules/routes { Routes }
 import ./double_clicks
-import ./pointer
 import ./studio
+import ./tools
 
 pub view Paintbox() {
   <div class="toolbar">
@@ -18,8 +18,8 @@ pub view Paintbox() {
           class="plain swatch"
           style.background-color="rgb({red} {green} {blue})"
           aria-label={paper.name}
-          aria-pressed={paper == pointer.paper}
-          on.click={pointer.choose_paper(paper)}
+          aria-pressed={paper == tools.paper}
+          on.click={tools.choose_paper(paper)}
         ></button>
       }
     </div>
@@ -29,8 +29,8 @@ pub view Paintbox() {
       data-tip="Brush size"
       min="1"
       max="5"
-      value={pointer.brush_size}
-      on.input={pointer.resize_brush(value)}
+      value={tools.brush_size}
+      on.input={tools.resize_brush(value)}
       on.touchstart={if double_clicks.is_in_second_half { event.prevent_default() }}
     />
   </div>
@@ -70,15 +70,15 @@ fn new_seed() -> Int { Random.below(1_000_000) }
 
 fn start_painting() {
   studio.clear_picture()
-  pointer.take_up(:paint)
+  tools.take_up(:paint)
 }
 
 fn start_repairs() {
   studio.raise_storm(new_seed())
-  pointer.take_up(:route)
+  tools.take_up(:route)
 }
 
 fn start_routing() {
   studio.replace_routes(Routes())
-  pointer.take_up(:route)
+  tools.take_up(:route)
 }

@@ -2,8 +2,9 @@
 import widgets/shortcuts { Keys }
 import ./chimes
 import ./paperwork
-import ./pointer
 import ./studio
+import ./tools
+import ./zoom
 
 pub table Command | label: Str             | keys: Str {
   watch           | "Watch"                | "w"
@@ -30,18 +31,18 @@ pub var shows_help = false
 
 pub fn run(command: Command) {
   match command {
-    :watch => pointer.take_up(:watch)
-    :paint => pointer.take_up(:paint)
-    :route => pointer.take_up(:route)
-    :fork => pointer.take_up(:fork)
-    :cut => pointer.take_up(:cut)
+    :watch => tools.take_up(:watch)
+    :paint => tools.take_up(:paint)
+    :route => tools.take_up(:route)
+    :fork => tools.take_up(:fork)
+    :cut => tools.take_up(:cut)
     :undo => studio.undo_change()
     :redo => studio.redo_change()
     :pause_or_play => studio.pause_or_play()
     :step => studio.step()
     :hurry => studio.hurry()
-    :zoom_in => pointer.zoom_by(2)
-    :zoom_out => pointer.zoom_by(0.5)
+    :zoom_in => zoom.scale_by(2)
+    :zoom_out => zoom.scale_by(0.5)
     :chimes => chimes.toggle()
     :loading_sheet => paperwork.open()
     :help => @shows_help = not @shows_help

@@ -5,8 +5,8 @@ import ./chimes
 import ./choices
 import ./commands { Command }
 import ./notices
-import ./pointer { Tool }
 import ./studio
+import ./tools { Tool }
 
 // How far down the window the controls begin.
 pub fn top() -> F64? { page.rect(".controls")?.y }
@@ -17,7 +17,7 @@ pub view Controls() {
   <footer class="controls">
     // The trays that are put away still take up room, so a change of tool doesn't move the city.
     for tool in Tool.all {
-      <div class="tray" class.put-away={tool != pointer.tool}>
+      <div class="tray" class.put-away={tool != tools.tool}>
         <notices.Hint tool={tool}/>
         if tool == :paint { <choices.Paintbox/> }
       </div>
@@ -59,7 +59,7 @@ pub view Controls() {
 }
 
 view ToolButton(command: Command, tool: Tool, children: view()) {
-  <Button command={command} aria-pressed={pointer.tool == tool}>
+  <Button command={command} aria-pressed={tools.tool == tool}>
     children()
     <span class="wide-only">{command.label}</span>
   </Button>

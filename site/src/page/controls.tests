@@ -7,7 +7,7 @@ import ../testing/hands { point_at, slide, touch }
 import ../testing/looking { pixel_of, viewpoint_of }
 import ../testing/visiting { choose, open_city }
 import ../viewpoint { Viewpoint }
-import ./pointer { Tool }
+import ./tools { Tool }
 
 with test_tabs
 

@@ -6,7 +6,7 @@ import ../testing/hands { point_at, slide, touch }
 import ../testing/looking { draw }
 import ../testing/storing { saved_design }
 import ../testing/visiting { choose, open_city }
-import ./pointer { Tool }
+import ./tools { Tool }
 
 with test_tabs
 

@@ -3,9 +3,10 @@ import widgets/dialog
 import widgets/shortcuts
 import ../journey
 import ./commands
+import ./cursor
 import ./keyboard
-import ./pointer { Tool }
 import ./studio
+import ./tools { Tool }
 
 pub view Announcement() {
   live title = studio.running.title()
@@ -27,14 +28,14 @@ pub view Announcement() {
 }
 
 pub view Hint(tool: Tool) {
-  live is_watching = tool == :watch and pointer.tool == :watch
+  live is_watching = tool == :watch and tools.tool == :watch
 
   <p class="hint for-keys">{keyboard.hint}</p>
   <p class="hint">
-    if @is_watching and pointer.window is some(window) {
+    if @is_watching and cursor.window is some(window) {
       {journey.describe(studio.running.show, window)}
     } else if @is_watching
-        and pointer.doorway is some(column)
+        and cursor.doorway is some(column)
         and studio.running.design.routes.offices[column].has_street_door {
       {studio.running.design.routes.door_name(column)}
     } else {

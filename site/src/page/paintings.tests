@@ -13,7 +13,7 @@ import ../testing/hands { drag, paint_gold_line, paint_line }
 import ../testing/looking { draw, papers_in, sample_windows }
 import ../testing/storing { saved_design, saved_text, store_design, store_text }
 import ../testing/visiting { choose, items_of, open_city, reload, title }
-import ./pointer { Tool }
+import ./tools { Tool }
 
 with test_tabs
 

@@ -1,5 +1,6 @@
 import shading { vec2 }
 import test_tabs { BrowserTab, becomes_true, css, wait }
+import ../design/design { Design }
 import ../design/weaving
 import ../layout { center_of, street_door }
 import ../rules/helpers { at, painting_of, shafts }
@@ -12,6 +13,7 @@ import ../testing/looking { color_at, draw, paper_at, papers_in, pixel_of, viewp
 import ../testing/storing { saved_design, store_design }
 import ../testing/visiting { choose, open_city, reload, title }
 import ./commands { Command }
+import ./tools { Tool }
 
 with test_tabs
 
