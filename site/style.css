@@ -148,7 +148,7 @@ h1 { top: 1.25rem; left: 1.5rem; max-width: 40vw; font: italic 1.15rem/1.3 var(-
 
   .loading-sheet, .loading-sheet * { color: black; outline: none; }
   .loading-sheet { background: white; animation: none; transition: none; }
-  main:has(.loading-sheet) > :not(.loading-sheet), .loading-sheet > :not(.pages) { display: none; }
+  div:has(> .loading-sheet) > :not(.loading-sheet), .loading-sheet > :not(.pages) { display: none; }
   .reminder { margin-bottom: 0.5rem; font-weight: bold; }
   .page-number { margin-inline-start: auto; font-weight: bold; }
   .sample { print-color-adjust: exact; }

@@ -61,36 +61,37 @@ view Page() {
   <main
     class="dark"
     class.zoomed={zoom.viewpoint.zoom > 1}
-    on.mount={double_clicks.guard_controls()}
-    on.pointerdown={double_clicks.hear_press(event)}
-    on.pointerup={double_clicks.hear_lift(event)}
     on.keydown={if @listener.press(event, commands.all) is some(command) { commands.run(command) }}
   >
-    <canvas
-      role="application"
-      tabindex="0"
-      aria-label="A skyline at night, whose lanterns pass between windows to form a picture."
-      on.mount={@screen = element}
-      class={tools.tool.name}
-      on.keydown={keyboard.press(event)}
-      on.blur={if not paperwork.is_open { keyboard.leave() }}
-      on.pointerdown={if not double_clicks.is_second_half(event) { pointer.press(event) }}
-      on.pointermove={pointer.move(event)}
-      on.pointerup={pointer.lift(event)}
-      on.pointerleave={pointer.leave(event)}
-      on.pointercancel={pointer.cancel(event)}
-      on.wheel.prevent={pointer.turn_wheel(event)}
-      on.contextmenu={event.prevent_default()}
-    ></canvas>
-    <h1>"Lanterns Passed Between Windows"</h1>
-    if @has_gpu == false {
-      <p class="no-gpu">"This page needs WebGPU."</p>
-    } else {
-      <notices.Announcement/>
-      <controls.Controls/>
-    }
-    <notices.Help/>
-    if paperwork.is_open { <paperwork.LoadingSheet/> }
-    <tooltips.Tooltips/>
+    <double_clicks.Guard>
+      <canvas
+        role="application"
+        tabindex="0"
+        aria-label="A skyline at night, whose lanterns pass between windows to form a picture."
+        on.mount={@screen = element}
+        class={tools.tool.name}
+        on.keydown={keyboard.press(event)}
+        on.blur={if not paperwork.is_open { keyboard.leave() }}
+        on.pointerdown={pointer.press(event)}
+        on.pointermove={pointer.move(event)}
+        on.pointerup={pointer.lift(event)}
+        on.pointerleave={pointer.leave(event)}
+        on.pointercancel={pointer.cancel(event)}
+        on.wheel.prevent={pointer.turn_wheel(event)}
+        on.contextmenu={event.prevent_default()}
+      ></canvas>
+      <h1>"Lanterns Passed Between Windows"</h1>
+      if @has_gpu == false {
+        <p class="no-gpu">"This page needs WebGPU."</p>
+      } else {
+        <notices.Announcement/>
+        <controls.Controls/>
+      }
+      <tooltips.Tooltips/>
+      view dialogs() {
+        <notices.Help/>
+        if paperwork.is_open { <paperwork.LoadingSheet/> }
+      }
+    </double_clicks.Guard>
   </main>
 }

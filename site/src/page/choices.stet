@@ -5,7 +5,6 @@ import ../design/gallery { Subject }
 import ../design/weaving
 import ../rules/color { Color }
 import ../rules/routes { Routes }
-import ./double_clicks
 import ./studio
 import ./tools
 
@@ -31,7 +30,6 @@ pub view Paintbox() {
       max="5"
       value={tools.brush_size}
       on.input={tools.resize_brush(value)}
-      on.touchstart={if double_clicks.is_in_second_half { event.prevent_default() }}
     />
   </div>
 }

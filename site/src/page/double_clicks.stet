@@ -12,7 +12,6 @@ const finger_slack = 32.0
 
 // The end of the last click in a menu or a dialog.
 var first_half: PointerEvent? = none
-pub var is_in_second_half = false
 
 // This goes by the events' own times, since the first half may stall the page to plan a show.
 pub fn is_second_half(press: PointerEvent) -> Bool {
@@ -23,26 +22,39 @@ pub fn is_second_half(press: PointerEvent) -> Bool {
     and not is_in_popup(press)
 }
 
-fn is_in_popup(event: PointerEvent) -> Bool {
-  browser.event_of(event.handle)?.target_element?.closest("[role=menu], dialog") is not none
+fn is_in_popup(event: PointerEvent) -> Bool { is_in(event.handle, "[role=menu], dialog") }
+
+fn is_in(event: EventHandle, selector: Str) -> Bool {
+  browser.event_of(event)?.target_element?.closest(selector) is not none
 }
 
-pub fn hear_lift(lift: PointerEvent) {
-  if is_in_popup(lift) { @first_half = lift }
-}
+// Hears first halves anywhere inside it, and keeps second halves from the controls in `children`.
+// The city takes its presses before they bubble up to here, so it asks `is_second_half` itself.
+pub view Guard(children: view(), dialogs: view()) {
+  var is_blocking = false
 
-// A slider moves at a mouse's press, and doesn't wait for the click.
-pub fn hear_press(press: PointerEvent) {
-  @is_in_second_half = is_second_half(press)
-  if @is_in_second_half { press.prevent_default() }
-}
+  // A slider moves at a mouse's press or a finger's touch, and doesn't wait for the click.
+  fn hear_press(press: PointerEvent) {
+    @is_blocking = is_second_half(press)
+    if @is_blocking { press.prevent_default() }
+  }
 
-// The second half's click is stopped on its way down to a control. A key's click has no count.
-pub fn guard_controls() {
-  // Every press starts afresh, even one in a dialog, which never reaches `hear_press`.
-  document.on_pointerdown(_ => @is_in_second_half = false, capture: true)
-  document.on_click(
-    click => if @is_in_second_half and click.detail > 0 { click.stop_propagation() },
-    capture: true,
-  )
+  // A click is stopped on its way down to a control. A key's click has no count.
+  fn block_clicks(guarded: HTMLElement) {
+    guarded.on_click(
+      click => if @is_blocking and click.detail > 0 { click.stop_propagation() },
+      capture: true,
+    )
+  }
+
+  <div on.pointerup={if is_in_popup(event) { @first_half = event }}>
+    <div
+      on.pointerdown={hear_press(event)}
+      on.touchstart={if @is_blocking and is_in(event.handle, "input") { event.prevent_default() }}
+      on.mount={block_clicks(element)}
+    >
+      children()
+    </div>
+    dialogs()
+  </div>
 }

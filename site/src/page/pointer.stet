@@ -2,6 +2,7 @@
 import shading { Vec2 }
 import extra/gestures
 import ./cursor
+import ./double_clicks
 import ./keyboard
 import ./stroke { Input }
 import ./tools
@@ -16,6 +17,7 @@ fn point_of(event: PointerEvent) -> Vec2 { zoom.point_under(event.x, event.y) }
 
 // A second finger or another button drops the stroke, and moves the view instead.
 pub fn press(event: PointerEvent) {
+  if double_clicks.is_second_half(event) { return }
   keyboard.leave()
   @pressed.press(event)
   if event.button == 0 and @pressed.count() == 1 and tools.nib() is some(nib) {
