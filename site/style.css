@@ -153,7 +153,7 @@ h1 { top: 1.25rem; left: 1.5rem; max-width: 40vw; font: italic 1.15rem/1.3 var(-
   .page-number { margin-inline-start: auto; font-weight: bold; }
   .sample { print-color-adjust: exact; }
 
-  /* These sizes are fixed, since sheet.stet counts on them to fit its lines on a page. */
+  /* These sizes are fixed, since printed_pages.stet counts on them to fit its lines. */
   .page { break-before: page; padding-top: 1rem; font-size: 14px; }
   .page ul { columns: 3; line-height: 1.4; white-space: nowrap; }
 }

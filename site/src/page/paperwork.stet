@@ -5,8 +5,11 @@ import page { Rect }
 import widgets/combobox
 import widgets/dialog
 import ../rules/color { Color }
-import ../sheet { Door, Sheet }
-import ../spares
+import ../sheet/csv_file
+import ../sheet/printed_pages
+import ../sheet/sheet { Door, Sheet }
+import ../sheet/spares
+import ../sheet/wording
 import ./studio
 
 // A door's heading still shows if the door begins this many pixels above the pages' frame.
@@ -46,7 +49,7 @@ action go_to(door: Int) {
 }
 
 fn download(shown: Sheet) {
-  Files.download(File([shown.to_csv()], "{shown.caption()}.csv", type: "text/csv"))
+  Files.download(File([csv_file.text_of(shown)], csv_file.name_of(shown), type: "text/csv"))
 }
 
 // The doors change length, so the pages are scrolled to keep the one that's being read.
@@ -213,7 +216,7 @@ view Summary(shown: Sheet) {
 
 // On the screen, a door's pages run together under the first one's heading.
 view DoorPages(door: Door, shown: Sheet) {
-  pages = sheet.pages_of(door.lines())
+  pages = printed_pages.pages_of(door.lines())
 
   <section class="door" id="door-{door.number}" aria-label={door.name} tabindex="-1">
     for k, lines in pages key k {
@@ -221,7 +224,7 @@ view DoorPages(door: Door, shown: Sheet) {
         <PageHead door={door} shown={shown} number={k + 1} count={pages.size}/>
         <ul>
           for line in lines {
-            <li>"{line.beats()}: " <Lot count={line.count()} paper={line.paper}/></li>
+            <li>"{wording.beats_of(line)}: " <Lot count={line.count()} paper={line.paper}/></li>
           }
         </ul>
       </div>
@@ -231,7 +234,7 @@ view DoorPages(door: Door, shown: Sheet) {
 
 // A doorkeeper gets only their own printed pages, so each repeats what they need from the summary.
 view PageHead(door: Door, shown: Sheet, number: Int, count: Int) {
-  <div class="caption">{shown.caption()}</div>
+  <div class="caption">{wording.caption_of(shown)}</div>
   <header class="row">
     <h3>{door.name}</h3>
     <p class="muted">{door.lanterns.size.with_noun("lantern")}</p>
@@ -255,7 +258,7 @@ view PageHead(door: Door, shown: Sheet, number: Int, count: Int) {
 
 // Some lanterns of one paper, with its swatch, or else some spares.
 view Lot(count: Int, paper: Color?) {
-  "{count.with_commas()} {sheet.name_of(paper)}"
+  "{count.with_commas()} {wording.name_of(paper)}"
   if paper is some(color) {
     (red, green, blue) = color.channels()
     <span class="sample" style.background-color="rgb({red} {green} {blue})"></span>

@@ -1,5 +1,5 @@
-import ./design/design { Design }
-import ./rules/helpers { at, motley, shafts }
+import ../design/design { Design }
+import ../rules/helpers { at, motley, shafts }
 
 fn comes_true(sheet: Sheet) -> Bool {
   var staging = Staging()

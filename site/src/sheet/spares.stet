@@ -1,6 +1,7 @@
 // Finds the early spares that a sheet can do without. A spare may take a turn at a merge or a fork
 // that the picture depends on, so none is left out until the sheet has been played without it.
-import ./rules/skyline { PerWindow, grid_size }
+import ../rules/skyline { PerWindow, grid_size }
+import ./early_spares { early_spares_of, lacks_only_early_spares, without_early_spares }
 import ./sheet { Sheet }
 import ./staging { Staging }
 
@@ -15,7 +16,7 @@ type Search { whole: Sheet, cuts: List<Int>, beats_left: Int }
 
 pub fn leave_out(whole: Sheet, beats: Int = most_beats) -> Sheet {
   claim terminates
-  claim result.lacks_only_early_spares_of(whole)
+  claim lacks_only_early_spares(result, whole)
 
   // This holds because of the check at the end. That the check passes is only tested.
   claim any played: Staging { played.shows_to_be_true(result) }
@@ -29,7 +30,7 @@ pub fn leave_out(whole: Sheet, beats: Int = most_beats) -> Sheet {
   for group in groups { search.pare(group) }
 
   // The search reuses beats from one trial to the next, so its answer is played from the start.
-  shorter = whole.without_early_spares(search.cuts)
+  shorter = without_early_spares(whole, search.cuts)
   var staging = Staging()
   if not staging.bears_out(shorter) { panic("the sheet with fewer spares doesn't come true") }
   shorter
@@ -37,7 +38,7 @@ pub fn leave_out(whole: Sheet, beats: Int = most_beats) -> Sheet {
 
 // The doors of the groups that need no early spares. One trial tells for them all.
 fn untroubled_doors(whole: Sheet, groups: [Doors]) -> Doors {
-  is_right = staging.verdicts(whole.without_early_spares(whole.doors.map(_ => whole.beat)))
+  is_right = staging.verdicts(without_early_spares(whole, whole.doors.map(_ => whole.beat)))
   groups.filter(group => group.all(door => is_right[door])).flat_map(group => group)
 }
 
@@ -86,7 +87,7 @@ fn Search.try_cut(edit self, edit staging: Staging, doors: [Size], last: Int) ->
   for door in doors { cuts[door] = max(cuts[door], last) }
 
   start = staging.length()
-  comes_true = staging.bears_out(@whole.without_early_spares(cuts))
+  comes_true = staging.bears_out(without_early_spares(@whole, cuts))
 
   // Making the trial's sheet counts as a beat too.
   @beats_left -= staging.length() - start + 1
@@ -97,7 +98,7 @@ fn Search.try_cut(edit self, edit staging: Staging, doors: [Size], last: Int) ->
 // The beats of these doors' early spares that are still listed.
 fn Search.spare_beats(self, doors: [Size]) -> List<Int> {
   doors.flat_map(door => {
-    @whole.doors[door].early_spares().map(spare => spare.beat).filter(beat => beat > @cuts[door])
+    early_spares_of(@whole.doors[door]).map(spare => spare.beat).filter(beat => beat > @cuts[door])
   })
 }
 

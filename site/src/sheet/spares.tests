@@ -1,10 +1,10 @@
 import random
-import ./design/design { Design }
-import ./design/weaving
-import ./rules/helpers { at, motley, shafts, tangle }
-import ./rules/passing { Passing }
-import ./rules/routes { Routes }
-import ./rules/turns { Traffic }
+import ../design/design { Design }
+import ../design/weaving
+import ../rules/helpers { at, motley, shafts, tangle }
+import ../rules/passing { Passing }
+import ../rules/routes { Routes }
+import ../rules/turns { Traffic }
 import ./sheet { Door }
 
 fn sheet_for(routes: Routes) -> Sheet { Sheet("", routes, motley()) }

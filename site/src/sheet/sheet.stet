@@ -1,17 +1,13 @@
 // The loading sheet: which lantern goes in at each door on each beat of the evening's first show.
 // Its lines and totals are all worked out from one list of lanterns for each door.
-import csv
-import ./rules/color { Color }
-import ./rules/loading { Picture }
-import ./rules/passing { Lanterns }
-import ./rules/rehearsal { Entry, Rehearsal, stays_indoors_until, trace_back_is_exact }
-import ./rules/routes { Routes }
-import ./rules/show { Show }
-import ./rules/skyline { Column, WindowId, column_count }
-import ./rules/turns
-
-// This many lines fit upright Letter or A4 in three columns, under a heading and every reminder.
-const lines_per_page = 108
+import ../rules/color { Color }
+import ../rules/loading { Picture }
+import ../rules/passing { Lanterns }
+import ../rules/rehearsal { Entry, Rehearsal, trace_back_is_exact }
+import ../rules/routes { Routes }
+import ../rules/show { Show }
+import ../rules/skyline { Column, WindowId, column_count }
+import ../rules/turns
 
 // A lantern's place in the formed picture.
 pub data Goal { window: WindowId, paper: Color }
@@ -101,24 +97,6 @@ pub fn Door.opening(self) -> Int? { @lanterns.first()?.beat }
 
 pub fn Door.lists(self, beat: Int) -> Bool { @lanterns.any(lantern => lantern.beat == beat) }
 
-// The spares that go in before the door's first lantern of the picture.
-pub fn Door.early_spares(self) -> [Lantern] {
-  @lanterns[..(@lanterns.find_where(lantern => lantern.goal is not none) else @lanterns.size)]
-}
-
-// Each door loses the early spares that go in up to its beat in `cuts`.
-pub fn Sheet.without_early_spares(self, cuts: [Int]) -> Sheet {
-  require cuts.size == @doors.size
-  claim result.lacks_only_early_spares_of(self)
-
-  doors = List.filled_by(@doors.size, k => {
-    gone = @doors[k].early_spares().count(spare => spare.beat <= cuts[k])
-    Door { ..@doors[k], lanterns: @doors[k].lanterns[gone..] }
-  })
-
-  Sheet { ..self, doors, left_out: @lantern_count() - doors.sum(door => door.lanterns.size) }
-}
-
 // Whether a beat is unlisted after the door's first line, in a show that ends on `last_beat`.
 pub fn Door.must_wait(self, last_beat: Int) -> Bool {
   opening = @opening() else return false
@@ -152,54 +130,11 @@ pub fn Door.lines(self) -> List<Line> {
   lines
 }
 
-// Shares a door's lines out among its printed pages. A door that stays shut has a page to say so.
-pub fn pages_of(lines: [Line]) -> List<List<Line>> {
-  claim result.flat_map(page => page) == lines
-  claim every page in result { page.size <= lines_per_page }
-  claim result.size == max(lines.size.ceil_div(lines_per_page), 1)
-
-  var pages = List<List<Line>>(), done = 0
-  while lines.size - done > lines_per_page {
-    pages.push(lines[done..done + lines_per_page])
-    done += lines_per_page
-  }
-
-  pages.push(lines[done..])
-  pages
-}
-
 spec fn spelled_out(line: Line) -> [(Int, Color?)] {
   range_list(line.first, line.last + 1).map(beat => (beat, line.paper))
 }
 
 pub fn Line.count(self) -> Int { @last - @first + 1 }
-
-pub fn Line.beats(self) -> Text {
-  if @first == @last { "Beat {@first}" } else { "Beats {@first}–{@last}" }
-}
-
-pub fn name_of(paper: Color?) -> Str { paper?.name else "spare" }
-
-pub fn Sheet.caption(self) -> Text {
-  "{@title}, beat {@beat}" + (if @left_out is none { "" } else { ", fewer spares" })
-}
-
-// Columns and floors count from 1 here. No cell is text that a person wrote.
-pub fn Sheet.to_csv(self) -> Text {
-  var file = csv.Writer.for_programs(',', line_ending: :lf)
-  file.write_row(["door", "column", "beat", "paper", "window_column", "window_floor"])
-  for door in @doors {
-    for lantern in door.lanterns {
-      for number in [door.number, door.column + 1, lantern.beat] { file.write_cell("{number}") }
-      file.write_cell(name_of(lantern.paper()))
-      file.write_cell(lantern.goal.map(goal => "{skyline.column_of(goal.window) + 1}") else "")
-      file.write_cell(lantern.goal.map(goal => "{skyline.floor_of(goal.window) + 1}") else "")
-      file.end_row()
-    }
-  }
-
-  file.take_text()
-}
 
 // It has each street door once, from the left, with that door's lanterns.
 pub spec fn Sheet.is_for(self, show: Show) -> Bool {
@@ -219,7 +154,7 @@ pub spec fn Sheet.is_for(self, show: Show) -> Bool {
 }
 
 // These are just the lanterns that get in at a door in so many beats, each once and in order.
-spec fn are_taken_in(show: Show, door: Column, lanterns: [Lantern], beats: Size) -> Bool {
+pub spec fn are_taken_in(show: Show, door: Column, lanterns: [Lantern], beats: Size) -> Bool {
   require beats <= show.rehearsal.length()
 
   (every lantern in lanterns { 1 <= lantern.beat <= beats and lantern.is_real(show, door) })
@@ -242,48 +177,6 @@ spec fn Lantern.is_real(self, show: Show, door: Column) -> Bool {
     and @goal?.window
       == show.rehearsal.place_of(Entry { door, beat: @beat - 1 }, show.rehearsal.length())
     and if @goal is some(goal) { goal.paper == show.picture[goal.window] }
-}
-
-// Each door has lost some spares from the start of its list, and `left_out` counts them. Nothing
-// else differs.
-pub spec fn Sheet.lacks_only_early_spares_of(self, whole: Sheet) -> Bool {
-  identical(self, Sheet { ..whole, doors: @doors, left_out: @left_out })
-    and @left_out is some(count)
-    and count + @doors.sum(door => door.lanterns.size)
-      == whole.doors.sum(door => door.lanterns.size)
-    and @doors.size == whole.doors.size
-    and every k, door in @doors {
-      was = whole.doors[k]
-      gone = was.lanterns.size - door.lanterns.size
-      (door.number, door.column, door.name) == (was.number, was.column, was.name)
-        and gone >= 0
-        and door.lanterns == was.lanterns[gone..]
-        and every spare in was.lanterns[..gone] { spare.goal is none }
-    }
-}
-
-// Leaving out early spares takes no window's lantern off the sheet.
-pub proof fn reachable_windows_stay_listed(
-  fewer: Sheet,
-  whole: Sheet,
-  show: Show,
-  window: WindowId,
-) {
-  require show.first_beat == 0 and whole.is_for(show) and fewer.lacks_only_early_spares_of(whole)
-  require show.is_reachable[window]
-  claim any door in fewer.doors {
-    any lantern in door.lanterns { lantern.goal == Goal { window, paper: show.picture[window] } }
-  }
-
-  // The window's lantern came in by one of the doors, and isn't a spare there.
-  entry = show.rehearsal.trace_back(window, whole.beat) else return
-  trace_back_is_exact(show.rehearsal, window, entry, whole.beat)
-  stays_indoors_until(show.rehearsal, entry, whole.beat)
-  prove show.rehearsal.place_of(entry, entry.beat + 1) is not none
-  prove show.rehearsal.passings[entry.beat].sources[entry.door] == :street
-  k = whole.doors.find_where(door => door.column == entry.door) else return
-  prove fewer.doors[k].column == entry.door
-  prove are_taken_in(show, entry.door, whole.doors[k].lanterns, whole.beat)
 }
 
 // The sheet's promise. `cities` has what the windows hold at the start and after each beat. The

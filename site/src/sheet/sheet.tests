@@ -1,24 +1,24 @@
 import random
-import ./design/design { Design }
-import ./design/gallery { Subject }
-import ./design/weaving
-import ./festival { Festival }
-import ./journey
-import ./rules/helpers { at, motley, painting_of, shafts, snake, tangle }
-import ./rules/passing { Load, Passing }
-import ./rules/turns { Traffic }
+import ../design/design { Design }
+import ../design/gallery { Subject }
+import ../design/weaving
+import ../rules/helpers { at, motley, painting_of, shafts, snake, tangle }
+import ../rules/passing { Load, Passing }
+import ../rules/turns { Traffic }
+import ./csv_file
 import ./spares
+import ./wording
 
 fn words_of(door: Door) -> List<Text> {
-  door.lines().map(line => "{line.beats()}: {line.count()} {name_of(line.paper)}")
+  door.lines().map(line => "{wording.beats_of(line)}: {line.count()} {wording.name_of(line.paper)}")
 }
 
 // The beat, and the numbers of doors, lanterns, spares and windows out of reach.
-fn figures_of(sheet: Sheet) -> List<Int> {
+pub fn figures_of(sheet: Sheet) -> List<Int> {
   [sheet.beat, sheet.doors.size, sheet.lantern_count(), sheet.count_of(none), sheet.out_of_reach]
 }
 
-fn gold_line() -> Sheet {
+pub fn gold_line() -> Sheet {
   Sheet(
     "Your Picture",
     weaving.straight(),
@@ -37,34 +37,6 @@ test "a gold line, on chains that go straight up" {
     "Beat 39: 1 gold",
     "Beats 40–49: 10 midnight",
   ]
-}
-
-test "the gold line's file" {
-  text = gold_line().to_csv()
-  rows = text.split('\n').list()
-  expect rows.size == 3529 + 1 and rows[3529] == "" and not text.has('\r')
-  expect rows[0] == "door,column,beat,paper,window_column,window_floor"
-  expect rows[1] == "1,1,1,spare,," and rows[36] == "1,1,36,midnight,1,14"
-  expect rows[3528] == "72,72,49,midnight,72,1"
-  expect rows.first_where(row => row.contains("gold")) == "31,31,39,gold,31,11"
-}
-
-test "each window's row has what the Watch tool says of it, in the evening's first show" {
-  festival = Festival(Design())
-  sheet = Sheet("", festival.design.routes, festival.picture())
-  expect figures_of(sheet) == [137, 27, 3699, 1905, 0]
-
-  var seen = List<WindowId>()
-  for row in sheet.to_csv().lines()[1..] {
-    [door, _, beat, paper, column, floor] = row.split(',').list() else panic("that isn't a row")
-    if paper == "spare" { continue }
-    window = at((column.to_int() else 0) - 1, (floor.to_int() else 0) - 1)
-    told = journey.describe(festival.show, window).replace("went", "goes")
-    expect told == "This window's {paper} lantern goes in at door {door} on beat {beat}."
-    seen.push(window)
-  }
-
-  expect seen.sorted() == skyline.windows
 }
 
 test "with no doors, no color is counted" {
@@ -98,7 +70,7 @@ test "a beat on which a door waits for a merge ends a run" {
   expect words_of(sheet.doors[1])[..2] == ["Beats 1–3: 3 spare", "Beat 5: 1 spare"]
 }
 
-fn door_listing(beats: [Int]) -> Door {
+pub fn door_listing(beats: [Int]) -> Door {
   Door { number: 1, column: 0, name: "", lanterns: beats.map(beat => Lantern { beat, goal: none }) }
 }
 
@@ -106,13 +78,6 @@ test "a door must wait if a beat is unlisted between its first line and the end"
   expect door_listing([1, 2, 3]).must_wait(4) and door_listing([1, 3, 4]).must_wait(4)
   expect not door_listing([1, 2, 3, 4]).must_wait(4) and not door_listing([3, 4]).must_wait(4)
   expect not door_listing([]).must_wait(4)
-}
-
-test "all of a door's spares are early if it has no lantern of the picture" {
-  doors = [door_listing([1, 2, 5])]
-  sheet = Sheet { title: "", routes: Routes(), beat: 30, doors, out_of_reach: 0 }
-  expect sheet.without_early_spares([4]).doors == [door_listing([5])]
-  expect sheet.without_early_spares([5]).doors[0].opening() is none
 }
 
 // Plays the rules from an empty city, with no rehearsal, and with doorkeepers who have only their
@@ -168,13 +133,14 @@ fn expect_sheet_to_form(sheet: Sheet, routes: Routes, picture: Picture, edit rng
   for k, door in sheet.doors {
     for line in door.lines() {
       for beat in line.first..=line.last {
-        rows.push("{k + 1},{door.column + 1},{beat},{name_of(line.paper)}")
+        rows.push("{k + 1},{door.column + 1},{beat},{wording.name_of(line.paper)}")
       }
     }
   }
 
   expect rows.size == sheet.lantern_count()
-  expect sheet.to_csv().lines()[1..].map(row => row.split(',').list()[..4].join(",")) == rows
+  expect csv_file.text_of(sheet).lines()[1..].map(row => row.split(',').list()[..4].join(","))
+    == rows
 }
 
 test "doorkeepers who follow their lines form the picture, on tangled routes" (seed: u16) {

@@ -1,11 +1,12 @@
 // Plays a loading sheet as its doorkeepers would, to see whether it comes true. Each door is shut
 // until its first line, and has someone waiting at it from then on.
-import ./rules/passing { Lanterns, Passing }
-import ./rules/routes { Office, Routes }
-import ./rules/show { Show }
-import ./rules/skyline { Column, WindowId, column_count, grid_size }
-import ./rules/turns { Traffic }
-import ./sheet { Door, Goal, Sheet, reachable_windows_stay_listed }
+import ../rules/passing { Lanterns, Passing }
+import ../rules/routes { Office, Routes }
+import ../rules/show { Show }
+import ../rules/skyline { Column, WindowId, column_count, grid_size }
+import ../rules/turns { Traffic }
+import ./early_spares { lacks_only_early_spares, reachable_windows_stay_listed }
+import ./sheet { Door, Goal, Sheet }
 
 // The beats so far. `traffic` is how things stand before each of them, and after the last.
 pub type Staging { passings: List<Passing>, traffic: List<Traffic> }
@@ -149,7 +150,7 @@ pub proof fn opening_late_forms_the_picture(
   cities: [Lanterns],
   window: WindowId,
 ) {
-  require show.first_beat == 0 and whole.is_for(show) and fewer.lacks_only_early_spares_of(whole)
+  require show.first_beat == 0 and whole.is_for(show) and lacks_only_early_spares(fewer, whole)
   require staging.shows_to_be_true(fewer) and cities.size == fewer.beat + 1
   require every beat, passing in staging.passings {
     passing.accounts_for(cities[beat], cities[beat + 1])
