@@ -139,7 +139,8 @@ pub fn Rehearsal.trace_back(self, window: WindowId, beats: Size) -> Entry? {
 }
 
 // Follows one lantern forward from its door, by the moves that the beats make. It's none before the
-// lantern comes in, after it leaves, and if no lantern came in then.
+// lantern comes in, after it leaves, and if no lantern came in then. The entry's beat counts from 0,
+// unlike those that a sheet lists and `Staging` takes.
 pub spec fn Rehearsal.place_of(self, entry: Entry, beats: Size) -> WindowId? {
   require beats <= @length()
 
@@ -152,7 +153,8 @@ pub spec fn Rehearsal.place_of(self, entry: Entry, beats: Size) -> WindowId? {
   if last.moves[try @place_of(entry, beats - 1)] is :to(next) { next } else { none }
 }
 
-// Where a lantern that came in is when the rehearsal ends. It's none if it has left by then.
+// Where a lantern that came in is when the rehearsal ends. It's none if it has left by then. The
+// entry's beat counts from 0 here too.
 pub fn Rehearsal.last_place_of(self, entry: Entry) -> WindowId? {
   require entry.beat < @length(), @passings[entry.beat].sources[entry.door] == :street
   claim result == @place_of(entry, @length())

@@ -12,7 +12,8 @@ import ../rules/turns
 // A lantern's place in the formed picture.
 pub data Goal { window: WindowId, paper: Color }
 
-// `beat` is the one on which it goes in, counted from 1. A spare has no goal.
+// `beat` is the one on which it goes in, counted from 1, so it's one more than its `Entry`'s. A
+// spare has no goal.
 pub data Lantern { beat: Int, goal: Goal? }
 
 // A run of one paper on consecutive beats, or of spares if `paper` is none.
@@ -203,13 +204,19 @@ pub proof fn following_the_sheet_forms_the_picture(
   // The window's lantern came in by one of the sheet's doors, and so is on that door's list.
   entry = show.rehearsal.trace_back(window, sheet.beat) else return
   trace_back_is_exact(show.rehearsal, window, entry, sheet.beat)
-  keeps_its_paper(show.rehearsal, cities, window, sheet.beat)
+  traces_back_to_its_paper(show.rehearsal, cities, window, sheet.beat)
   prove show.rehearsal.routes.offices[entry.door].has_street_door
   door = sheet.doors.first_where(door => door.column == entry.door) else return
   prove are_taken_in(show, door.column, door.lanterns, sheet.beat)
 }
 
-proof fn keeps_its_paper(rehearsal: Rehearsal, cities: [Lanterns], window: WindowId, beats: Size) {
+// Going back from a window, its lantern came in from the street, with the paper that it has now.
+proof fn traces_back_to_its_paper(
+  rehearsal: Rehearsal,
+  cities: [Lanterns],
+  window: WindowId,
+  beats: Size,
+) {
   require beats <= rehearsal.length() < cities.size
   require every beat, passing in rehearsal.passings {
     passing.accounts_for(cities[beat], cities[beat + 1])
@@ -221,6 +228,6 @@ proof fn keeps_its_paper(rehearsal: Rehearsal, cities: [Lanterns], window: Windo
   }
 
   if beats > 0 and rehearsal.passings[beats - 1].sources[window] is :window(from) {
-    keeps_its_paper(rehearsal, cities, from, beats - 1)
+    traces_back_to_its_paper(rehearsal, cities, from, beats - 1)
   }
 }

@@ -1,5 +1,9 @@
 // Plays a loading sheet as its doorkeepers would, to see whether it comes true. Each door is shut
 // until its first line, and has someone waiting at it from then on.
+//
+// This is the check on a sheet, so it follows lanterns by itself, and not by `Rehearsal`, from
+// which the sheet was made. It counts a lantern's beat from 1 as the sheet does, where `Entry`
+// counts from 0.
 import ../rules/passing { Lanterns, Passing }
 import ../rules/routes { Office, Routes }
 import ../rules/show { Show }
@@ -66,7 +70,9 @@ fn Staging.agrees_with(self, door: Door) -> Bool {
     if door.lists(beat) != @takes_in(door.column, beat) { return false }
   }
 
-  door.lanterns.all(lantern => @last_place_of(door.column, lantern.beat) == lantern.goal?.window)
+  door.lanterns.all(
+    lantern => @last_place_of_listed(door.column, lantern.beat) == lantern.goal?.window
+  )
 }
 
 // The routes without the street doors that are still shut on this beat.
@@ -90,13 +96,14 @@ fn routes_on(sheet: Sheet, beat: Int) -> Routes {
   routes
 }
 
-// Where the lantern that went in on this beat is by now. It's none if it has flown.
-fn Staging.last_place_of(self, door: Column, beat: Int) -> WindowId? {
-  require 1 <= beat <= @length()
-  claim result == @place_of(door, beat, @length())
+// Where the lantern that's listed on this beat, counted from 1, is by now. It's none if it has
+// flown.
+fn Staging.last_place_of_listed(self, door: Column, listed_beat: Int) -> WindowId? {
+  require 1 <= listed_beat <= @length()
+  claim result == @place_of_listed(door, listed_beat, @length())
 
   var window: WindowId = door
-  for done in beat..@length() {
+  for done in listed_beat..@length() {
     :to(next) = @passings[done].moves[window] else return none
     window = next
   }
@@ -104,11 +111,13 @@ fn Staging.last_place_of(self, door: Column, beat: Int) -> WindowId? {
   window
 }
 
-spec fn Staging.place_of(self, door: Column, entered: Int, beats: Int) -> WindowId? {
-  require 1 <= entered <= beats <= @length()
+// Where that lantern is after this many beats. `Rehearsal.place_of` would call its beat
+// `listed_beat - 1`, and also asks whether it got in, which `has_come_true_at` does here.
+spec fn Staging.place_of_listed(self, door: Column, listed_beat: Int, beats: Int) -> WindowId? {
+  require 1 <= listed_beat <= beats <= @length()
 
-  if beats == entered { return door }
-  last = try @place_of(door, entered, beats - 1)
+  if beats == listed_beat { return door }
+  last = try @place_of_listed(door, listed_beat, beats - 1)
   if @passings[beats - 1].moves[last] is :to(next) { next } else { none }
 }
 
@@ -129,7 +138,7 @@ spec fn Staging.has_come_true_at(self, door: Door) -> Bool {
   })
     and every lantern in door.lanterns {
       1 <= lantern.beat <= @length()
-        and @place_of(door.column, lantern.beat, @length()) == lantern.goal?.window
+        and @place_of_listed(door.column, lantern.beat, @length()) == lantern.goal?.window
     }
 }
 
@@ -169,24 +178,27 @@ pub proof fn opening_late_forms_the_picture(
   goal = Goal { window, paper: show.picture[window] }
   door = fewer.doors.first_where(door => door.lanterns.any(it => it.goal == goal)) else return
   lantern = door.lanterns.first_where(it => it.goal == goal) else return
-  keeps_its_paper(staging, cities, door.column, lantern.beat, fewer.beat)
+  carries_its_paper_forward(staging, cities, door.column, lantern.beat, fewer.beat)
 }
 
-proof fn keeps_its_paper(
+// Going forward from its door, a listed lantern has the paper that it went in with.
+proof fn carries_its_paper_forward(
   staging: Staging,
   cities: [Lanterns],
   door: Column,
-  entered: Int,
+  listed_beat: Int,
   beats: Int,
 ) {
-  require 1 <= entered <= beats <= staging.length() < cities.size
+  require 1 <= listed_beat <= beats <= staging.length() < cities.size
   require every beat, passing in staging.passings {
     passing.accounts_for(cities[beat], cities[beat + 1])
   }
 
-  claim if staging.place_of(door, entered, beats) is some(window) {
-    cities[beats][window] == cities[entered][door]
+  claim if staging.place_of_listed(door, listed_beat, beats) is some(window) {
+    cities[beats][window] == cities[listed_beat][door]
   }
 
-  if beats > entered { keeps_its_paper(staging, cities, door, entered, beats - 1) }
+  if beats > listed_beat {
+    carries_its_paper_forward(staging, cities, door, listed_beat, beats - 1)
+  }
 }
