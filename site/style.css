@@ -112,7 +112,7 @@ h1 { top: 1.25rem; left: 1.5rem; max-width: 40vw; font: italic 1.15rem/1.3 var(-
 .door header { margin-bottom: 0.5rem; align-items: baseline; }
 .door li { break-inside: avoid; }
 
-/* The sheet's controls stay put, while its pages scroll. */
+/* The sheet's controls stay put, while its summary and doors scroll. */
 @media screen {
   .loading-sheet {
     display: flex;
@@ -131,8 +131,8 @@ h1 { top: 1.25rem; left: 1.5rem; max-width: 40vw; font: italic 1.15rem/1.3 var(-
   .door header { column-span: all; }
   .door ul { line-height: 1.7; }
   .loading-sheet .actions [role="combobox"] { flex: 1 1 6rem; width: 6rem; max-width: 14rem; }
-  .loading-sheet .pages { flex: 1; min-height: 0; overflow-y: auto; }
-  .loading-sheet .pages, .door { border-top: 1px solid var(--edge); }
+  .loading-sheet .scroller { flex: 1; min-height: 0; overflow-y: auto; }
+  .loading-sheet .scroller, .door { border-top: 1px solid var(--edge); }
   .loading-sheet h3 { color: var(--gold); }
   .door:focus h3 { text-decoration: underline; text-underline-offset: 0.2em; }
 }
@@ -148,7 +148,8 @@ h1 { top: 1.25rem; left: 1.5rem; max-width: 40vw; font: italic 1.15rem/1.3 var(-
 
   .loading-sheet, .loading-sheet * { color: black; outline: none; }
   .loading-sheet { background: white; animation: none; transition: none; }
-  div:has(> .loading-sheet) > :not(.loading-sheet), .loading-sheet > :not(.pages) { display: none; }
+  div:has(> .loading-sheet) > :not(.loading-sheet) { display: none; }
+  .loading-sheet > :not(.scroller) { display: none; }
   .reminder { margin-bottom: 0.5rem; font-weight: bold; }
   .page-number { margin-inline-start: auto; font-weight: bold; }
   .sample { print-color-adjust: exact; }

@@ -44,8 +44,9 @@ fn go_to_door(tab: BrowserTab, number: Int) {
 }
 
 fn is_in_view(tab: BrowserTab, number: Int) -> Bool {
-  (pages, heading) = (tab.bounding_box(css(".pages")), tab.bounding_box(css("#door-{number} h3")))
-  pages.y <= heading.y and heading.y + heading.height <= pages.y + pages.height
+  (scroller, heading) =
+    (tab.bounding_box(css(".scroller")), tab.bounding_box(css("#door-{number} h3")))
+  scroller.y <= heading.y and heading.y + heading.height <= scroller.y + scroller.height
 }
 
 fn downloaded(tab: BrowserTab) -> TestFile {
@@ -287,7 +288,7 @@ test "the koi's sheet changes nothing, and is the same whatever is indoors" {
 fn fits_the_phone(tab: BrowserTab) -> Bool {
   boxes = tab.bounding_boxes(css("dialog, dialog :is(button, input, .floating-panel), .toolbar"))
   boxes.all(box => box.x >= 0.0 and box.x + box.width <= 390.0 and box.y + box.height <= 800.0)
-    and not tab.overflows_horizontally(css("html, .toolbar, dialog, .pages"))
+    and not tab.overflows_horizontally(css("html, .toolbar, dialog, .scroller"))
 }
 
 test "on a phone, by the keys alone" {
@@ -430,10 +431,10 @@ test "ticking the box keeps the picture and the door, and lasts until a reload" 
   expect not tab.is_checked("Fewer spares") and summary(tab).contains("3,699 lanterns")
 }
 
-// How far a door's top and bottom are below the top of the pages' frame.
+// How far a door's top and bottom are below the top of the scroller.
 fn edges_of(tab: BrowserTab, number: Int) -> (F64, F64) {
-  (pages, door) = (tab.bounding_box(css(".pages")), tab.bounding_box(css("#door-{number}")))
-  (door.y - pages.y, door.y + door.height - pages.y)
+  (scroller, door) = (tab.bounding_box(css(".scroller")), tab.bounding_box(css("#door-{number}")))
+  (door.y - scroller.y, door.y + door.height - scroller.y)
 }
 
 test "the box keeps the summary, a door that was scrolled to, or the last door" {
@@ -447,14 +448,14 @@ test "the box keeps the summary, a door that was scrolled to, or the last door" 
 
   // Door 14's heading is a little below the end of door 13.
   go_to_door(tab, 2)
-  tab.scroll_by(css(".pages"), 0.0, edges_of(tab, 14).0 - 60.0)
+  tab.scroll_by(css(".scroller"), 0.0, edges_of(tab, 14).0 - 60.0)
   for _ in 0..2 {
     tab.click("Fewer spares")
     expect (edges_of(tab, 14).0 - 60.0).abs() <= 1.0
   }
 
-  // Door 12's last lines fill the frame.
-  tab.scroll_by(css(".pages"), 0.0, edges_of(tab, 12).1 - 500.0)
+  // Door 12's last lines fill the scroller.
+  tab.scroll_by(css(".scroller"), 0.0, edges_of(tab, 12).1 - 500.0)
   for _ in 0..2 {
     tab.click("Fewer spares")
     expect edges_of(tab, 12).0 < 0.0 and (edges_of(tab, 12).1 - 500.0).abs() <= 1.0
@@ -595,7 +596,7 @@ test "each line of any door is printed once, on a page that fits the paper and n
 }
 
 fn scroll_to_top(tab: BrowserTab, number: Int) {
-  tab.scroll_by(css(".pages"), 0.0, edges_of(tab, number).0)
+  tab.scroll_by(css(".scroller"), 0.0, edges_of(tab, number).0)
 }
 
 // With fewer spares, these doors have one line each, so that several are in view at once.
@@ -640,7 +641,7 @@ test "after a scroll, the box keeps the top door, whichever was being read befor
   tab = open_short_doors()
   var spoilers = List<Text>()
   for past in Past.all {
-    // The last doors can't reach the top, so there the pages are scrolled away and back again.
+    // The last doors can't reach the top, so there the sheet is scrolled away and back again.
     for (before, goal) in [(13, 14), (15, 14), (19, 14), (72, 72)] {
       if past == :kept {
         scroll_to_top(tab, before)
@@ -654,8 +655,9 @@ test "after a scroll, the box keeps the top door, whichever was being read befor
       }
 
       for door in [14, goal] { scroll_to_top(tab, door) }
-      frame = tab.bounding_box(css(".pages"))
-      top = tab.bounding_boxes(css(".door h3")).count(box => box.y + box.height / 2 < frame.y) + 1
+      scroller = tab.bounding_box(css(".scroller"))
+      top = tab.bounding_boxes(css(".door h3")).count(box => box.y + box.height / 2 < scroller.y)
+        + 1
       was = edges_of(tab, top).0
       tab.click("Fewer spares")
       if (edges_of(tab, top).0 - was).abs() > 1.0 { spoilers.push("{past.name} {before}") }

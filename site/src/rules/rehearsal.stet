@@ -139,8 +139,8 @@ pub fn Rehearsal.trace_back(self, window: WindowId, beats: Size) -> Entry? {
 }
 
 // Follows one lantern forward from its door, by the moves that the beats make. It's none before the
-// lantern comes in, after it leaves, and if no lantern came in then. The entry's beat counts from 0,
-// unlike those that a sheet lists and `Staging` takes.
+// lantern comes in, after it leaves, and if no lantern came in then. The entry's beat counts from
+// 0, unlike those that a sheet lists and `Staging` takes.
 pub spec fn Rehearsal.place_of(self, entry: Entry, beats: Size) -> WindowId? {
   require beats <= @length()
 
