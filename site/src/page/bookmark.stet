@@ -2,7 +2,7 @@
 import browser
 import page { Rect }
 
-const scroller = ".scroller"
+const scroller_selector = ".scroller"
 
 // A door's heading still shows if the door begins this many pixels above the scroller.
 const heading_depth = 32.0
@@ -23,7 +23,7 @@ fn mark(door: Int) {
   @marked = scroll_top().map(top => Bookmark { door, scroll_top: top })
 }
 
-fn scroll_top() -> F64? { document.query_selector(scroller)?.scroll_top }
+fn scroll_top() -> F64? { document.query_selector(scroller_selector)?.scroll_top }
 
 // The scroller reports this file's own scrolling too, but that ends at the bookmark.
 pub fn hear_scroll() {
@@ -43,7 +43,7 @@ pub action go_to(door: Int) {
 // middle. It's none until the sheet has been scrolled, so that the summary stays in view.
 pub fn place_being_read(door_count: Int) -> Place? {
   if (try scroll_top()) <= 0.0 { return none }
-  height = (try page.rect(scroller)).height
+  height = (try page.rect(scroller_selector)).height
   if @marked?.door is some(door)
       and box_of(door) is some(box)
       and not is_past_heading(box)
@@ -64,7 +64,7 @@ pub fn place_being_read(door_count: Int) -> Place? {
 pub fn return_to(place: Place) {
   was = place.box
   now = box_of(place.door) else return
-  element = document.query_selector(scroller) else return
+  element = document.query_selector(scroller_selector) else return
   wanted = if is_past_heading(was) { min(was.y + was.height - now.height, 0.0) } else { was.y }
   element.scroll_top += now.y - wanted
   mark(place.door)
@@ -73,7 +73,7 @@ pub fn return_to(place: Place) {
 // A door's box, measured from the top of the scroller.
 fn box_of(door: Int) -> Rect? {
   box = try page.rect("#door-{door}")
-  Rect { ..box, y: box.y - (try page.rect(scroller)).y }
+  Rect { ..box, y: box.y - (try page.rect(scroller_selector)).y }
 }
 
 fn is_past_heading(door: Rect) -> Bool { door.y <= -heading_depth }
