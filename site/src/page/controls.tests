@@ -130,3 +130,41 @@ test "a screen with room to spare keeps the city in the middle, with its sky and
     expect (x - F64(width) / 2 - 10 * scale).abs() < 0.01 and (y - 400 - 14.5 * scale).abs() < 0.01
   }
 }
+
+// The layouts of style.css, as a person could tell them apart. Paint has to be in hand.
+fn layout_of(tab: BrowserTab) -> Text {
+  margin = tab.bounding_box(css("h1")).x
+  if margin > 20.0 { return "roomy" }
+  if margin > 12.0 { return "narrow" }
+  (hint, paintbox) = (tab.bounding_box(css(".hint")), tab.bounding_box(css(".tray .toolbar")))
+  if hint.x + hint.width <= paintbox.x { "sideways" } else { "tight" }
+}
+
+test "each screen gets the layout that style.css gives for it" {
+  set_time_limit(12m)
+  has_touch = each(true, false)
+  tab = open_city(has_touch: has_touch)
+  tab.click("Paint")
+  for (width, height, wanted) in [
+    (1280, 800, "roomy"),
+    (641, 601, "roomy"),
+    (1024, 600, if has_touch { "sideways" } else { "roomy" }),
+    (640, 601, "narrow"),
+    (360, 800, "narrow"),
+    (359, 800, "tight"),
+    (559, 600, "tight"),
+    (560, 600, "sideways"),
+    (1023, 600, "sideways"),
+    (1280, 480, "sideways"),
+  ] {
+    tab.resize(width, height)
+    expect layout_of(tab) == wanted
+    expect tab.has_text("Loading sheet", "Loading sheet") == (wanted == "roomy" and width >= 1024)
+    for (menu, columns) in [("Picture", if wanted == "sideways" { 2 } else { 1 }), ("Chains", 1)] {
+      tab.click(menu)
+      lefts = tab.bounding_boxes(role(:menuitem)).map(item => item.x.to_int_clamped(0, 9999))
+      expect Set.of(lefts).size == columns
+      tab.press("escape")
+    }
+  }
+}
