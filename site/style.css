@@ -159,25 +159,35 @@ h1 { top: 1.25rem; left: 1.5rem; max-width: 40vw; font: italic 1.15rem/1.3 var(-
   .page ul { columns: 3; line-height: 1.4; white-space: nowrap; }
 }
 
-/* With this label, a narrower toolbar would need another row. */
-@media (max-width: 1023px) { .widest-only { display: none; } }
+/*
+ * Every screen gets one of four layouts. No query below undoes another, so their order doesn't
+ * matter.
+ *
+ *   Roomy     1280 by 800   A computer or a tablet. It has just the rules above.
+ *   Narrow     390 by 800   Most phones, upright. The words at the top are smaller.
+ *   Tight      320 by 568   A small phone, upright. Everything makes way for the city.
+ *   Sideways   844 by 390   A phone on its side. It's Tight, and trades height for width.
+ */
 
-@media (max-width: 640px), (max-height: 480px) {
-  .toolbar { column-gap: 0.5rem; }
+/*
+ * Narrow. Any upright phone is well under 640 pixels wide. The other two limits are where Tight
+ * begins.
+ */
+@media (359px < width <= 640px) and (height > 600px) {
   h1 { left: 1rem; font-size: 0.95rem; }
   .announcement { right: 1rem; }
   .announcement h2 { font-size: 1.3rem; }
 }
 
-/* With no room above the paintbox for two hints, the one for the keys takes the other's place. */
-@media (max-height: 720px), (max-width: 640px) and (pointer: coarse) {
-  .tray:has(.toolbar) .hint { grid-area: 1 / 1; }
-  main:has(canvas:focus-visible) .tray:has(.toolbar) .hint:not(.for-keys) { visibility: hidden; }
-}
-
-/* On the smallest screens, everything makes way for the city. */
-@media (max-width: 359px), (max-height: 480px),
-    (max-height: 600px) and ((max-width: 1023px) or (pointer: coarse)) {
+/*
+ * Tight and Sideways, for screens on which full-size controls would leave the city too little room:
+ * - one that's narrower than the 360 pixels of a common phone,
+ * - one that's up to 480 high, as any phone is on its side, or
+ * - one that's up to 600 high, unless it has a mouse and is 1024 wide. Then the toolbar is one slim
+ *   row already.
+ */
+@media (width <= 359px), (height <= 480px),
+    (height <= 600px) and ((width <= 1023px) or (pointer: coarse)) {
   :root { --shade: 0.125rem; }
   h1 { top: 0.25rem; left: 0.5rem; font-size: 0.8rem; }
   .hint, .announcement { font-size: 0.75rem; line-height: 1.15; }
@@ -186,15 +196,39 @@ h1 { top: 1.25rem; left: 1.5rem; max-width: 40vw; font: italic 1.15rem/1.3 var(-
   .announcement progress { width: 9rem; }
   .controls { bottom: 0.25rem; }
   .controls, .tray { gap: 0.25rem; }
-  .controls .wide-only, .widest-only { display: none; }
+  .controls .wide-only { display: none; }
   .toolbar { padding: 0.1rem; }
   .tray .toolbar { padding: 0.25rem; }
   [role="menuitem"] { min-height: 2.5rem; }
   .swatch { width: 1.5rem; height: 1.5rem; margin-inline: 0; }
+}
 
-  /* Sideways, the paintbox goes beside its hint, and the long menu takes two columns. */
-  @media (min-width: 560px) {
-    .tray:has(.toolbar) { grid-template-columns: auto max-content; align-items: center; }
-    [role="menu"]:has(> :nth-child(7)) { grid: repeat(6, auto) / auto-flow auto; }
-  }
+/*
+ * Sideways is any of those that's at least 560 pixels wide, which leaves room for a hint beside the
+ * paintbox's 380. The Picture menu is too long for such a screen, so it takes two columns.
+ */
+@media (width >= 560px) and (height <= 480px),
+    (width >= 560px) and (height <= 600px) and ((width <= 1023px) or (pointer: coarse)) {
+  .tray:has(.toolbar) { grid-template-columns: auto max-content; align-items: center; }
+  .picture-menu [role="menu"] { grid: repeat(6, auto) / auto-flow auto; }
+}
+
+/*
+ * Three parts of the controls give way at sizes of their own, whatever the layout. Stet's look also
+ * hides the buttons' labels, which are `wide-only`, on a screen up to 768 pixels wide.
+ */
+
+/* This label makes the toolbar about 950 pixels wide, so it goes before the others do. */
+@media (width <= 1023px) { .sheet-label { display: none; } }
+
+/* On a phone, held either way, the toolbar's groups close up to fit in fewer rows. */
+@media (width <= 640px), (height <= 480px) { .toolbar { column-gap: 0.5rem; } }
+
+/*
+ * The hint for the keys takes the place of Paint's, where both would crowd the city. That's on a
+ * screen up to 720 pixels high, or on an upright phone, whose larger buttons take more rows.
+ */
+@media (height <= 720px), (width <= 640px) and (pointer: coarse) {
+  .tray:has(.toolbar) .hint { grid-area: 1 / 1; }
+  main:has(canvas:focus-visible) .tray:has(.toolbar) .hint:not(.for-keys) { visibility: hidden; }
 }

@@ -35,7 +35,7 @@ pub view Paintbox() {
 }
 
 pub view PictureMenu() {
-  <Menu class="ghost" aria-label="Picture">
+  <Menu class="ghost" popup_class="picture-menu" aria-label="Picture">
     view label() {
       <Icon name={icons.image}/> <span class="wide-only">"Picture"</span>
     }

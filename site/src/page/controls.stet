@@ -40,7 +40,8 @@ pub view Controls() {
           <Icon name={icons.redo_2}/>
         </Button>
         <Button command={:loading_sheet}>
-          <Icon name={icons.clipboard_list}/> <span class="widest-only">"Loading sheet"</span>
+          <Icon name={icons.clipboard_list}/>
+          <span class="wide-only sheet-label">"Loading sheet"</span>
         </Button>
       </div>
       <div role="group" aria-label="The beat">
