@@ -22,6 +22,26 @@ fn fits_the_phone(tab: BrowserTab) -> Bool {
 
 // What the sheet says.
 
+test "the example in README.md" {
+  set_time_limit(5m)
+  tab = open_city()
+  choose(tab, "Chains", "Straight up")
+  paint_line(tab, :red, at(0, 13), at(4, 13), brush_size: 1)
+  tab.press("h")
+  expect becomes_true(8s, () => tab.has_text(role(:timer), "now!"))
+  tab.press("l")
+  expect summary(tab)
+    == "Your Picture | Forms on beat 49 | 72 doors | 3,528 lanterns | 1,734 spares | "
+      + "1,789 midnight | 5 red"
+  expect door_words(tab, 1) == [
+    "Door 1, in column 1",
+    "49 lanterns",
+    "Beats 1–35: 35 spare",
+    "Beat 36: 1 red",
+    "Beats 37–49: 13 midnight",
+  ]
+}
+
 test "the sheet for a gold line, on chains that go straight up" {
   set_time_limit(5m)
   tab = open_gold_line()
